@@ -1,0 +1,57 @@
+// A valley is one puzzle: places, and the roads between them. A place is known by its index.
+import ./pack { Count, Goods }
+import ./point { Point }
+
+pub table Site | title: Str {
+  stable       | "Stable"
+  salt_pans    | "Salt pans"
+  salt_mine    | "Salt mine"
+  diver        | "Diver"
+  harbor       | "Harbor"
+  baker        | "Baker"
+  fishmonger   | "Fishmonger"
+  bathhouse    | "Bathhouse"
+  potter       | "Potter"
+  inn          | "Inn"
+  well         | "Well"
+  olive_tree   | "Olive tree"
+  windmill     | "Windmill"
+  temple       | "Temple"
+}
+
+pub data Place { site: Site, at: Point, offers: Goods = Goods {}, wants: Goods = Goods {} }
+
+pub type Terrain = lane | sun | ford(depth: Count) | hill(limit: Count)
+
+// A road can be walked either way, and a hill has to be climbed from either side.
+pub data Road { from: Int, to: Int, terrain: Terrain }
+
+pub fn Road.new(from: Int, to: Int, terrain: Terrain) -> Road { Road { from, to, terrain } }
+
+pub fn Road.reversed(self) -> Road { Road(@to, @from, @terrain) }
+
+// Each river runs through its points, starting from a pond. Rivers are only scenery.
+pub data Valley { places: List<Place>, roads: List<Road>, rivers: List<List<Point>> = [] }
+
+// Every trip starts from the first place.
+pub const home = 0
+
+// The road between two places, turned to face the way that he's going.
+pub fn Valley.road(self, from: Int, to: Int) -> Road? {
+  claim if result is some(found) {
+    found.from == from and found.to == to and (@roads.has(found) or @roads.has(found.reversed()))
+  }
+
+  claim if result is none {
+    every road in @roads { not road.joins(from, to) }
+  }
+
+  road = try @roads.first_where(it => it.joins(from, to))
+  Road(from, to, road.terrain)
+}
+
+fn Road.joins(self, one: Int, other: Int) -> Bool {
+  (@from == one and @to == other) or (@from == other and @to == one)
+}
+
+pub fn Valley.title_of(self, place: Int) -> Text { @places[place].site.title }
