@@ -7,6 +7,14 @@ pub data Goods { salt: Count = 0, sponges: Count = 0 }
 
 pub fn Goods.is_empty(self) -> Bool { @salt == 0 and @sponges == 0 }
 
+pub fn Goods.plus(self, other: Goods) -> Goods {
+  Goods { salt: @salt + other.salt, sponges: @sponges + other.sponges }
+}
+
+pub fn Goods.minus(self, other: Goods) -> Goods {
+  Goods { salt: @salt - other.salt, sponges: @sponges - other.sponges }
+}
+
 // Sponges that were picked up at different times can be differently wet, so there are three heaps.
 pub data Pack { salt: Count = 0, dry: Count = 0, damp: Count = 0, soaked: Count = 0 }
 

@@ -1,0 +1,108 @@
+// A trip in progress. Nothing outside this file can change one, so both of the game's rules are
+// kept here: no salt goes missing, and he refuses a hill exactly when he's too heavy for it.
+import ./pack { Count, Goods, Pack }
+import ./valley { Place, Road, Terrain, Valley, home }
+
+// `loaded` and `sold` have an entry for each place in the valley.
+pub type Trip {
+  pub readonly at: Int,
+  pub readonly load: Pack,
+  pub readonly loaded: List<Goods>,
+  pub readonly sold: List<Goods>,
+  pub readonly dissolved: Count,
+}
+  claim @loaded.sum(it => it.salt) == @load.salt + @sold.sum(it => it.salt) + @dissolved
+  // Sponges don't dissolve.
+  claim @loaded.sum(it => it.sponges)
+    == @load.dry + @load.damp + @load.soaked + @sold.sum(it => it.sponges)
+
+pub fn Trip.new(land: Valley) -> Trip {
+  nothing = List.filled(land.places.size, Goods {})
+  Trip { at: home, load: Pack {}, loaded: nothing, sold: nothing, dissolved: 0 }
+}
+
+// The four figures that the page shows.
+pub data Tally { loaded: Int, carried: Int, sold: Int, dissolved: Int }
+
+pub fn Trip.tally(self) -> Tally {
+  claim result.loaded == result.carried + result.sold + result.dissolved
+
+  Tally {
+    loaded: @loaded.sum(it => it.salt),
+    carried: @load.salt,
+    sold: @sold.sum(it => it.salt),
+    dissolved: @dissolved,
+  }
+}
+
+pub fn Trip.has_filled_orders(self, land: Valley) -> Bool {
+  @sold == land.places.map(place => place.wants)
+}
+
+// One road of a trip: how things stood before it, once he'd crossed it, and after he'd traded at
+// the far end.
+pub data Leg { road: Road, is_refused: Bool, before: Trip, crossed: Trip, after: Trip }
+
+pub fn Trip.walk(self, land: Valley, road: Road) -> Leg {
+  claim result.road == road and result.before == self
+  claim result.is_refused == (road.terrain is :hill(limit) and @load.weight() > limit)
+
+  // Sitting down costs nothing, and sells nothing.
+  claim if result.is_refused { result.after == self } else { result.after.at == road.to }
+
+  // Only a ford takes salt from him, and it never gives any back.
+  claim result.after.dissolved - @dissolved
+    == (if road.terrain is :ford(depth) { min(depth, @load.salt) } else { 0 })
+
+  if not can_cross(road.terrain, @load) {
+    return Leg { road, is_refused: true, before: self, crossed: self, after: self }
+  }
+
+  crossed = @after_crossing(road)
+  after = crossed.after_trading(land.places[road.to])
+  Leg { road, is_refused: false, before: self, crossed, after }
+}
+
+fn can_cross(terrain: Terrain, load: Pack) -> Bool {
+  match terrain {
+    :hill(limit) => load.weight() <= limit
+    :lane | :sun | :ford(_) => true
+  }
+}
+
+fn Trip.after_crossing(self, road: Road) -> Trip {
+  load = match road.terrain {
+    :ford(depth) => @load.after_ford(depth)
+    :sun => @load.after_sun()
+    :lane | :hill(_) => @load
+  }
+
+  Trip { ..self, at: road.to, load, dissolved: @dissolved + (@load.salt - load.salt) }
+}
+
+// A buyer takes as much as they still want, and a seller loads all that they have left.
+fn Trip.after_trading(self, place: Place) -> Trip {
+  // Nobody gets more than they ordered, and a seller can't be emptied twice.
+  claim result.sold[@at].salt <= place.wants.salt
+  claim result.sold[@at].sponges <= place.wants.sponges
+  claim result.loaded[@at] == place.offers
+
+  // He never walks off with something that this buyer is still waiting for.
+  claim if place.offers.is_empty() {
+    (result.load.salt == 0 or result.sold[@at].salt == place.wants.salt)
+      and (result.load.sponges() == 0 or result.sold[@at].sponges == place.wants.sponges)
+  }
+
+  wanted = place.wants.minus(@sold[@at])
+  sale = Goods { salt: min(wanted.salt, @load.salt), sponges: min(wanted.sponges, @load.sponges()) }
+  pickup = place.offers.minus(@loaded[@at])
+
+  var loaded = @loaded, sold = @sold
+  loaded[@at] = place.offers
+  sold[@at] = sold[@at].plus(sale)
+  Trip { ..self, load: @load.minus(sale).plus(pickup), loaded, sold }
+}
+
+pub fn Leg.sale(self) -> Goods { @after.sold[@road.to].minus(@before.sold[@road.to]) }
+
+pub fn Leg.pickup(self) -> Goods { @after.loaded[@road.to].minus(@before.loaded[@road.to]) }
