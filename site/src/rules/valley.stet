@@ -50,6 +50,11 @@ pub fn Valley.road(self, from: Int, to: Int) -> Road? {
   Road(from, to, road.terrain)
 }
 
+pub fn Valley.roads_from(self, place: Int) -> List<Road> {
+  @roads.filter(it => it.from == place)
+    + @roads.filter(it => it.to == place).map(it => it.reversed())
+}
+
 fn Road.joins(self, one: Int, other: Int) -> Bool {
   (@from == one and @to == other) or (@from == other and @to == one)
 }
