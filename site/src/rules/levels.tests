@@ -1,0 +1,32 @@
+import ./preview { Preview }
+import ./samples { route_through }
+import ./search
+import ./trip { Trip }
+
+test "every carrot can be won, and no target can be beaten" {
+  set_time_limit(120s)
+  stage = all[each(0..all.size)]
+  quickest = search.shortest(stage.land, Trip(stage.land)) else panic("it can't be solved")
+  thriftiest = search.thriftiest(stage.land) else panic("it can't be solved")
+  expect quickest.stops.size == stage.fewest_roads
+  expect thriftiest.end.dissolved == stage.least_dissolved
+
+  won = carrots_along(stage, quickest.stops) + carrots_along(stage, thriftiest.stops)
+  expect stage.carrots().all(it => won.has(it))
+}
+
+fn carrots_along(stage: Level, stops: [Int]) -> List<level.Carrot> {
+  stage.carrots_for(Preview(stage.land, route_through(stage.land, stops)))
+}
+
+test "a route wins only the carrots that it has earned" {
+  expect carrots_along(heavy_salt, [1, 4, 6, 7, 5, 2, 3]) == [:delivered, :quick]
+  expect carrots_along(lucky_slip, [1, 0, 1, 3, 4]) == [:delivered, :thrifty]
+  expect carrots_along(lucky_slip, [1, 2, 4]) == []
+  expect carrots_along(same_trick, [1, 3, 4, 5]) == [:delivered, :quick]
+}
+
+test "no two places in a valley have the same name" {
+  places = all[each(0..all.size)].land.places
+  expect Set.of(places.map(it => it.site)).size == places.size
+}
