@@ -1,0 +1,1 @@
+.map { display: block; width: 100%; border-radius: 18px; user-select: none }
