@@ -7,3 +7,10 @@ test "the map posts each hill's limit and each ford's depth" {
   expect tab.texts(css(".sign .limit")) == ["6", "5"]
   expect tab.texts(css(".sign .depth")) == ["−3"]
 }
+
+test "each place is named, and says what it loads or wants" {
+  tab = open_tab("/")
+  expect tab.texts(css(".map .name")) == ["Stable", "Salt pans", "Well", "Olive tree", "Baker"]
+  expect tab.texts(css(".seller text")) == ["loads", "8"]
+  expect tab.texts(css(".buyer text")) == ["wants", "5"]
+}

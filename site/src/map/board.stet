@@ -1,6 +1,8 @@
 // The map, with everything on it.
+import ../rules/trip { Trip }
 import ../rules/valley { Valley }
 import ./geometry { map_size }
+import ./places { Places, Tags }
 import ./roads { Roads, Signs }
 import ./scenery { Scenery }
 
@@ -14,5 +16,7 @@ pub view Board(land: Valley) {
     <Scenery land={land} size={map_size}/>
     <Roads land={land}/>
     <Signs land={land}/>
+    <Places land={land}/>
+    <Tags land={land} now={Trip(land)}/>
   </svg>
 }

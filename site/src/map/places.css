@@ -1,0 +1,11 @@
+.square { fill: #f0deb0; stroke: #c4ab72; stroke-width: 2 }
+.name { font-size: 16px; stroke: #e4edc2; stroke-width: 5; stroke-linejoin: round; paint-order: stroke }
+
+.seller { --tag: #fbe6b4; --rim: #8c6428 }
+.buyer { --tag: var(--sheet); --rim: #7d4a86 }
+.filled { --tag: #dcf3cf; --rim: var(--green) }
+.emptied { opacity: 0.55 }
+rect { fill: var(--tag); stroke: var(--rim); stroke-width: 2 }
+.pointer { fill: var(--rim) }
+.verb { font-size: 14px; text-anchor: start; fill: var(--rim) }
+.amount { font-size: 18px; text-anchor: end }
