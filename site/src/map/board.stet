@@ -1,22 +1,28 @@
-// The map, with everything on it.
-import ../rules/trip { Trip }
-import ../rules/valley { Valley }
+// The map, with everything on it, from the ground up.
+import ../game
 import ./geometry { map_size }
+import ./line { Line }
 import ./places { Places, Tags }
 import ./roads { Roads, Signs }
 import ./scenery { Scenery }
+import ./tracing { Invitations, LooseEnd, Tracing }
 
-pub view Board(land: Valley) {
-  <svg
-    class="map"
-    viewBox="0 0 {map_size.x} {map_size.y}"
-    role="group"
-    aria-label="Map of the valley"
-  >
-    <Scenery land={land} size={map_size}/>
-    <Roads land={land}/>
-    <Signs land={land}/>
-    <Places land={land}/>
-    <Tags land={land} now={Trip(land)}/>
-  </svg>
+pub view Board() {
+  <Tracing size={map_size}>
+    <svg
+      class="map"
+      viewBox="0 0 {map_size.x} {map_size.y}"
+      role="img"
+      aria-label="Map of the valley"
+    >
+      <Scenery land={game.land} size={map_size}/>
+      <Roads land={game.land}/>
+      <Line land={game.land} traced={game.line} plan={game.plan}/>
+      <LooseEnd/>
+      <Invitations/>
+      <Places land={game.land}/>
+      <Signs land={game.land}/>
+      <Tags land={game.land} now={game.plan.end()}/>
+    </svg>
+  </Tracing>
 }

@@ -1,0 +1,28 @@
+/* The page narrows in a short window, so that the map and the ribbon under it show together. */
+.page {
+  max-width: clamp(1100px, (100dvh - 270px) * 1.61 + 400px, 1600px);
+  margin: 0 auto;
+  padding: 0 20px 20px;
+  background: none;
+  color: var(--ink);
+}
+
+header { display: flex; flex-wrap: wrap; align-items: center; gap: 8px 20px; padding: 10px 0 }
+h1 { font-size: 1.8rem }
+
+main {
+  display: grid;
+  grid-template: "board story" auto "board controls" auto "board goals" 1fr "diary diary" auto / minmax(0, 1fr) 340px;
+  gap: 12px 20px;
+}
+
+.board { grid-area: board }
+.story { grid-area: story }
+.story h2 { font-size: 1.45rem }
+.story p { color: var(--faint-ink); font-size: 0.95rem; line-height: 1.35 }
+
+@media (max-width: 940px) {
+  .page { padding: 0 10px 16px }
+  h1 { font-size: 1.5rem }
+  main { grid-template: "story" "board" "controls" "goals" "diary" / minmax(0, 1fr) }
+}

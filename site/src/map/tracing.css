@@ -1,0 +1,18 @@
+.tracing { position: relative; user-select: none; -webkit-user-select: none }
+
+button {
+  position: absolute;
+  aspect-ratio: 1;
+  translate: -50% -55%;
+  border-radius: 50%;
+  cursor: pointer;
+  touch-action: none;
+  -webkit-tap-highlight-color: transparent;
+}
+
+@media (hover: hover) {
+  button:hover { background: #ffffff30 }
+}
+
+.loose-end { stroke: var(--ink); stroke-width: 4; stroke-dasharray: 1 9; stroke-linecap: round }
+.invitation { fill: #ffffff70; stroke: #fff; stroke-width: 4; stroke-dasharray: 9 9; stroke-linecap: round }

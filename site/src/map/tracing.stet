@@ -1,0 +1,80 @@
+// Turns taps and drags on the map into a route. Each place has a real button laid over it, so the
+// keyboard works too, and a finger anywhere else still scrolls the page.
+import ../game
+import ../rules/point { Point }
+import ../words
+import ./geometry { path_through }
+
+// A dragged line catches on a place from this far away.
+const reach = 58.0
+
+// `tip` is where the pointer is on the map, once it has moved.
+data Drag { pointer: Int, tip: Point? = none }
+
+var drag: Drag? = none
+
+fn press(place: Int, event: PointerEvent) {
+  if event.button != 0 { return }
+  @drag = Drag { pointer: event.id }
+  game.go_to(place)
+}
+
+fn follow(event: PointerEvent, size: Point) {
+  if @drag?.pointer != event.id { return }
+  tip = Point(event.x, event.y) * (size.x / event.width)
+  @drag = Drag { pointer: event.id, tip }
+  place = game.land.places.find_where(it => it.at.distance_to(tip) < reach) else return
+  if game.can_go_to(place) { game.go_to(place) }
+}
+
+fn let_go(event: PointerEvent) {
+  if @drag?.pointer == event.id { @drag = none }
+}
+
+// A screen reader gets from this what other people get from the tags and the signs.
+fn describe(place: Int) -> Text {
+  business = words.business(game.land.places[place])
+  road = game.land.road(game.line.end(), place) else return business
+  "{business} One road away, {words.terrain(road.terrain)}."
+}
+
+pub view Tracing(size: Point, children: view()) {
+  <div
+    class="tracing"
+    on.pointermove={follow(event, size)}
+    on.pointerup={let_go(event)}
+    on.pointercancel={let_go(event)}
+  >
+    children()
+    for i, place in game.land.places key i {
+      <button
+        class="plain"
+        aria-label={place.site.title}
+        aria-description={describe(i)}
+        style.left="{place.at.x / size.x * 100.0}%"
+        style.top="{place.at.y / size.y * 100.0}%"
+        style.width="{2.0 * reach / size.x * 100.0}%"
+        on.pointerdown={press(i, event)}
+        on.pointermove={}
+        // A pointer has already acted when it went down, so this is for the keyboard.
+        on.click={if event.click_count == 0 { game.go_to(i) }}
+      ></button>
+    }
+  </div>
+}
+
+// The loose end of the line, between the last place and the pointer.
+pub view LooseEnd() {
+  if @drag?.tip is some(tip) and not game.is_solved {
+    <path class="loose-end" d={path_through([game.land.places[game.line.end()].at, tip])}/>
+  }
+}
+
+// Rings round the places that the line can go to next.
+pub view Invitations() {
+  for i, place in game.land.places key i {
+    if game.can_go_to(i) {
+      <ellipse class="invitation" cx={place.at.x} cy={place.at.y + 4.0} rx="55" ry="36"/>
+    }
+  }
+}

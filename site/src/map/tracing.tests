@@ -1,0 +1,73 @@
+import test_tabs { css, open_tab, role }
+import ../playing { roads_traced, speech, trace_through }
+
+with test_tabs
+
+test "tapping places traces a route, and the buyer's tag says what will arrive" {
+  tab = open_tab("/")
+  expect tab.count(css(".invitation")) == 1
+  trace_through(tab, ["Salt pans"])
+  expect tab.count(css(".invitation")) == 3
+  trace_through(tab, ["Olive tree"])
+  expect speech(tab)
+    == "The ford turns my load from 8 to 5. I'll leave the olive tree carrying 5. Where next?"
+  trace_through(tab, ["Salt pans", "Well", "Baker"])
+  expect tab.texts(css(".buyer text")) == ["gets", "2/5"]
+  expect roads_traced(tab) == 5
+}
+
+test "a place with no road to it is explained, and a double click adds one road" {
+  tab = open_tab("/")
+  trace_through(tab, ["Baker"])
+  expect speech(tab).starts_with("No road runs straight from the stable to the baker.")
+  tab.double_click(role(:button, "Salt pans"))
+  expect speech(tab) == "I'll leave the salt pans carrying 8. Where next?"
+  expect roads_traced(tab) == 1
+}
+
+test "the line stops once every order is filled" {
+  tab = open_tab("/")
+  trace_through(tab, ["Salt pans", "Olive tree", "Baker", "Well"])
+  expect speech(tab).starts_with("Every order is filled already")
+  expect roads_traced(tab) == 3
+}
+
+test "Undo takes back one road, and Clear takes back the rest" {
+  tab = open_tab("/")
+  trace_through(tab, ["Salt pans", "Well", "Baker"])
+  tab.click("Undo")
+  expect roads_traced(tab) == 2
+  tab.click("Clear")
+  expect roads_traced(tab) == 0 and tab.is_disabled("Undo")
+}
+
+test "the keyboard can trace a route, and each place describes the road to it" {
+  tab = open_tab("/")
+  tab.press_in(role(:button, "Salt pans"), "enter")
+  expect roads_traced(tab) == 1
+  expect tab.attribute(role(:button, "Olive tree"), "aria-description")
+    == "A crossroads. One road away, through a ford that dissolves 3 salt."
+}
+
+test "a drag catches on each neighbor that it passes, until it's let go" {
+  tab = open_tab("/")
+  tab.hover(role(:button, "Stable"))
+  tab.pointer_down()
+  tab.point_at(css(".map"), 890.0, 300.0)
+  expect roads_traced(tab) == 0
+  tab.point_at(css(".map"), 360.0, 320.0)
+  expect tab.count(css(".loose-end")) == 1
+  tab.pointer_up()
+  tab.hover(role(:button, "Well"))
+  expect roads_traced(tab) == 1 and tab.count(css(".loose-end")) == 0
+}
+
+test "a finger can drag a whole route" {
+  tab = open_tab("/")
+  tab.finger_down(role(:button, "Stable"), 40.0, 40.0)
+  tab.finger_move(css(".map"), 350.0, 300.0)
+  tab.finger_move(css(".map"), 630.0, 480.0)
+  tab.finger_move(css(".map"), 890.0, 300.0)
+  tab.finger_up()
+  expect speech(tab) == "That fills every order. Let's set off!"
+}

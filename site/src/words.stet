@@ -1,0 +1,60 @@
+// The sentences that describe goods, roads and routes.
+import ./game { Remark }
+import ./rules/pack { Goods }
+import ./rules/preview { Preview }
+import ./rules/route
+import ./rules/trip { Leg }
+import ./rules/valley { Place, Terrain, Valley }
+
+pub fn goods(amount: Goods) -> Text {
+  var parts = List<Text>()
+  if amount.salt > 0 { parts.push("{amount.salt} salt") }
+  if amount.sponges > 0 { parts.push(amount.sponges.with_noun("sponge", "sponges")) }
+
+  parts.join(" and ")
+}
+
+pub fn terrain(kind: Terrain) -> Text {
+  match kind {
+    :lane => "along a lane"
+    :sun => "through the sunshine"
+    :ford(depth) => "through a ford that dissolves {depth} salt"
+    :hill(limit) => "over a hill with a limit of {limit}"
+  }
+}
+
+pub fn business(place: Place) -> Text {
+  if not place.offers.is_empty() { return "Loads {goods(place.offers)}." }
+  if not place.wants.is_empty() { return "Wants {goods(place.wants)}." }
+  "A crossroads."
+}
+
+pub fn remark(said: Remark, land: Valley, from: Int) -> Text {
+  match said {
+    :no_road(to) => "No road runs straight from {the(land, from)} to {the(land, to)}. Pick a place with a ring round it."
+    :too_long => "{route.longest} roads is all I'll walk in a day. Undo a few!"
+    :enough => "Every order is filled already, so I needn't go further. Let's set off!"
+  }
+}
+
+// What the donkey thinks of the route so far.
+pub fn outlook(plan: Preview, land: Valley) -> Text {
+  last = plan.legs.last()
+    else return "I'm Milo! Tap a place with a ring round it, or drag a line from me, to plan my way."
+  if last.is_refused and last.road.terrain is :hill(limit) {
+    return "I'd be carrying {last.before.load.weight()} at the hill before {the(land, last.road.to)}, and its sign says {limit}. I'll sit down there!"
+  }
+
+  if last.after.has_filled_orders(land) { return "That fills every order. Let's set off!" }
+
+  "{crossing(last)}I'll leave {the(land, last.road.to)} carrying {last.after.load.weight()}. Where next?"
+}
+
+fn crossing(leg: Leg) -> Text {
+  (before, after) = (leg.before.load.weight(), leg.crossed.load.weight())
+  if before == after { return "" }
+  cause = if leg.road.terrain == :sun { "sun" } else { "ford" }
+  "The {cause} turns my load from {before} to {after}. "
+}
+
+fn the(land: Valley, place: Int) -> Text { "the {land.title_of(place).lower_ascii()}" }
