@@ -1,0 +1,63 @@
+// Plays a preview back as a walk, pace by pace.
+import ./preview { Preview }
+import ./trip { Trip }
+
+pub const paces_per_road = 1000
+
+// A ford or a sunny stretch does its work here.
+pub const halfway = 500
+
+// This is where he sits if he won't go up.
+pub const foot_of_hill = 270
+
+// A spot on the route, some paces into one of its legs.
+pub data Spot { leg: Int, pace: Int }
+
+// Where the preview puts its mark.
+pub fn sitting_spot(plan: Preview) -> Spot? {
+  claim (result is none) == (plan.refusal() is none)
+  claim every i, leg in plan.legs {
+    if leg.is_refused { result?.leg == i }
+  }
+
+  if plan.refusal() is none { return none }
+  Spot { leg: plan.legs.size - 1, pace: foot_of_hill }
+}
+
+pub type Pose = walking | sitting | standing
+
+pub data Scene { spot: Spot, pose: Pose, now: Trip }
+
+// Where he is after some paces. This goes from leg to leg, and doesn't look at the preview's mark.
+pub fn scene_after(plan: Preview, paces: Size) -> Scene {
+  require plan.legs.size > 0
+
+  // He sits only on the mark, and never gets past it.
+  claim if result.pose == :sitting { sitting_spot(plan) == result.spot }
+  claim if sitting_spot(plan) is some(mark) {
+    result.spot.leg < mark.leg or (result.spot.leg == mark.leg and result.spot.pace <= mark.pace)
+  }
+
+  // The walk does end, and it ends just as the preview said that it would.
+  claim if paces >= plan.legs.size * paces_per_road { result.pose != :walking }
+  claim if result.pose == :standing { sitting_spot(plan) is none }
+  claim if result.pose != :walking { result.now == plan.end() }
+
+  for i, leg in plan.legs {
+    pace = paces - i * paces_per_road
+    if leg.is_refused and pace >= foot_of_hill {
+      return Scene { spot: Spot { leg: i, pace: foot_of_hill }, pose: :sitting, now: leg.after }
+    }
+
+    if pace < paces_per_road {
+      now = if pace < halfway { leg.before } else { leg.crossed }
+      return Scene { spot: Spot { leg: i, pace }, pose: :walking, now }
+    }
+  }
+
+  Scene {
+    spot: Spot { leg: plan.legs.size - 1, pace: paces_per_road },
+    pose: :standing,
+    now: plan.end(),
+  }
+}
