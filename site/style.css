@@ -25,3 +25,9 @@ body { background: var(--paper); color: var(--ink) }
 /* These are defaults for all the drawings, which any class overrides. */
 :where(svg text) { fill: var(--ink); font-weight: 700; text-anchor: middle }
 :where(.inked) { stroke: var(--ink); stroke-width: 1.5; stroke-linecap: round; stroke-linejoin: round }
+
+/* The ribbon is drawn both on the map and under it. */
+.band { stroke: #46321f70; stroke-width: 1; stroke-linejoin: round }
+.band-salt { fill: var(--salt) }
+.band-sponges { fill: var(--sponge) }
+.band-water { fill: var(--water) }

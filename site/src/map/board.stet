@@ -3,6 +3,7 @@ import ../game
 import ./geometry { map_size }
 import ./line { Line }
 import ./places { Places, Tags }
+import ./ribbon { Ribbon, Weights }
 import ./roads { Roads, Signs }
 import ./scenery { Scenery }
 import ./tracing { Invitations, LooseEnd, Tracing }
@@ -17,12 +18,14 @@ pub view Board() {
     >
       <Scenery land={game.land} size={map_size}/>
       <Roads land={game.land}/>
+      <Ribbon land={game.land} legs={game.plan.legs}/>
       <Line land={game.land} traced={game.line} plan={game.plan}/>
       <LooseEnd/>
       <Invitations/>
       <Places land={game.land}/>
       <Signs land={game.land}/>
       <Tags land={game.land} now={game.plan.end()}/>
+      <Weights land={game.land} legs={game.plan.legs}/>
     </svg>
   </Tracing>
 }

@@ -10,6 +10,8 @@ pub const halfway = 500
 // This is where he sits if he won't go up.
 pub const foot_of_hill = 270
 
+pub fn fraction(pace: Int) -> F64 { F64(pace) / F64(paces_per_road) }
+
 // A spot on the route, some paces into one of its legs.
 pub data Spot { leg: Int, pace: Int }
 

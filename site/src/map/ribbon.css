@@ -1,0 +1,2 @@
+.weight circle { fill: var(--ink) }
+.weight text { fill: #fff; font-size: 16px }
