@@ -1,7 +1,10 @@
-// The state of play: which valley is open, and the route that has been traced in it.
+// The state of play: which valley is open, the route that has been traced in it, and his walk.
 import ./rules/levels
+import ./rules/playback
 import ./rules/preview { Preview }
 import ./rules/route { Route }
+
+const paces_per_ms = 0.7
 
 // Something for the donkey to mention, until the route next changes.
 pub type Remark = no_road(to: Int) | too_long | enough
@@ -10,21 +13,31 @@ pub var stage = levels.all[0]
 pub var line = Route()
 pub var remark: Remark? = none
 
+// How far he has walked. This is none until he sets off, and again once the route changes.
+var paces: Size? = none
+
 pub live land = @stage.land
 pub live plan = Preview(@land, @line)
 pub live is_solved = @plan.end().has_filled_orders(@land)
+pub live scene = @paces.map(it => playback.scene_after(@plan, it))
+pub live pose = @scene?.pose else :standing
+pub live is_walking = @pose == :walking
+
+// The figures on the page follow his walk. Until he sets off, they're for the end of the line.
+pub live shown = @scene?.now else @plan.end()
 
 pub fn can_go_to(place: Int) -> Bool {
-  not @is_solved and @land.road(@line.end(), place) is not none
+  not @is_walking and not @is_solved and @land.road(@line.end(), place) is not none
 }
 
 pub fn go_to(place: Int) {
-  if place == @line.end() { return }
+  if @is_walking or place == @line.end() { return }
   if @is_solved {
     @remark = :enough
     return
   }
 
+  send_home()
   @remark = none
   @line.extend(@land, place) catch snag {
     @remark = match snag {
@@ -35,8 +48,32 @@ pub fn go_to(place: Int) {
 }
 
 pub fn shorten_to(size: Size) {
+  send_home()
   @line.shorten_to(size)
   @remark = none
 }
 
 pub fn undo() { shorten_to(max(@line.roads.size - 1, 0)) }
+
+pub fn set_off() {
+  if not @line.roads.is_empty() {
+    @paces = 0
+    @remark = none
+  }
+}
+
+pub fn send_home() { @paces = none }
+
+task walk {
+  run while @is_walking
+
+  var last_frame = await Window.next_frame()
+  loop {
+    frame = await Window.next_frame()
+
+    // A hidden tab gets no frames, so a long gap counts as a short one.
+    stride = (min(frame - last_frame, 100.0) * paces_per_ms).to_int_clamped(1, 100)
+    last_frame = frame
+    @paces = (@paces else return) + stride
+  }
+}

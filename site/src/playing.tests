@@ -8,3 +8,10 @@ pub fn trace_through(tab: BrowserTab, places: [Str]) {
 pub fn speech(tab: BrowserTab) -> Text { tab.texts(css(".speech")).join("") }
 
 pub fn roads_traced(tab: BrowserTab) -> Int { tab.count(css(".walked, .unwalked")) }
+
+pub fn walk(tab: BrowserTab) {
+  tab.set_frame_rate(10)
+  tab.click("Set off")
+  expect tab.is_visible("Stop")
+  expect test_tabs.becomes_true(1m, () => not tab.is_visible("Stop"))
+}

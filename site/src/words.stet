@@ -1,9 +1,10 @@
 // The sentences that describe goods, roads and routes.
 import ./game { Remark }
 import ./rules/pack { Goods }
+import ./rules/playback { Scene }
 import ./rules/preview { Preview }
 import ./rules/route
-import ./rules/trip { Leg }
+import ./rules/trip { Leg, Trip }
 import ./rules/valley { Place, Terrain, Valley }
 
 pub fn goods(amount: Goods) -> Text {
@@ -31,7 +32,7 @@ pub fn business(place: Place) -> Text {
 
 pub fn remark(said: Remark, land: Valley, from: Int) -> Text {
   match said {
-    :no_road(to) => "No road runs straight from {the(land, from)} to {the(land, to)}. Pick a place with a ring round it."
+    :no_road(to) => "No road runs straight from {the(land, from)} to {the(land, to)}. Pick a place with a white ring."
     :too_long => "{route.longest} roads is all I'll walk in a day. Undo a few!"
     :enough => "Every order is filled already, so I needn't go further. Let's set off!"
   }
@@ -40,7 +41,7 @@ pub fn remark(said: Remark, land: Valley, from: Int) -> Text {
 // What the donkey thinks of the route so far.
 pub fn outlook(plan: Preview, land: Valley) -> Text {
   last = plan.legs.last()
-    else return "I'm Milo! Tap a place with a ring round it, or drag a line from me, to plan my way."
+    else return "I'm Milo! Tap a place with a white ring, or drag a line from me, to plan my way."
   if last.is_refused and last.road.terrain is :hill(limit) {
     return "I'd be carrying {last.before.load.weight()} at the hill before {the(land, last.road.to)}, and its sign says {limit}. I'll sit down there!"
   }
@@ -48,6 +49,36 @@ pub fn outlook(plan: Preview, land: Valley) -> Text {
   if last.after.has_filled_orders(land) { return "That fills every order. Let's set off!" }
 
   "{crossing(last)}I'll leave {the(land, last.road.to)} carrying {last.after.load.weight()}. Where next?"
+}
+
+// What he says on the road, and when he stops.
+pub fn commentary(plan: Preview, land: Valley, seen: Scene) -> Text {
+  leg = plan.legs[seen.spot.leg]
+  if seen.pose != :standing { return on_the_road(leg) }
+  if seen.now.has_filled_orders(land) { return "All delivered! Is that a carrot?" }
+
+  "That's the end of the line, but {unfilled_orders(seen.now, land)[0]}. Keep tracing!"
+}
+
+fn on_the_road(leg: Leg) -> Text {
+  weight = leg.before.load.weight()
+  match leg.road.terrain {
+    :hill(limit) if leg.is_refused => "Hee-haw! I'm carrying {weight}, and the sign says {limit}. Not one step up that hill! Find me another way."
+    :hill(limit) => "The sign says {limit}, and I'm carrying {weight}. Up we go!"
+    :ford(_) => "Splash! {crossing(leg)}"
+    :sun => "Ah, sunshine. {crossing(leg)}"
+    :lane => "Clip-clop, clip-clop."
+  }
+}
+
+fn unfilled_orders(now: Trip, land: Valley) -> List<Text> {
+  var orders = List<Text>()
+  for i, place in land.places {
+    missing = place.wants.minus(now.sold[i])
+    if not missing.is_empty() { orders.push("{the(land, i)} still wants {goods(missing)}") }
+  }
+
+  orders
 }
 
 fn crossing(leg: Leg) -> Text {

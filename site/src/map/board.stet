@@ -7,6 +7,7 @@ import ./ribbon { Ribbon, Weights }
 import ./roads { Roads, Signs }
 import ./scenery { Scenery }
 import ./tracing { Invitations, LooseEnd, Tracing }
+import ./walker { SittingMark, Walker }
 
 pub view Board() {
   <Tracing size={map_size}>
@@ -24,8 +25,10 @@ pub view Board() {
       <Invitations/>
       <Places land={game.land}/>
       <Signs land={game.land}/>
-      <Tags land={game.land} now={game.plan.end()}/>
+      <Tags land={game.land} now={game.shown}/>
       <Weights land={game.land} legs={game.plan.legs}/>
+      <SittingMark/>
+      <Walker/>
     </svg>
   </Tracing>
 }

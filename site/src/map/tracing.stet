@@ -70,8 +70,11 @@ pub view LooseEnd() {
   }
 }
 
-// Rings round the places that the line can go to next.
+// A dark ring round the end of the line, and white ones round the places that it can go to next.
 pub view Invitations() {
+  live end = game.land.places[game.line.end()].at
+
+  <ellipse class="line-end" cx={@end.x} cy={@end.y + 4.0} rx="52" ry="34"/>
   for i, place in game.land.places key i {
     if game.can_go_to(i) {
       <ellipse class="invitation" cx={place.at.x} cy={place.at.y + 4.0} rx="55" ry="36"/>

@@ -1,23 +1,50 @@
 // What the donkey has to say, and the buttons that answer him.
 import icons { Icon }
+import ../art/donkey { Donkey }
 import ../game
 import ../words
 
-live speech = match game.remark {
-  some(remark) => words.remark(remark, game.land, game.line.end())
-  none => words.outlook(game.plan, game.land)
+fn speech() -> Text {
+  if game.remark is some(remark) { return words.remark(remark, game.land, game.line.end()) }
+  if game.scene is some(scene) { return words.commentary(game.plan, game.land, scene) }
+  words.outlook(game.plan, game.land)
 }
 
 pub view Controls() {
   live is_blank = game.line.roads.is_empty()
+  live can_erase = not @is_blank and not game.is_walking
 
   <section class="controls" aria-label="Milo">
-    <p class="speech" class.worried={game.plan.refusal() is not none} role="status">{@speech}</p>
+    <Talk/>
+    <button
+      class="go primary"
+      disabled={@is_blank}
+      on.click={if game.is_walking { game.send_home() } else { game.set_off() }}
+    >
+      if game.is_walking {
+        <Icon name={icons.square}/>"Stop"
+      } else {
+        <Icon name={icons.play}/>"Set off"
+      }
+    </button>
     <div class="buttons">
-      <button disabled={@is_blank} on.click={game.undo()}><Icon name={icons.undo_2}/>"Undo"</button>
-      <button disabled={@is_blank} on.click={game.shorten_to(0)}>
+      <button disabled={not @can_erase} on.click={game.undo()}>
+        <Icon name={icons.undo_2}/>"Undo"
+      </button>
+      <button disabled={not @can_erase} on.click={game.shorten_to(0)}>
         <Icon name={icons.eraser}/>"Clear"
       </button>
     </div>
   </section>
+}
+
+view Talk() {
+  live is_worried = game.plan.refusal() is not none and not game.is_walking
+
+  <div class="talk">
+    <svg class="portrait" viewBox="-42 -96 98 104" aria-hidden="true">
+      <Donkey pose={if @is_worried { :sitting } else { game.pose }} load={game.shown.load}/>
+    </svg>
+    <p class="speech" class.worried={@is_worried} role="status">{speech()}</p>
+  </div>
 }

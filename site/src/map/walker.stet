@@ -1,0 +1,44 @@
+// The donkey on the map, and the mark that shows where he'll sit down.
+import ../art/donkey { Donkey }
+import ../game
+import ../rules/playback { Spot }
+import ../rules/valley { home }
+import ./geometry { Track, moved_to }
+
+fn track_of(spot: Spot) -> Track { Track(game.land, game.plan.legs[spot.leg].road) }
+
+fn position(spot: Spot) -> Text { moved_to(track_of(spot).at(playback.fraction(spot.pace))) }
+
+// This sizes him for the map, and turns him to face the way that he's going.
+fn stance(spot: Spot?) -> Text {
+  is_westbound = spot is some(found) and track_of(found).to.x < track_of(found).from.x
+  "scale({if is_westbound { -0.85 } else { 0.85 }} 0.85) translate(-14 26)"
+}
+
+pub view Walker() {
+  live spot = game.scene?.spot
+  live doorstep = "{moved_to(game.land.places[home].at)} translate(42 2)"
+
+  <g class="milo" transform={@spot.map(position) else @doorstep}>
+    <g transform={stance(@spot)}>
+      <Donkey pose={game.pose} load={game.scene?.now.load else game.plan.start.load}/>
+    </g>
+  </g>
+}
+
+pub view SittingMark() {
+  spot = playback.sitting_spot(game.plan) else return
+  leg = game.plan.legs[spot.leg]
+  :hill(limit) = leg.road.terrain else return
+
+  <g class="sitting-mark" transform={position(spot)}>
+    <circle r="36"/>
+    if game.pose != :sitting {
+      <g opacity="0.75" transform="scale(0.8) {stance(spot)}">
+        <Donkey pose={:sitting} load={leg.before.load}/>
+      </g>
+    }
+    <rect x="-33" y="25" width="66" height="25" rx="12.5"/>
+    <text y="43.5">"{leg.before.load.weight()} > {limit}"</text>
+  </g>
+}

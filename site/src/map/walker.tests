@@ -1,0 +1,60 @@
+import test_tabs { BrowserTab, css, open_tab, wait }
+import ../playing { roads_traced, speech, trace_through, walk }
+
+with test_tabs
+
+fn milo(tab: BrowserTab) -> Text? { tab.attribute(css(".milo"), "transform") }
+
+test "he sits on the very spot that was marked before he set off" {
+  tab = open_tab("/")
+  trace_through(tab, ["Salt pans", "Well"])
+  expect tab.count(css(".sitting-mark")) == 0
+  trace_through(tab, ["Baker", "Olive tree"])
+  expect tab.texts(css(".sitting-mark")) == ["8 > 6"]
+  expect tab.count(css(".unwalked")) == 2
+  expect tab.texts(css(".buyer text")) == ["wants", "5"]
+
+  // This is 27% of the way from the well to the baker, where the road bends 7 to the right.
+  mark = tab.attribute(css(".sitting-mark"), "transform")
+  expect mark == "translate(681.8 174.4)"
+
+  walk(tab)
+  expect milo(tab) == mark and tab.count(css(".milo .donkey-sitting")) == 1
+  expect speech(tab).starts_with("Hee-haw! I'm carrying 8, and the sign says 6.")
+}
+
+test "he climbs a hill whose limit equals his load, and the buyer gets it only when he arrives" {
+  tab = open_tab("/")
+  trace_through(tab, ["Salt pans", "Olive tree", "Baker"])
+  expect tab.count(css(".sitting-mark")) == 0
+  tab.click("Set off")
+  wait(4s)
+  expect tab.texts(css(".buyer text")) == ["wants", "5"]
+  wait(2s)
+  expect tab.texts(css(".buyer.filled text")) == ["gets", "5/5"]
+}
+
+test "the route can't be changed under his feet, and Stop sends him home with it intact" {
+  tab = open_tab("/")
+  expect tab.is_disabled("Set off")
+  at_home = milo(tab)
+  trace_through(tab, ["Salt pans", "Well"])
+  tab.click("Set off")
+  wait(1s)
+  trace_through(tab, ["Baker"])
+  expect milo(tab) != at_home and tab.is_disabled("Undo")
+  tab.click("Stop")
+  wait(1s)
+  expect milo(tab) == at_home and roads_traced(tab) == 2
+}
+
+test "after a walk he can go again, and changing the route sends him home" {
+  tab = open_tab("/")
+  at_home = milo(tab)
+  trace_through(tab, ["Salt pans", "Well", "Baker"])
+  walk(tab)
+  walk(tab)
+  expect tab.count(css(".milo .donkey-sitting")) == 1
+  tab.click(each("Undo", "Clear"))
+  expect milo(tab) == at_home and tab.count(css(".sitting-mark")) == 0
+}
