@@ -3,6 +3,7 @@
 @palette { color: #b8432c; gray: warm }
 
 :root {
+  color-scheme: light;
   --ink: #46321f;
   --faint-ink: #75604a;
   --paper: #fbf3df;
@@ -20,7 +21,10 @@
   --font-heading: "Iowan Old Style", "Palatino Linotype", Palatino, Georgia, serif;
 }
 
-body { background: var(--paper); color: var(--ink) }
+html, body { background: var(--paper); color: var(--ink) }
+h2, h3 { font-family: var(--font-heading) }
+button:not(.primary, .plain, .ghost, [role=tab]) { background: #f1e3c0; color: var(--ink) }
+button:not(.primary, .plain, .ghost, [role=tab], :disabled):hover { background: #e9d6a8 }
 
 /* These are defaults for all the drawings, which any class overrides. */
 :where(svg text) { fill: var(--ink); font-weight: 700; text-anchor: middle }

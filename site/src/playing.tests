@@ -7,7 +7,7 @@ pub fn trace_through(tab: BrowserTab, places: [Str]) {
 
 pub fn speech(tab: BrowserTab) -> Text { tab.texts(css(".speech")).join("") }
 
-pub fn roads_traced(tab: BrowserTab) -> Int { tab.count(css(".walked, .unwalked")) }
+pub fn roads_traced(tab: BrowserTab) -> Int { tab.count(css(".traced")) }
 
 pub fn walk(tab: BrowserTab) {
   tab.set_frame_rate(10)

@@ -1,4 +1,5 @@
 // The traced line. It's solid as far as he'll walk, and dotted beyond that.
+import ../art/bands
 import ../rules/preview { Preview }
 import ../rules/route { Route }
 import ../rules/valley { Valley }
@@ -7,12 +8,15 @@ import ./geometry { Track, moved_to, path_through }
 pub view Line(land: Valley, traced: Route, plan: Preview) {
   for i, road in traced.roads key i {
     track = Track(land, road)
-    if plan.legs.get(i) is some(leg) and not leg.is_refused {
-      <path class="walked" d={path_through(track.points())}/>
-      <Arrow track={track}/>
-    } else {
-      <path class="unwalked" d={path_through(track.points())}/>
-    }
+    reach = plan.legs.get(i).map(bands.reach) else 0.0
+    <g class="traced">
+      if reach > 0.0 { <path d={path_through(track.points(0.0, reach))}/> }
+      if reach < 1.0 {
+        <path class="unwalked" d={path_through(track.points(reach, 1.0))}/>
+      } else {
+        <Arrow track={track}/>
+      }
+    </g>
   }
 }
 

@@ -16,4 +16,4 @@ button {
 
 .loose-end { stroke: var(--ink); stroke-width: 4; stroke-dasharray: 1 9; stroke-linecap: round }
 .line-end { fill: var(--ink) }
-.invitation { fill: #ffffff70; stroke: #fff; stroke-width: 4; stroke-dasharray: 9 9; stroke-linecap: round }
+.invitation { fill: #fff; stroke: #ffffff80; stroke-width: 13 }
