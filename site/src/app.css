@@ -10,13 +10,16 @@
 header { display: flex; flex-wrap: wrap; align-items: center; gap: 8px 20px; padding: 10px 0 }
 h1 { font-size: 1.8rem }
 
-main {
+.valley {
+  margin: 0;
+  padding: 0;
   display: grid;
   grid-template: "board story" auto "board controls" auto "board goals" 1fr "diary diary" auto / minmax(0, 1fr) 340px;
   gap: 12px 20px;
 }
 
 .board { grid-area: board }
+.goals { grid-area: goals; display: grid; align-content: space-between; gap: 12px }
 .story { grid-area: story }
 .story h2 { font-size: 1.45rem }
 .story p { color: var(--faint-ink); font-size: 0.95rem; line-height: 1.35 }
@@ -24,5 +27,5 @@ main {
 @media (max-width: 940px) {
   .page { padding: 0 10px 16px }
   h1 { font-size: 1.5rem }
-  main { grid-template: "story" "board" "controls" "goals" "diary" / minmax(0, 1fr) }
+  .valley { grid-template: "story" "board" "controls" "goals" "diary" / minmax(0, 1fr) }
 }

@@ -1,18 +1,28 @@
 // Salt and Sponges: plan a donkey's delivery round, and watch him walk it.
+import widgets/tabs
 import ./game
 import ./map/board { Board }
 import ./panels/controls { Controls }
+import ./panels/goals { Celebration, Goals }
+import ./panels/picker { Picker }
 
 view Page() {
   <div class="page light">
-    <header><h1>"Salt and Sponges"</h1></header>
+    <header>
+      <h1>"Salt and Sponges"</h1>
+      <Picker/>
+    </header>
     <main>
-      <hgroup class="story">
-        <h2>{game.stage.title}</h2>
-        <p>{game.stage.story}</p>
-      </hgroup>
-      <div class="board"><Board/></div>
-      <Controls/>
+      <tabs.Panel id="valleys" class="valley">
+        <hgroup class="story">
+          <h2>{game.stage.title}</h2>
+          <p>{game.stage.story}</p>
+        </hgroup>
+        <div class="board"><Board/></div>
+        <Controls/>
+        <div class="goals"><Goals won={game.won}/></div>
+      </tabs.Panel>
     </main>
+    if game.has_delivered { <Celebration/> }
   </div>
 }

@@ -1,4 +1,5 @@
 // The state of play: which valley is open, the route that has been traced in it, and his walk.
+import ./progress
 import ./rules/levels
 import ./rules/playback
 import ./rules/preview { Preview }
@@ -9,22 +10,37 @@ const paces_per_ms = 0.7
 // Something for the donkey to mention, until the route next changes.
 pub type Remark = no_road(to: Int) | too_long | enough
 
-pub var stage = levels.all[0]
+pub var number = progress.first_unfinished()
 pub var line = Route()
 pub var remark: Remark? = none
+
+// The routes in the other valleys, so that a look at another one loses nothing.
+var lines_left = Map<Int, Route>()
 
 // How far he has walked. This is none until he sets off, and again once the route changes.
 var paces: Size? = none
 
+pub live stage = levels.all[@number]
+pub live won = @stage.carrots().filter(it => progress.has_won(@number, it))
 pub live land = @stage.land
 pub live plan = Preview(@land, @line)
 pub live is_solved = @plan.end().has_filled_orders(@land)
 pub live scene = @paces.map(it => playback.scene_after(@plan, it))
 pub live pose = @scene?.pose else :standing
 pub live is_walking = @pose == :walking
+pub live has_delivered = @is_solved and @scene?.pose == :standing
 
 // The figures on the page follow his walk. Until he sets off, they're for the end of the line.
 pub live shown = @scene?.now else @plan.end()
+
+pub fn open(next: Int) {
+  if next == @number { return }
+  send_home()
+  @remark = none
+  @lines_left[@number] = @line
+  @line = @lines_left.get(next) else Route()
+  @number = next
+}
 
 pub fn can_go_to(place: Int) -> Bool {
   not @is_walking and not @is_solved and @land.road(@line.end(), place) is not none
@@ -75,5 +91,6 @@ task walk {
     stride = (min(frame - last_frame, 100.0) * paces_per_ms).to_int_clamped(1, 100)
     last_frame = frame
     @paces = (@paces else return) + stride
+    if @has_delivered { progress.award(@number, @stage.carrots_for(@plan)) }
   }
 }

@@ -15,3 +15,8 @@ pub fn walk(tab: BrowserTab) {
   expect tab.is_visible("Stop")
   expect test_tabs.becomes_true(1m, () => not tab.is_visible("Stop"))
 }
+
+// Valleys are numbered from 1 here, as they are on the page.
+pub fn pick_valley(tab: BrowserTab, number: Int) {
+  tab.click(css("[role=tab]:nth-child({number})"))
+}

@@ -55,9 +55,9 @@ pub fn outlook(plan: Preview, land: Valley) -> Text {
 pub fn commentary(plan: Preview, land: Valley, seen: Scene) -> Text {
   leg = plan.legs[seen.spot.leg]
   if seen.pose != :standing { return on_the_road(leg) }
-  if seen.now.has_filled_orders(land) { return "All delivered! Is that a carrot?" }
-
-  "That's the end of the line, but {unfilled_orders(seen.now, land)[0]}. Keep tracing!"
+  buyer = seen.now.waiting_buyers(land).first() else return "All delivered! Is that a carrot?"
+  missing = land.places[buyer].wants.minus(seen.now.sold[buyer])
+  "That's the end of the line, but {the(land, buyer)} still wants {goods(missing)}."
 }
 
 fn on_the_road(leg: Leg) -> Text {
@@ -69,16 +69,6 @@ fn on_the_road(leg: Leg) -> Text {
     :sun => "Ah, sunshine. {crossing(leg)}"
     :lane => "Clip-clop, clip-clop."
   }
-}
-
-fn unfilled_orders(now: Trip, land: Valley) -> List<Text> {
-  var orders = List<Text>()
-  for i, place in land.places {
-    missing = place.wants.minus(now.sold[i])
-    if not missing.is_empty() { orders.push("{the(land, i)} still wants {goods(missing)}") }
-  }
-
-  orders
 }
 
 fn crossing(leg: Leg) -> Text {

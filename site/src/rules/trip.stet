@@ -39,6 +39,15 @@ pub fn Trip.has_filled_orders(self, land: Valley) -> Bool {
   @sold == land.places.map(place => place.wants)
 }
 
+pub fn Trip.waiting_buyers(self, land: Valley) -> List<Int> {
+  var waiting = List<Int>()
+  for i, place in land.places {
+    if @sold[i] != place.wants { waiting.push(i) }
+  }
+
+  waiting
+}
+
 // One road of a trip: how things stood before it, once he'd crossed it, and after he'd traded at
 // the far end.
 pub data Leg { road: Road, is_refused: Bool, before: Trip, crossed: Trip, after: Trip }

@@ -1,0 +1,62 @@
+// The carrots on offer, and the celebration when some are won.
+import widgets/dialog
+import ../art/carrots { CarrotPicture }
+import ../art/donkey { Donkey }
+import ../game
+import ../rules/level { Carrot }
+import ../rules/levels
+
+fn goal(carrot: Carrot) -> Text {
+  match carrot {
+    :delivered => "Fill every order"
+    :quick => "Do it in just {game.stage.fewest_roads} roads"
+    :thrifty => "Do it with just {game.stage.least_dissolved} salt dissolved"
+  }
+}
+
+// How the traced route measures up to a goal.
+fn measure(carrot: Carrot) -> Text {
+  match carrot {
+    :delivered => {
+      orders = game.plan.start.waiting_buyers(game.land).size
+      "{orders - game.plan.end().waiting_buyers(game.land).size} of {orders}"
+    }
+    :quick => game.line.roads.size.with_noun("road", "roads")
+    :thrifty => "{game.plan.end().dissolved} salt"
+  }
+}
+
+pub view Goals(won: [Carrot]) {
+  <ul class="goal-list" aria-label="Carrots">
+    for carrot in game.stage.carrots() {
+      <li>
+        <CarrotPicture is_won={won.has(carrot)}/>
+        <span class="goal">{goal(carrot)}</span>
+        if won.has(carrot) { <span class="sr-only">"(won)"</span> }
+        <small>{measure(carrot)}</small>
+      </li>
+    }
+  </ul>
+}
+
+pub view Celebration() {
+  live has_more_to_win = game.won.size < game.stage.carrots().size
+
+  <dialog.Dialog class="celebration" aria-label="All delivered" on.close={game.send_home()}>
+    <svg viewBox="-45 -92 105 100" aria-hidden="true">
+      <Donkey pose={:standing} load={game.shown.load}/>
+    </svg>
+    <h2>"All delivered!"</h2>
+    <p class="moral">"Moral: {game.stage.moral}"</p>
+    <Goals won={game.stage.carrots_for(game.plan)}/>
+    if @has_more_to_win { <p>"A different route would win another carrot."</p> }
+    <footer>
+      <button on.click={game.shorten_to(0)}>"Try another route"</button>
+      if game.number + 1 < levels.all.size {
+        <button class="primary" autofocus on.click={game.open(game.number + 1)}>
+          "Next valley"
+        </button>
+      }
+    </footer>
+  </dialog.Dialog>
+}

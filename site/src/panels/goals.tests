@@ -1,0 +1,66 @@
+import test_tabs { css, open_tab, wait }
+import ../playing { pick_valley, roads_traced, speech, trace_through, walk }
+
+with test_tabs
+
+test "carrots are won by walking, and are still there after a reload" {
+  tab = open_tab("/")
+  trace_through(tab, ["Salt pans", "Olive tree", "Baker"])
+  expect tab.count(css(".picker .won")) == 0
+  walk(tab)
+  expect tab.is_visible("Moral: A ducking can lighten a load.")
+  expect tab.count(css("dialog .won")) == 3
+  tab.click("Next valley")
+  expect tab.is_visible("The same trick twice") and roads_traced(tab) == 0
+  expect tab.texts(css(".goal")) == ["Fill every order", "Do it in just 4 roads"]
+  tab.reload()
+  expect tab.is_visible("The same trick twice") and tab.count(css(".picker .won")) == 3
+}
+
+test "carrots from different routes add up" {
+  tab = open_tab("/")
+  pick_valley(tab, 5)
+  trace_through(tab, ["Salt mine", "Windmill", "Temple", "Baker"])
+  expect tab.texts(css(".goal-list small")) == ["1 of 2", "4 roads", "3 salt"]
+  trace_through(tab, ["Olive tree", "Salt pans", "Fishmonger"])
+  walk(tab)
+  expect tab.texts(css("dialog small")) == ["2 of 2", "7 roads", "5 salt"]
+  expect tab.is_visible("A different route would win another carrot.")
+  tab.click("Try another route")
+
+  trace_through(tab, [
+    "Salt pans", "Fishmonger", "Salt mine", "Stable", "Salt pans", "Olive tree", "Baker",
+  ])
+  walk(tab)
+  expect not tab.is_visible("A different route would win another carrot.")
+  tab.press("escape")
+  expect tab.count(css(".goals .won")) == 3 and tab.count(css("dialog")) == 0
+}
+
+test "a walk that leaves an order short wins nothing" {
+  tab = open_tab("/")
+  trace_through(tab, ["Salt pans", "Olive tree", "Salt pans", "Well", "Baker"])
+  walk(tab)
+  expect speech(tab) == "That's the end of the line, but the baker still wants 3 salt."
+  expect tab.count(css(".won")) == 0
+}
+
+test "leaving a valley in the middle of a walk keeps its route, and wins nothing" {
+  tab = open_tab("/")
+  trace_through(tab, ["Salt pans", "Olive tree", "Baker"])
+  tab.click("Set off")
+  wait(3s)
+  pick_valley(tab, 9)
+  wait(5s)
+  expect roads_traced(tab) == 0 and tab.count(css(".won")) == 0
+  trace_through(tab, ["Fishmonger", "Bathhouse", "Olive tree"])
+  pick_valley(tab, 1)
+  expect speech(tab) == "That fills every order. Let's set off!"
+}
+
+test "a damaged save starts afresh" {
+  tab = open_tab("/")
+  tab.store(:local, "progress", "hee-haw")
+  tab.reload()
+  expect tab.is_visible("The lucky slip")
+}

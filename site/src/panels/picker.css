@@ -1,0 +1,30 @@
+.picker { display: flex; gap: 4px; margin: 0 auto; padding: 0; border: 0; box-shadow: none; overflow: visible }
+
+.picker :global([role=tab]) {
+  display: grid;
+  place-content: center;
+  justify-items: center;
+  gap: 1px;
+  min-width: 52px;
+  height: 46px;
+  margin: 0;
+  padding: 0;
+  border: 2px solid transparent;
+  border-radius: 12px;
+  box-shadow: none;
+  color: var(--ink);
+  line-height: 1.1;
+}
+
+.picker :global([role=tab]:hover) { background: #f1e3c0 }
+.picker :global([role=tab][aria-selected=true]) { border-color: var(--ink); background: var(--sheet) }
+
+.bunch { display: flex; font-size: 9.5px }
+
+@media (max-width: 940px) {
+  .picker { order: 1; display: grid; grid-template-columns: repeat(10, 1fr); width: 100% }
+}
+
+@media (max-width: 600px) {
+  .picker { grid-template-columns: repeat(5, 1fr); gap: 0 4px }
+}
