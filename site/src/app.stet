@@ -5,6 +5,13 @@ import ./map/board { Board }
 import ./panels/controls { Controls }
 import ./panels/goals { Celebration, Goals }
 import ./panels/picker { Picker }
+import ./panels/tally { SaltTally }
+
+fn tally_title() -> Text {
+  if game.scene is not none { return "The salt so far" }
+  if game.plan.refusal() is not none { return "The salt when he sits down" }
+  "The salt at the end of the line"
+}
 
 view Page() {
   <div class="page light">
@@ -20,7 +27,12 @@ view Page() {
         </hgroup>
         <div class="board"><Board/></div>
         <Controls/>
-        <div class="goals"><Goals won={game.won}/></div>
+        <div class="goals">
+          <Goals won={game.won}/>
+          if game.stage.has_salt() {
+            <SaltTally salt={game.shown.tally()} title={tally_title()}/>
+          }
+        </div>
       </tabs.Panel>
     </main>
     if game.has_delivered { <Celebration/> }

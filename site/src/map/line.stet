@@ -8,7 +8,7 @@ import ./geometry { Track, moved_to, path_through }
 pub view Line(land: Valley, traced: Route, plan: Preview) {
   for i, road in traced.roads key i {
     track = Track(land, road)
-    reach = plan.legs.get(i).map(bands.reach) else 0.0
+    reach = if i < plan.legs.size { bands.reach(plan.legs[i]) } else { 0.0 }
     <g class="traced">
       if reach > 0.0 { <path d={path_through(track.points(0.0, reach))}/> }
       if reach < 1.0 {
