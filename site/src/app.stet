@@ -3,6 +3,7 @@ import widgets/tabs
 import ./game
 import ./map/board { Board }
 import ./panels/controls { Controls }
+import ./panels/diary { Diary }
 import ./panels/goals { Celebration, Goals }
 import ./panels/picker { Picker }
 import ./panels/tally { SaltTally }
@@ -33,6 +34,7 @@ view Page() {
             <SaltTally salt={game.shown.tally()} title={tally_title()}/>
           }
         </div>
+        <Diary/>
       </tabs.Panel>
     </main>
     if game.has_delivered { <Celebration/> }

@@ -1,5 +1,6 @@
 // The small pictures that stand for salt, sponges and the kinds of road. Each is drawn round the
 // origin of the SVG that it's put in.
+import ../rules/valley { Terrain }
 
 pub table Wetness | color: Literal | swelling: F64 {
   dry             | "#f6c945"      | 1.0
@@ -24,18 +25,27 @@ pub view Sponge(wetness: Wetness = :dry) {
   </g>
 }
 
-pub view Sun() {
+pub view Sign(terrain: Terrain) {
+  match terrain {
+    :lane => {}
+    :sun => <Sun/>
+    :ford(depth) => <FordSign depth={depth}/>
+    :hill(limit) => <HillSign limit={limit}/>
+  }
+}
+
+view Sun() {
   <circle fill="none" stroke="#ee9a25" stroke-width="8" stroke-dasharray="4 7" r="21"/>
   <circle fill="#ffd23e" stroke="#ee9a25" stroke-width="2" r="15"/>
   <path class="inked" fill="none" d="M -5 -4 v 2 M 5 -4 v 2 M -6 4 q 6 6 12 0"/>
 }
 
-pub view HillSign(limit: Int) {
+view HillSign(limit: Int) {
   <circle fill="#fffdf6" stroke="#c8402f" stroke-width="4.5" r="17"/>
   <text class="limit" y="7.5">"{limit}"</text>
 }
 
-pub view FordSign(depth: Int) {
+view FordSign(depth: Int) {
   <rect
     fill="#1f6796"
     stroke="#fffdf6"

@@ -1,5 +1,5 @@
 // The roads, and the signs that say what each one does to the load.
-import ../art/symbols { FordSign, HillSign, Sun }
+import ../art/symbols { Sign }
 import ../rules/valley { Valley }
 import ./geometry { Track, moved_to, path_through }
 
@@ -44,12 +44,7 @@ view Hill() {
 pub view Signs(land: Valley) {
   for i, road in land.roads key i {
     <g class="sign" aria-hidden="true" transform={moved_to(Track(land, road).middle())}>
-      match road.terrain {
-        :lane => {}
-        :sun => <Sun/>
-        :ford(depth) => <FordSign depth={depth}/>
-        :hill(limit) => <HillSign limit={limit}/>
-      }
+      <Sign terrain={road.terrain}/>
     </g>
   }
 }
