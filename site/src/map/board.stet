@@ -1,6 +1,6 @@
 // The map, with everything on it, from the ground up.
 import ../game
-import ./geometry { map_size }
+import ./layout
 import ./line { Line }
 import ./places { Places, Tags }
 import ./ribbon { Ribbon, Weights }
@@ -10,23 +10,23 @@ import ./tracing { Invitations, LooseEnd, Tracing }
 import ./walker { SittingMark, Walker }
 
 pub view Board() {
-  <Tracing size={map_size}>
+  <Tracing>
     <svg
       class="map"
-      viewBox="0 0 {map_size.x} {map_size.y}"
+      viewBox="0 0 {layout.size.x} {layout.size.y}"
       role="img"
       aria-label="Map of the valley"
     >
-      <Scenery land={game.land} size={map_size}/>
-      <Roads land={game.land}/>
-      <Ribbon land={game.land} legs={game.plan.legs}/>
-      <Line land={game.land} traced={game.line} plan={game.plan}/>
+      <Scenery land={layout.land} size={layout.size}/>
+      <Roads land={layout.land}/>
+      <Ribbon land={layout.land} legs={game.plan.legs}/>
+      <Line land={layout.land} traced={game.line} plan={game.plan}/>
       <LooseEnd/>
       <Invitations/>
-      <Places land={game.land}/>
-      <Signs land={game.land}/>
-      <Tags land={game.land} now={game.shown}/>
-      <Weights land={game.land} legs={game.plan.legs}/>
+      <Places land={layout.land}/>
+      <Signs land={layout.land}/>
+      <Tags land={layout.land} now={game.shown}/>
+      <Weights land={layout.land} legs={game.plan.legs}/>
       <SittingMark/>
       <Walker/>
     </svg>

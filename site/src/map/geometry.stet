@@ -3,8 +3,6 @@ import math { tau }
 import ../rules/point { Point }
 import ../rules/valley { Road, Valley }
 
-pub const map_size = Point(1000, 620)
-
 // The line that a road follows. A point on it is given as a fraction of the way along.
 pub data Track { from: Point, to: Point }
 

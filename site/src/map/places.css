@@ -4,7 +4,7 @@
 .seller { --tag: #fbe6b4; --rim: #8c6428 }
 .buyer { --tag: var(--sheet); --rim: #7d4a86 }
 .filled { --tag: #dcf3cf; --rim: var(--green) }
-.emptied { opacity: 0.55 }
+.emptied { --tag: #e4e6c0; --rim: #77744e; scale: 0.75; translate: 0 6px }
 rect { fill: var(--tag); stroke: var(--rim); stroke-width: 2 }
 .pointer { fill: var(--rim) }
 .verb { font-size: 14px; text-anchor: start; fill: var(--rim) }

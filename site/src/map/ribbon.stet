@@ -12,8 +12,11 @@ fn latest(legs: [Leg]) -> List<Leg> { Map.of(legs, it => (it.road, it)).values()
 pub view Ribbon(land: Valley, legs: [Leg]) {
   for leg in latest(legs) key leg.road {
     track = Track(land, leg.road)
-    for layer in bands.along(leg) {
-      points = bands.outline(leg, layer).map(it => track.at(it.x, aside: offset(it.y)))
+
+    // On the map, a building stands where the trading would show.
+    untraded = Leg { ..leg, after: leg.crossed }
+    for layer in bands.along(untraded) {
+      points = bands.outline(untraded, layer).map(it => track.at(it.x, aside: offset(it.y)))
       <path class="band band-{layer.name}" d="{path_through(points)} Z"/>
     }
   }

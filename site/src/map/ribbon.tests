@@ -7,7 +7,7 @@ test "the ribbon gives the weight on each side of a ford, for the latest crossin
   tab = open_tab("/")
   trace_through(tab, ["Salt pans", "Olive tree"])
   expect tab.texts(css(".map .weight")) == ["8", "5"]
-  expect tab.count(css(".map .band-salt")) == 2 and tab.count(css(".map .band")) == 2
+  expect tab.count(css(".map .band-salt")) == 1 and tab.count(css(".map .band")) == 1
   trace_through(tab, ["Salt pans", "Olive tree"])
   expect tab.texts(css(".map .weight")) == ["2", "0", "5", "2"]
 }

@@ -4,6 +4,7 @@ import ../game
 import ../rules/point { Point }
 import ../words
 import ./geometry { path_through }
+import ./layout
 
 // A dragged line catches on a place from this far away.
 const reach = 58.0
@@ -19,11 +20,11 @@ fn press(place: Int, event: PointerEvent) {
   game.go_to(place)
 }
 
-fn follow(event: PointerEvent, size: Point) {
+fn follow(event: PointerEvent) {
   if @drag?.pointer != event.id { return }
-  tip = Point(event.x, event.y) * (size.x / event.width)
+  tip = Point(event.x, event.y) * (layout.size.x / event.width)
   @drag = Drag { pointer: event.id, tip }
-  place = game.land.places.find_where(it => it.at.distance_to(tip) < reach) else return
+  place = layout.land.places.find_where(it => it.at.distance_to(tip) < reach) else return
   if game.can_go_to(place) { game.go_to(place) }
 }
 
@@ -33,27 +34,27 @@ fn let_go(event: PointerEvent) {
 
 // A screen reader gets from this what other people get from the tags and the signs.
 fn describe(place: Int) -> Text {
-  business = words.business(game.land.places[place])
-  road = game.land.road(game.line.end(), place) else return business
+  business = words.business(layout.land.places[place])
+  road = layout.land.road(game.line.end(), place) else return business
   "{business} One road away, {words.terrain(road.terrain)}."
 }
 
-pub view Tracing(size: Point, children: view()) {
+pub view Tracing(children: view()) {
   <div
     class="tracing"
-    on.pointermove={follow(event, size)}
+    on.pointermove={follow(event)}
     on.pointerup={let_go(event)}
     on.pointercancel={let_go(event)}
   >
     children()
-    for i, place in game.land.places key i {
+    for i, place in layout.land.places key i {
       <button
         class="plain"
         aria-label={place.site.title}
         aria-description={describe(i)}
-        style.left="{place.at.x / size.x * 100.0}%"
-        style.top="{place.at.y / size.y * 100.0}%"
-        style.width="{2.0 * reach / size.x * 100.0}%"
+        style.left="{place.at.x / layout.size.x * 100.0}%"
+        style.top="{place.at.y / layout.size.y * 100.0}%"
+        style.width="{2.0 * reach / layout.size.x * 100.0}%"
         on.pointerdown={press(i, event)}
         on.pointermove={}
         // A pointer has already acted when it went down, so this is for the keyboard.
@@ -66,16 +67,16 @@ pub view Tracing(size: Point, children: view()) {
 // The loose end of the line, between the last place and the pointer.
 pub view LooseEnd() {
   if @drag?.tip is some(tip) and not game.is_solved {
-    <path class="loose-end" d={path_through([game.land.places[game.line.end()].at, tip])}/>
+    <path class="loose-end" d={path_through([layout.land.places[game.line.end()].at, tip])}/>
   }
 }
 
 // A dark ring round the end of the line, and white ones round the places that it can go to next.
 pub view Invitations() {
-  live end = game.land.places[game.line.end()].at
+  live end = layout.land.places[game.line.end()].at
 
   <ellipse class="line-end" cx={@end.x} cy={@end.y + 4.0} rx="52" ry="34"/>
-  for i, place in game.land.places key i {
+  for i, place in layout.land.places key i {
     if game.can_go_to(i) {
       <ellipse class="invitation" cx={place.at.x} cy={place.at.y + 4.0} rx="55" ry="36"/>
     }

@@ -2,10 +2,12 @@
 import ../art/donkey { Donkey }
 import ../game
 import ../rules/playback { Spot }
+import ../rules/point { Point }
 import ../rules/valley { home }
 import ./geometry { Track, moved_to }
+import ./layout
 
-fn track_of(spot: Spot) -> Track { Track(game.land, game.plan.legs[spot.leg].road) }
+fn track_of(spot: Spot) -> Track { Track(layout.land, game.plan.legs[spot.leg].road) }
 
 fn position(spot: Spot) -> Text { moved_to(track_of(spot).at(playback.fraction(spot.pace))) }
 
@@ -17,13 +19,20 @@ fn stance(spot: Spot?) -> Text {
 
 pub view Walker() {
   live spot = game.scene?.spot
-  live doorstep = "{moved_to(game.land.places[home].at)} translate(42 2)"
+  live doorstep = "{moved_to(layout.land.places[home].at)} translate(42 2)"
 
   <g class="milo" transform={@spot.map(position) else @doorstep}>
     <g transform={stance(@spot)}>
       <Donkey pose={game.pose} load={game.scene?.now.load else game.plan.start.load}/>
     </g>
   </g>
+}
+
+// The mark's label goes under it, unless that would cover the hill's sign or a building.
+fn label_offset(track: Track) -> Point {
+  along = track.to - track.from
+  if along.y.abs() < along.x.abs() { return Point(-8.0 * along.x.sign(), 38) }
+  Point(if along.x < 0.0 { 56.0 } else { -56.0 }, 8.0 * along.y.sign())
 }
 
 pub view SittingMark() {
@@ -38,7 +47,9 @@ pub view SittingMark() {
         <Donkey pose={:sitting} load={leg.before.load}/>
       </g>
     }
-    <rect x="-33" y="25" width="66" height="25" rx="12.5"/>
-    <text y="43.5">"{leg.before.load.weight()} > {limit}"</text>
+    <g transform={moved_to(label_offset(track_of(spot)))}>
+      <rect x="-33" y="-12.5" width="66" height="25" rx="12.5"/>
+      <text y="6">"{leg.before.load.weight()} > {limit}"</text>
+    </g>
   </g>
 }

@@ -9,7 +9,7 @@
   position: relative;
   display: grid;
   align-items: center;
-  min-height: 8.2em;
+  min-height: 7.6em;
   padding: 8px 12px;
   border: 2px solid var(--rim);
   border-radius: 16px;
@@ -36,3 +36,18 @@
 .go { min-height: 48px; font-size: 1.15rem; font-weight: 700 }
 .buttons { display: flex; gap: 8px }
 .buttons button { flex: 1; min-height: 44px }
+
+/* Under the map, the controls shrink to a bar. It stays in reach while a tall map scrolls. */
+@media (max-width: 940px) {
+  .controls { grid-template-columns: 2fr 3fr; gap: 6px; padding: 6px 0; background: var(--paper) }
+  .talk { grid-column: 1 / -1; grid-template-columns: 58px 1fr }
+  .speech { min-height: 4.8em; padding: 3px 10px; font-size: 0.85rem; line-height: 1.3 }
+  .speech::before { bottom: 26px }
+  .go { min-height: 44px; padding: 0 8px; font-size: 1rem }
+  .buttons { gap: 6px }
+  .buttons button { flex-direction: column; gap: 0; padding: 0 4px; font-size: 0.75rem }
+}
+
+@media (max-width: 600px) and (orientation: portrait) {
+  .controls { position: sticky; bottom: 0; margin: 0 -10px; padding: 6px 10px }
+}

@@ -25,7 +25,7 @@ h3 { margin-right: auto; font-size: 1rem }
 
 .blank { margin-top: 44px; color: var(--faint-ink); text-align: center }
 
-ol { display: grid; grid-template-columns: repeat(auto-fill, minmax(82px, 1fr)); margin: 4px 0 0; padding: 0 }
+ol { display: grid; grid-template-columns: repeat(auto-fill, minmax(min(96px, 25%), 1fr)); margin: 4px 0 0; padding: 0 }
 li { display: grid; align-content: start; margin: 0; padding-bottom: 4px; border-radius: 8px; line-height: 1.15; text-align: end }
 b { font-size: 0.82rem }
 small { padding-left: 4px; color: var(--faint-ink); font-size: 0.78rem }

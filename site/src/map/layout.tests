@@ -1,0 +1,25 @@
+import test_tabs { css, open_tab, role }
+import ../playing { pick_valley, roads_traced, trace_through }
+
+with test_tabs
+
+test "turning a phone upright keeps the route, and it can be dragged on across the tall map" {
+  tab = open_tab("/")
+  trace_through(tab, ["Salt pans"])
+  tab.resize(390, 900)
+  expect tab.attribute(css(".map"), "viewBox") == "0 0 620 1000"
+  tab.finger_down(role(:button, "Salt pans"), 30.0, 30.0)
+  tab.finger_move(css(".map"), 480.0, 630.0)
+  tab.finger_up()
+  expect roads_traced(tab) == 2 and tab.texts(css(".map .weight")) == ["8", "5"]
+}
+
+test "the page fits phones and tablets" {
+  tab = open_tab("/")
+  pick_valley(tab, 9)
+  trace_through(tab, ["Baker", "Salt mine", "Diver", "Inn", "Salt pans"])
+  for width in [320, 390, 768, 1024] {
+    tab.resize(width, 800)
+    expect not tab.overflows_horizontally(css("html"))
+  }
+}
