@@ -1,5 +1,7 @@
 // The state of play: which valley is open, the route that has been traced in it, and his walk.
 import ./progress
+import ./rules/hint { Hint }
+import ./rules/level { Carrot }
 import ./rules/levels
 import ./rules/playback
 import ./rules/preview { Preview }
@@ -8,7 +10,7 @@ import ./rules/route { Route }
 const paces_per_ms = 0.7
 
 // Something for the donkey to mention, until the route next changes.
-pub type Remark = no_road(to: Int) | too_long | enough
+pub type Remark = no_road(to: Int) | too_long | enough | advice(toward: Carrot, step: Hint)
 
 pub var number = progress.first_unfinished()
 pub var line = Route()
@@ -70,6 +72,12 @@ pub fn shorten_to(size: Size) {
 }
 
 pub fn undo() { shorten_to(max(@line.roads.size - 1, 0)) }
+
+pub fn ask_for_hint() {
+  carrot = @stage.carrots().first_where(it => not @won.has(it)) else :delivered
+  send_home()
+  @remark = :advice(carrot, hint.toward(carrot, @stage, @line))
+}
 
 pub fn set_off() {
   if not @line.roads.is_empty() {

@@ -1,5 +1,7 @@
 // The sentences that describe goods, roads and routes.
 import ./game { Remark }
+import ./rules/hint { Hint }
+import ./rules/level { Carrot, Level }
 import ./rules/pack { Goods }
 import ./rules/playback { Scene }
 import ./rules/preview { Preview }
@@ -30,11 +32,29 @@ pub fn business(place: Place) -> Text {
   "A crossroads."
 }
 
-pub fn remark(said: Remark, land: Valley, from: Int) -> Text {
+pub fn goal(carrot: Carrot, stage: Level) -> Text {
+  match carrot {
+    :delivered => "Fill every order"
+    :quick => "Do it in just {stage.fewest_roads} roads"
+    :thrifty => "Do it with just {stage.least_dissolved} salt dissolved"
+  }
+}
+
+pub fn remark(said: Remark, stage: Level, from: Int) -> Text {
+  land = stage.land
   match said {
     :no_road(to) => "No road runs straight from {the(land, from)} to {the(land, to)}. Pick a place with a white ring."
     :too_long => "{route.longest} roads is all I'll walk in a day. Undo a few!"
     :enough => "Every order is filled already, so I needn't go further. Let's set off!"
+    :advice(carrot, step) => "To {goal(carrot, stage).lower_ascii()}, {advice(step, land)}."
+  }
+}
+
+fn advice(step: Hint, land: Valley) -> Text {
+  match step {
+    :go_to(place) => "try {the(land, place)} next"
+    :undo(roads) => "you'll have to undo {roads.with_noun("road", "roads")}"
+    :set_off => "all that's left is to set off"
   }
 }
 

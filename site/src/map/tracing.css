@@ -17,3 +17,4 @@ button {
 .loose-end { stroke: var(--ink); stroke-width: 4; stroke-dasharray: 1 9; stroke-linecap: round }
 .line-end { fill: var(--ink) }
 .invitation { fill: #fff; stroke: #ffffff80; stroke-width: 13 }
+.hinted { fill: #f28a24; stroke: #ffd23e; stroke-width: 16 }

@@ -78,7 +78,14 @@ pub view Invitations() {
   <ellipse class="line-end" cx={@end.x} cy={@end.y + 4.0} rx="52" ry="34"/>
   for i, place in layout.land.places key i {
     if game.can_go_to(i) {
-      <ellipse class="invitation" cx={place.at.x} cy={place.at.y + 4.0} rx="55" ry="36"/>
+      <ellipse
+        class="invitation"
+        class.hinted={game.remark is some(:advice(_, :go_to(hinted))) and hinted == i}
+        cx={place.at.x}
+        cy={place.at.y + 4.0}
+        rx="55"
+        ry="36"
+      />
     }
   }
 }

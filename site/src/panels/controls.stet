@@ -4,8 +4,8 @@ import ../art/donkey { Donkey }
 import ../game
 import ../words
 
-fn speech() -> Text {
-  if game.remark is some(remark) { return words.remark(remark, game.land, game.line.end()) }
+fn what_he_says() -> Text {
+  if game.remark is some(remark) { return words.remark(remark, game.stage, game.line.end()) }
   if game.scene is some(scene) { return words.commentary(game.plan, game.land, scene) }
   words.outlook(game.plan, game.land)
 }
@@ -34,6 +34,9 @@ pub view Controls() {
       <button disabled={not @can_erase} on.click={game.shorten_to(0)}>
         <Icon name={icons.eraser}/>"Clear"
       </button>
+      <button disabled={game.is_walking} on.click={game.ask_for_hint()}>
+        <Icon name={icons.lightbulb}/>"Hint"
+      </button>
     </div>
   </section>
 }
@@ -45,6 +48,6 @@ view Talk() {
     <svg class="portrait" viewBox="-42 -96 98 104" aria-hidden="true">
       <Donkey pose={if @is_worried { :sitting } else { game.pose }} load={game.shown.load}/>
     </svg>
-    <p class="speech" class.worried={@is_worried} role="status">{speech()}</p>
+    <p class="speech" class.worried={@is_worried} role="status">{what_he_says()}</p>
   </div>
 }

@@ -5,14 +5,7 @@ import ../art/donkey { Donkey }
 import ../game
 import ../rules/level { Carrot }
 import ../rules/levels
-
-fn goal(carrot: Carrot) -> Text {
-  match carrot {
-    :delivered => "Fill every order"
-    :quick => "Do it in just {game.stage.fewest_roads} roads"
-    :thrifty => "Do it with just {game.stage.least_dissolved} salt dissolved"
-  }
-}
+import ../words
 
 // How the traced route measures up to a goal.
 fn measure(carrot: Carrot) -> Text {
@@ -31,7 +24,7 @@ pub view Goals(won: [Carrot]) {
     for carrot in game.stage.carrots() {
       <li>
         <CarrotPicture is_won={won.has(carrot)}/>
-        <span class="goal">{goal(carrot)}</span>
+        <span class="goal">{words.goal(carrot, game.stage)}</span>
         if won.has(carrot) { <span class="sr-only">"(won)"</span> }
         <small>{measure(carrot)}</small>
       </li>
