@@ -8,6 +8,7 @@
 }
 
 header { display: flex; flex-wrap: wrap; align-items: center; gap: 8px 20px; padding: 10px 0 }
+.extras { display: flex; margin-left: auto }
 h1 { font-size: 1.8rem }
 
 .valley {
@@ -26,6 +27,8 @@ h1 { font-size: 1.8rem }
 
 @media (max-width: 940px) {
   .page { padding: 0 10px 16px }
+  header { gap: 2px; padding: 6px 0 }
   h1 { font-size: 1.5rem }
+  .story h2 { font-size: 1.2rem }
   .valley { grid-template: "story" "board" "controls" "goals" "diary" / minmax(0, 1fr) }
 }

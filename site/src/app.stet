@@ -5,6 +5,7 @@ import ./map/board { Board }
 import ./panels/controls { Controls }
 import ./panels/diary { Diary }
 import ./panels/goals { Celebration, Goals }
+import ./panels/help { Help }
 import ./panels/picker { Picker }
 import ./panels/tally { SaltTally }
 
@@ -19,6 +20,7 @@ view Page() {
     <header>
       <h1>"Salt and Sponges"</h1>
       <Picker/>
+      <div class="extras"><Help/></div>
     </header>
     <main>
       <tabs.Panel id="valleys" class="valley">

@@ -9,3 +9,7 @@ rect { fill: var(--tag); stroke: var(--rim); stroke-width: 2 }
 .pointer { fill: var(--rim) }
 .verb { font-size: 14px; text-anchor: start; fill: var(--rim) }
 .amount { font-size: 18px; text-anchor: end }
+
+@media (max-width: 600px) {
+  .name { font-size: 19px }
+}

@@ -26,5 +26,7 @@
 }
 
 @media (max-width: 600px) {
-  .picker { grid-template-columns: repeat(5, 1fr); gap: 0 4px }
+  .picker { gap: 0 }
+  .picker :global([role=tab]) { min-width: 0; height: 42px }
+  .bunch { font-size: 1.8vw }
 }
