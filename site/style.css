@@ -23,8 +23,8 @@
 
 html, body { background: var(--paper); color: var(--ink) }
 h2, h3 { font-family: var(--font-heading) }
-button:not(.primary, .plain, .ghost, [role=tab]) { background: #f1e3c0; color: var(--ink) }
-button:not(.primary, .plain, .ghost, [role=tab], :disabled):hover { background: #e9d6a8 }
+button:not(.primary, .plain, .ghost, .link, [role=tab]) { background: #f1e3c0; color: var(--ink) }
+button:not(.primary, .plain, .ghost, .link, [role=tab], :disabled):hover { background: #e9d6a8 }
 
 /* These are defaults for all the drawings, which any class overrides. */
 :where(svg text) { fill: var(--ink); font-weight: 700; text-anchor: middle }

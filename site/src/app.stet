@@ -26,7 +26,12 @@ view Page() {
       <tabs.Panel id="valleys" class="valley">
         <hgroup class="story">
           <h2>{game.stage.title}</h2>
-          <p>{game.stage.story}</p>
+          <p>
+            "{game.stage.story} "
+            if game.number == game.surprise_number {
+              <button class="link" on.click={game.open_next()}>"Shuffle again"</button>
+            }
+          </p>
         </hgroup>
         <div class="board"><Board/></div>
         <Controls/>

@@ -1,16 +1,24 @@
 // The state of play: which valley is open, the route that has been traced in it, and his walk.
 import ./progress
 import ./rules/hint { Hint }
-import ./rules/level { Carrot }
+import ./rules/level { Carrot, Level }
 import ./rules/levels
 import ./rules/playback
 import ./rules/preview { Preview }
 import ./rules/route { Route }
+import ./rules/surprise
 
 const paces_per_ms = 0.7
 
+// The surprise valley comes after the last of the story.
+pub const surprise_number: Int = levels.all.size
+
 // Something for the donkey to mention, until the route next changes.
 pub type Remark = no_road(to: Int) | too_long | enough | advice(toward: Carrot, step: Hint)
+
+// The surprise valley joins this list when it's first opened. Its carrots go when it does.
+var stages = levels.all
+var surprise_carrots = Set<Carrot>()
 
 pub var number = progress.first_unfinished()
 pub var line = Route()
@@ -22,8 +30,8 @@ var lines_left = Map<Int, Route>()
 // How far he has walked. This is none until he sets off, and again once the route changes.
 var paces: Size? = none
 
-pub live stage = levels.all[@number]
-pub live won = @stage.carrots().filter(it => progress.has_won(@number, it))
+pub live stage = @stages[@number]
+pub live won = @stage.carrots().filter(it => has_won(@number, it))
 pub live land = @stage.land
 pub live plan = Preview(@land, @line)
 pub live is_solved = @plan.end().has_filled_orders(@land)
@@ -41,7 +49,33 @@ pub fn open(next: Int) {
   @remark = none
   @lines_left[@number] = @line
   @line = @lines_left.get(next) else Route()
+  if next == @stages.size { @stages.push(deal_surprise()) }
   @number = next
+}
+
+pub fn open_next() {
+  if @number == surprise_number { reshuffle() } else { open(@number + 1) }
+}
+
+fn reshuffle() {
+  shorten_to(0)
+  @stages[surprise_number] = deal_surprise()
+  @surprise_carrots = Set()
+}
+
+fn deal_surprise() -> Level { surprise.deal(Random.below(1_000_000_000)) }
+
+pub fn has_won(valley: Int, carrot: Carrot) -> Bool {
+  if valley == surprise_number { return @surprise_carrots.has(carrot) }
+  progress.has_won(valley, carrot)
+}
+
+fn award(carrots: [Carrot]) {
+  if @number == surprise_number {
+    for carrot in carrots { @surprise_carrots.add(carrot) }
+  } else {
+    progress.award(@number, carrots)
+  }
 }
 
 pub fn can_go_to(place: Int) -> Bool {
@@ -99,6 +133,6 @@ task walk {
     stride = (min(frame - last_frame, 100.0) * paces_per_ms).to_int_clamped(1, 100)
     last_frame = frame
     @paces = (@paces else return) + stride
-    if @has_delivered { progress.award(@number, @stage.carrots_for(@plan)) }
+    if @has_delivered { award(@stage.carrots_for(@plan)) }
   }
 }

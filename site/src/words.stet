@@ -36,6 +36,7 @@ pub fn goal(carrot: Carrot, stage: Level) -> Text {
   match carrot {
     :delivered => "Fill every order"
     :quick => "Do it in just {stage.fewest_roads} roads"
+    :thrifty if stage.least_dissolved == 0 => "Do it with no salt dissolved"
     :thrifty => "Do it with just {stage.least_dissolved} salt dissolved"
   }
 }

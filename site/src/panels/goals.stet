@@ -4,7 +4,6 @@ import ../art/carrots { CarrotPicture }
 import ../art/donkey { Donkey }
 import ../game
 import ../rules/level { Carrot }
-import ../rules/levels
 import ../words
 
 // How the traced route measures up to a goal.
@@ -45,11 +44,7 @@ pub view Celebration() {
     if @has_more_to_win { <p>"A different route would win another carrot."</p> }
     <footer>
       <button on.click={game.shorten_to(0)}>"Try another route"</button>
-      if game.number + 1 < levels.all.size {
-        <button class="primary" autofocus on.click={game.open(game.number + 1)}>
-          "Next valley"
-        </button>
-      }
+      <button class="primary" autofocus on.click={game.open_next()}>"Next valley"</button>
     </footer>
   </dialog.Dialog>
 }

@@ -2,10 +2,10 @@
 import widgets/tabs
 import ../art/carrots { CarrotPicture }
 import ../game
-import ../progress
+import ../rules/level { Carrot }
 import ../rules/levels
 
-const numbers = List.filled_by(levels.all.size, i => Int(i))
+const numbers = List.filled_by(game.surprise_number + 1, i => Int(i))
 
 pub view Picker() {
   <tabs.Tabs
@@ -21,12 +21,16 @@ pub view Picker() {
 }
 
 view Label(number: Int) {
-  live carrots = levels.all[number].carrots()
-  live won = @carrots.count(it => progress.has_won(number, it))
+  live is_surprise = number == game.surprise_number
+  live title = if @is_surprise { "Surprise valley" } else { "Valley {number + 1}" }
+  live carrots: List<Carrot> = if @is_surprise { Carrot.all } else { levels.all[number].carrots() }
+  live won = @carrots.count(it => game.has_won(number, it))
 
-  <span class="sr-only">"Valley {number + 1}, {@won} of {@carrots.size} carrots"</span>
-  <b aria-hidden="true">"{number + 1}"</b>
+  <span class="sr-only">"{@title}, {@won} of {@carrots.size} carrots"</span>
+  <b aria-hidden="true">
+    if @is_surprise { "?" } else { "{number + 1}" }
+  </b>
   <span class="bunch">
-    for carrot in @carrots { <CarrotPicture is_won={progress.has_won(number, carrot)}/> }
+    for carrot in @carrots { <CarrotPicture is_won={game.has_won(number, carrot)}/> }
   </span>
 }
