@@ -8,6 +8,7 @@ import ./panels/goals { Celebration, Goals }
 import ./panels/help { Help }
 import ./panels/picker { Picker }
 import ./panels/tally { SaltTally }
+import ./sound { MuteButton }
 
 fn tally_title() -> Text {
   if game.scene is not none { return "The salt so far" }
@@ -20,7 +21,7 @@ view Page() {
     <header>
       <h1>"Salt and Sponges"</h1>
       <Picker/>
-      <div class="extras"><Help/></div>
+      <div class="extras"><Help/><MuteButton/></div>
     </header>
     <main>
       <tabs.Panel id="valleys" class="valley">

@@ -14,3 +14,10 @@ test "each place is named, and says what it loads or wants" {
   expect tab.texts(css(".seller text")) == ["loads", "8"]
   expect tab.texts(css(".buyer text")) == ["wants", "5"]
 }
+
+test "muting is remembered" {
+  tab = open_tab("/")
+  tab.click("Mute")
+  tab.reload()
+  expect tab.attribute("Mute", "aria-pressed") == "true"
+}

@@ -1,5 +1,6 @@
 // The state of play: which valley is open, the route that has been traced in it, and his walk.
 import ./progress
+import ./rules/cues
 import ./rules/hint { Hint }
 import ./rules/level { Carrot, Level }
 import ./rules/levels
@@ -7,6 +8,7 @@ import ./rules/playback
 import ./rules/preview { Preview }
 import ./rules/route { Route }
 import ./rules/surprise
+import ./sound
 
 const paces_per_ms = 0.7
 
@@ -115,6 +117,7 @@ pub fn ask_for_hint() {
 
 pub fn set_off() {
   if not @line.roads.is_empty() {
+    sound.wake()
     @paces = 0
     @remark = none
   }
@@ -130,9 +133,14 @@ task walk {
     frame = await Window.next_frame()
 
     // A hidden tab gets no frames, so a long gap counts as a short one.
-    stride = (min(frame - last_frame, 100.0) * paces_per_ms).to_int_clamped(1, 100)
+    advance((min(frame - last_frame, 100.0) * paces_per_ms).round().to_int_clamped(1, 100))
     last_frame = frame
-    @paces = (@paces else return) + stride
-    if @has_delivered { award(@stage.carrots_for(@plan)) }
   }
+}
+
+fn advance(stride: Int) {
+  before = @scene else return
+  @paces = @paces.map(it => it + stride)
+  if @scene is some(after) and cues.between(@plan, before, after) is some(cue) { sound.play(cue) }
+  if @has_delivered { award(@stage.carrots_for(@plan)) }
 }

@@ -1,6 +1,7 @@
 // The donkey on the map, and the mark that shows where he'll sit down.
 import ../art/donkey { Donkey }
 import ../game
+import ../rules/cues
 import ../rules/playback { Spot }
 import ../rules/point { Point }
 import ../rules/valley { home }
@@ -25,6 +26,17 @@ pub view Walker() {
     <g transform={stance(@spot)}>
       <Donkey pose={game.pose} load={game.scene?.now.load else game.plan.start.load}/>
     </g>
+    if @spot is some(here) and cues.is_wading(game.plan, here) { <Splash/> }
+  </g>
+}
+
+view Splash() {
+  <g class="splash">
+    <path d="M -46 6 q 12 14 20 -2 q 8 16 17 0 q 9 16 18 0 q 9 16 17 0 q 8 16 20 2 Q 40 30 0 30 T -46 6"/>
+    <path
+      class="spray"
+      d="M -44 -10 h 0 M -32 -26 h 0 M -14 -34 h 0 M 14 -30 h 0 M 34 -24 h 0 M 46 -8 h 0"
+    />
   </g>
 }
 

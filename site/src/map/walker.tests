@@ -58,3 +58,13 @@ test "after a walk he can go again, and changing the route sends him home" {
   tab.click(each("Undo", "Clear"))
   expect milo(tab) == at_home and tab.count(css(".sitting-mark")) == 0
 }
+
+test "he splashes only in a ford" {
+  tab = open_tab("/")
+  trace_through(tab, ["Salt pans", "Olive tree"])
+  tab.click("Set off")
+  wait(700ms)
+  expect tab.count(css(".splash")) == 0
+  wait(1400ms)
+  expect tab.count(css(".splash")) == 1
+}
