@@ -40,6 +40,7 @@ pub live is_solved = @plan.end().has_filled_orders(@land)
 pub live scene = @paces.map(it => playback.scene_after(@plan, it))
 pub live pose = @scene?.pose else :standing
 pub live is_walking = @pose == :walking
+pub live is_tracing = not @is_walking and not @is_solved
 pub live has_delivered = @is_solved and @scene?.pose == :standing
 
 // The figures on the page follow his walk. Until he sets off, they're for the end of the line.
@@ -80,9 +81,7 @@ fn award(carrots: [Carrot]) {
   }
 }
 
-pub fn can_go_to(place: Int) -> Bool {
-  not @is_walking and not @is_solved and @land.road(@line.end(), place) is not none
-}
+pub fn can_go_to(place: Int) -> Bool { @is_tracing and @land.road(@line.end(), place) is not none }
 
 pub fn go_to(place: Int) {
   if @is_walking or place == @line.end() { return }

@@ -66,7 +66,7 @@ pub view Tracing(children: view()) {
 
 // The loose end of the line, between the last place and the pointer.
 pub view LooseEnd() {
-  if @drag?.tip is some(tip) and not game.is_solved {
+  if @drag?.tip is some(tip) and game.is_tracing {
     <path class="loose-end" d={path_through([layout.land.places[game.line.end()].at, tip])}/>
   }
 }

@@ -71,3 +71,31 @@ test "a finger can drag a whole route" {
   tab.finger_up()
   expect speech(tab) == "That fills every order. Let's set off!"
 }
+
+test "a second finger that comes and goes doesn't disturb a drag" {
+  tab = open_tab("/")
+  tab.finger_down(role(:button, "Salt pans"), 40.0, 40.0)
+  tab.finger_move(css(".map"), 450.0, 360.0)
+  tab.finger_down(css(".map"), 100.0, 550.0, finger: 2)
+  tab.finger_up(finger: 2)
+  tab.finger_move(css(".map"), 630.0, 480.0)
+  tab.finger_up()
+  expect roads_traced(tab) == 2 and tab.count(css(".loose-end")) == 0
+}
+
+test "a drag draws nothing while he walks" {
+  tab = open_tab("/")
+  trace_through(tab, ["Salt pans"])
+  tab.click("Set off")
+  tab.hover(role(:button, "Salt pans"))
+  tab.pointer_down()
+  tab.point_at(css(".map"), 630.0, 480.0)
+  expect roads_traced(tab) == 1 and tab.count(css(".loose-end")) == 0
+}
+
+test "he says so when the route is too long for one day" {
+  tab = open_tab("/")
+  for _ in 0..13 { trace_through(tab, ["Salt pans", "Stable"]) }
+
+  expect roads_traced(tab) == 24 and speech(tab).starts_with("24 roads is all I'll walk")
+}
