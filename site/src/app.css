@@ -1,6 +1,6 @@
 /* The page narrows in a short window, so that the map and the ribbon under it show together. */
 .page {
-  max-width: clamp(1100px, (100dvh - 270px) * 1.61 + 400px, 1600px);
+  max-width: clamp(1260px, (100dvh - 270px) * 1.61 + 400px, 1600px);
   margin: 0 auto;
   padding: 0 20px 20px;
   background: none;
@@ -9,7 +9,7 @@
 
 header { display: flex; flex-wrap: wrap; align-items: center; gap: 8px 20px; padding: 10px 0 }
 .extras { display: flex; margin-left: auto }
-h1 { font-size: 1.8rem }
+h1 { margin: 0; font-size: 1.8rem }
 
 .valley {
   margin: 0;

@@ -5,7 +5,7 @@ import ./map/board { Board }
 import ./panels/controls { Controls }
 import ./panels/diary { Diary }
 import ./panels/goals { Celebration, Goals }
-import ./panels/help { Help }
+import ./panels/help { Help, Scales }
 import ./panels/picker { Picker }
 import ./panels/tally { SaltTally }
 import ./sound { MuteButton }
@@ -40,6 +40,8 @@ view Page() {
           <Goals won={game.won}/>
           if game.stage.has_salt() {
             <SaltTally salt={game.shown.tally()} title={tally_title()}/>
+          } else {
+            <Scales/>
           }
         </div>
         <Diary/>

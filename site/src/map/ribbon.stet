@@ -16,11 +16,15 @@ pub view Ribbon(land: Valley, legs: [Leg]) {
     // On the map, a building stands where the trading would show.
     untraded = Leg { ..leg, after: leg.crossed }
     for layer in bands.along(untraded) {
-      points = bands.outline(untraded, layer).map(it => track.at(it.x, aside: offset(it.y)))
+      points =
+        bands.outline(untraded, layer).map(it => track.at(it.x, aside: offset(it.y * taper(it.x))))
       <path class="band band-{layer.name}" d="{path_through(points)} Z"/>
     }
   }
 }
+
+// A wide ribbon's ends are rounded off, so that they tuck under the places that it joins.
+fn taper(fraction: F64) -> F64 { min(min(fraction, 1.0 - fraction) / 0.12, 1.0).sqrt() }
 
 fn offset(weight: F64) -> F64 { 4.0 + weight * width_per_weight }
 

@@ -41,7 +41,7 @@
 @media (max-width: 940px) {
   .controls { grid-template-columns: 2fr 3fr; gap: 6px; padding: 6px 0; background: var(--paper) }
   .talk { grid-column: 1 / -1; grid-template-columns: 58px 1fr }
-  .speech { min-height: 4.8em; padding: 3px 10px; font-size: 0.85rem; line-height: 1.3 }
+  .speech { min-height: 4.8em; padding: 3px 10px; line-height: 1.3 }
   .speech::before { bottom: 26px }
   .go { min-height: 44px; padding: 0 8px; font-size: 1rem }
   .buttons { gap: 6px }
@@ -50,4 +50,5 @@
 
 @media (max-width: 600px) and (orientation: portrait) {
   .controls { position: sticky; bottom: 0; margin: 0 -10px; padding: 6px 10px }
+  .speech { font-size: 0.85rem }
 }

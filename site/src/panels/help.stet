@@ -29,7 +29,7 @@ pub view Help() {
   }
 }
 
-view Scales() {
+pub view Scales() {
   <ul class="scales">
     <li><svg viewBox="-15 -15 30 30" aria-hidden="true"><Salt/></svg>"Salt "<b>"weighs 1"</b></li>
     for i, wetness in Wetness.all key i {
