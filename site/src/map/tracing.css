@@ -10,6 +10,9 @@ button {
   -webkit-tap-highlight-color: transparent;
 }
 
+/* Milo waits beside his stable, and a line can be dragged from any part of him. */
+.home::after { content: ""; position: absolute; inset: 5% -18% 20% 50% }
+
 @media (hover: hover) {
   button:hover { background: #ffffff30 }
 }

@@ -2,6 +2,7 @@
 // keyboard works too, and a finger anywhere else still scrolls the page.
 import ../game
 import ../rules/point { Point }
+import ../rules/valley { home }
 import ../words
 import ./geometry { path_through }
 import ./layout
@@ -50,6 +51,7 @@ pub view Tracing(children: view()) {
     for i, place in layout.land.places key i {
       <button
         class="plain"
+        class.home={i == home}
         aria-label={place.site.title}
         aria-description={describe(i)}
         style.left="{place.at.x / layout.size.x * 100.0}%"

@@ -99,3 +99,12 @@ test "he says so when the route is too long for one day" {
 
   expect roads_traced(tab) == 24 and speech(tab).starts_with("24 roads is all I'll walk")
 }
+
+test "a line can be dragged from Milo's nose, as he says" {
+  tab = open_tab("/")
+  scale = tab.bounding_box(css(".map")).width / 1000.0
+  tab.finger_down(css(".tracing"), 180.0 * scale, 310.0 * scale)
+  tab.finger_move(css(".map"), 350.0, 300.0)
+  tab.finger_up()
+  expect roads_traced(tab) == 1
+}
