@@ -26,5 +26,5 @@ test "a toddler can't break it" {
   set_time_limit(120s)
   tab = open_tab("/")
   tab.set_frame_rate(4)
-  simulate(only: [], () => tab.run_random_steps(40))
+  tab.run_random_steps(150)
 }
