@@ -6,7 +6,7 @@ import ./rules/pack { Goods }
 import ./rules/playback { Scene }
 import ./rules/preview { Preview }
 import ./rules/route
-import ./rules/trip { Leg, Trip }
+import ./rules/trip { Leg }
 import ./rules/valley { Place, Terrain, Valley }
 
 pub fn goods(amount: Goods) -> Text {
@@ -44,7 +44,8 @@ pub fn goal(carrot: Carrot, stage: Level) -> Text {
 pub fn remark(said: Remark, stage: Level, from: Int) -> Text {
   land = stage.land
   match said {
-    :no_road(to) => "No road runs straight from {the(land, from)} to {the(land, to)}. Pick a place with a white ring."
+    :no_road(to) => "No road runs straight from {the(land, from)} to {the(land, to)}. "
+      + "Pick a place with a white ring."
     :too_long => "{route.longest} roads is all I'll walk in a day. Undo a few!"
     :enough => "Every order is filled already, so I needn't go further. Let's set off!"
     :advice(carrot, step) => "To {goal(carrot, stage).lower_ascii()}, {advice(step, land)}."
@@ -63,13 +64,18 @@ fn advice(step: Hint, land: Valley) -> Text {
 pub fn outlook(plan: Preview, land: Valley) -> Text {
   last = plan.legs.last()
     else return "I'm Milo! Tap a place with a white ring, or drag a line from me, to plan my way."
+  (place, weight) = (the(land, last.road.to), last.after.load.weight())
   if last.is_refused and last.road.terrain is :hill(limit) {
-    return "I'd be carrying {last.before.load.weight()} at the hill before {the(land, last.road.to)}, and its sign says {limit}. I'll sit down there!"
+    return "I'd be carrying {weight} at the hill before {place}, and its sign says {limit}. "
+      + "I'll sit down there!"
   }
 
   if last.after.has_filled_orders(land) { return "That fills every order. Let's set off!" }
+  if last.after.dissolved > land.spare_salt() {
+    return "Oh dear. With {last.after.dissolved} salt dissolved, there won't be enough to go round."
+  }
 
-  "{crossing(last)}I'll leave {the(land, last.road.to)} carrying {last.after.load.weight()}. Where next?"
+  "{crossing(last)}I'll leave {place} carrying {weight}. Where next?"
 }
 
 // What he says on the road, and when he stops.
@@ -84,7 +90,8 @@ pub fn commentary(plan: Preview, land: Valley, seen: Scene) -> Text {
 fn on_the_road(leg: Leg) -> Text {
   weight = leg.before.load.weight()
   match leg.road.terrain {
-    :hill(limit) if leg.is_refused => "Hee-haw! I'm carrying {weight}, and the sign says {limit}. Not one step up that hill! Find me another way."
+    :hill(limit) if leg.is_refused => "Hee-haw! I'm carrying {weight}, and the sign says {limit}. "
+      + "Not one step up that hill! Find me another way."
     :hill(limit) => "The sign says {limit}, and I'm carrying {weight}. Up we go!"
     :ford(_) => "Splash! {crossing(leg)}"
     :sun => "Ah, sunshine. {crossing(leg)}"

@@ -10,17 +10,19 @@ fn what_he_says() -> Text {
   words.outlook(game.plan, game.land)
 }
 
+fn start_or_stop(event: PointerEvent) {
+  // The second half of a double click would undo the first.
+  if event.click_count > 1 { return }
+  if game.is_walking { game.send_home() } else { game.set_off() }
+}
+
 pub view Controls() {
   live is_blank = game.line.roads.is_empty()
   live can_erase = not @is_blank and not game.is_walking
 
   <section class="controls" aria-label="Milo">
     <Talk/>
-    <button
-      class="go primary"
-      disabled={@is_blank}
-      on.click={if game.is_walking { game.send_home() } else { game.set_off() }}
-    >
+    <button class="go primary" disabled={@is_blank} on.click={start_or_stop(event)}>
       if game.is_walking {
         <Icon name={icons.square}/>"Stop"
       } else {

@@ -23,3 +23,16 @@ test "a hint aims for a carrot that hasn't been won yet" {
   tab.click("Hint")
   expect speech(tab) == "To do it in just 3 roads, you'll have to undo 4 roads."
 }
+
+test "he warns when too much salt has dissolved" {
+  tab = open_tab("/")
+  trace_through(tab, ["Salt pans", "Olive tree", "Salt pans"])
+  expect speech(tab) == "Oh dear. With 6 salt dissolved, there won't be enough to go round."
+}
+
+test "a double click on Set off doesn't stop him again" {
+  tab = open_tab("/")
+  trace_through(tab, ["Salt pans"])
+  tab.double_click("Set off")
+  expect tab.is_visible("Stop")
+}

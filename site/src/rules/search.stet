@@ -13,8 +13,7 @@ pub fn shortest(
   most_roads: Int = route.longest,
   most_dissolved: Int = Int.max_value(),
 ) -> Way? {
-  // Once more than the spare salt has dissolved, some buyer has to go short.
-  allowance = min(most_dissolved, land.places.sum(it => it.offers.salt - it.wants.salt))
+  allowance = min(most_dissolved, land.spare_salt())
   var seen = Set.of([start]), waiting = Deque<Way>()
   waiting.push_back(Way { stops: [], end: start })
   while waiting.pop_front() is some(way) {

@@ -59,4 +59,7 @@ fn Road.joins(self, one: Int, other: Int) -> Bool {
   (@from == one and @to == other) or (@from == other and @to == one)
 }
 
+// Once more salt than this has dissolved, some buyer has to go short.
+pub fn Valley.spare_salt(self) -> Int { @places.sum(it => it.offers.salt - it.wants.salt) }
+
 pub fn Valley.title_of(self, place: Int) -> Text { @places[place].site.title }
