@@ -1,5 +1,6 @@
-import test_tabs { css, open_tab }
-import ../playing { trace_through }
+import test_tabs { BrowserTab, css, open_tab }
+import ../playing { pick_valley, trace_through }
+import ../rules/point { Point }
 
 with test_tabs
 
@@ -10,4 +11,26 @@ test "the ribbon gives the weight on each side of a ford, for the latest crossin
   expect tab.count(css(".map .band-salt")) == 1 and tab.count(css(".map .band")) == 1
   trace_through(tab, ["Salt pans", "Olive tree"])
   expect tab.texts(css(".map .weight")) == ["2", "0", "5", "2"]
+}
+
+fn read_point(pair: Str) -> Point? {
+  (x, some(y)) = pair.cut(' ') else return none
+  Point(try x.to_float(), try y.to_float())
+}
+
+// Measures the drawn band, three quarters of the way along its road.
+fn drawn_width(tab: BrowserTab, selector: Str) -> F64? {
+  path = try tab.attribute(css(selector), "d")
+  points = path[2..path.size - 2].split_text(" L ").list().filter_map(it => read_point(it))
+  points[24].distance_to(points[points.size - 25]).round()
+}
+
+test "a band is drawn as wide as it's heavy" {
+  tab = open_tab("/")
+  trace_through(tab, ["Salt pans", "Olive tree"])
+  expect drawn_width(tab, ".map .band-salt") == 5.0 * 3.0
+  pick_valley(tab, 2)
+  trace_through(tab, ["Diver", "Well"])
+  expect drawn_width(tab, ".map .band-sponges") == 3.0 * 3.0
+  expect drawn_width(tab, ".map .band-water") == 6.0 * 3.0
 }

@@ -1,5 +1,5 @@
 import test_tabs { BrowserTab, css, open_tab, wait }
-import ../playing { roads_traced, speech, trace_through, walk }
+import ../playing { pick_valley, roads_traced, speech, trace_through, walk }
 
 with test_tabs
 
@@ -67,4 +67,18 @@ test "he splashes only in a ford" {
   expect tab.count(css(".splash")) == 0
   wait(1400ms)
   expect tab.count(css(".splash")) == 1
+}
+
+test "the sponges on his back are the ones that he has at that moment" {
+  tab = open_tab("/")
+  pick_valley(tab, 3)
+  trace_through(tab, ["Harbor", "Olive tree", "Windmill"])
+  expect tab.count(css(".milo .sponge-damp")) == 0
+  tab.click("Set off")
+  wait(1600ms)
+  expect tab.count(css(".milo .sponge-dry")) == 3
+  wait(1s)
+  expect tab.count(css(".milo .sponge-soaked")) == 3
+  wait(1400ms)
+  expect tab.count(css(".milo .sponge-damp")) == 3
 }

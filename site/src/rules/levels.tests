@@ -30,3 +30,17 @@ test "no two places in a valley have the same name" {
   places = all[each(0..all.size)].land.places
   expect Set.of(places.map(it => it.site)).size == places.size
 }
+
+test "one road or one measure over the target misses its carrot" {
+  expect carrots_along(Level { ..lucky_slip, fewest_roads: 2 }, [1, 3, 4]) == [:delivered, :thrifty]
+  expect carrots_along(Level { ..lucky_slip, least_dissolved: 2 }, [1, 3, 4])
+    == [:delivered, :quick]
+}
+
+test "each road that's drawn is the one that he walks, in both directions" {
+  land = all[each(0..all.size)].land
+  for road in land.roads {
+    expect land.road(road.from, road.to) == road
+    expect land.road(road.to, road.from) == road.reversed()
+  }
+}
