@@ -1,5 +1,6 @@
 // The weight ribbon runs on the donkey's right, so that the way back along a road has its own side.
 import ../art/bands
+import ../rules/point { Point }
 import ../rules/trip { Leg }
 import ../rules/valley { Valley }
 import ./geometry { Track, moved_to, path_through }
@@ -28,23 +29,45 @@ fn taper(fraction: F64) -> F64 { min(min(fraction, 1.0 - fraction) / 0.12, 1.0).
 
 fn offset(weight: F64) -> F64 { 4.0 + weight * width_per_weight }
 
+data Label { at: Point, weight: Int }
+
+const label_radius = 12.5
+
 // The ribbon's numbers: one for each road, and a second if the road changes the load.
-pub view Weights(land: Valley, legs: [Leg]) {
-  for leg in latest(legs) key leg.road {
+fn place_labels(land: Valley, legs: [Leg]) -> List<Label> {
+  var labels = List<Label>()
+  for leg in latest(legs) {
     track = Track(land, leg.road)
-    (before, after) = (leg.before.load.weight(), leg.crossed.load.weight())
-    if before > 0 and not leg.is_refused { <Weight track={track} fraction={0.3} weight={before}/> }
-    if leg.crossed.load != leg.before.load {
-      <Weight track={track} fraction={0.68} weight={after}/>
+    (before, after) = (leg.before.load, leg.crossed.load)
+    if before.weight() > 0 and not leg.is_refused {
+      add_label(edit labels, track, 0.3, before.weight())
     }
+
+    if after != before { add_label(edit labels, track, 0.68, after.weight()) }
   }
+
+  labels
 }
 
-view Weight(track: Track, fraction: F64, weight: Int) {
-  live aside = max(offset(F64(weight)) + 8.0, 26.0)
+// Inside a sharp turn, the spot beside the ribbon may be taken. The label then moves along the
+// road, or onto the ribbon itself.
+fn add_label(edit labels: List<Label>, track: Track, fraction: F64, weight: Int) {
+  aside = offset(F64(weight)) + 8.0
+  spots = [
+    track.at(fraction, aside: max(aside, 26.0)),
+    track.at((fraction + 0.5) / 2.0, aside: max(aside, 34.0)),
+    track.at(fraction, aside: 12.0),
+    track.at(fraction, aside: -14.0),
+  ]
+  free = spots.first_where(spot => labels.all(it => it.at.distance_to(spot) > 2.0 * label_radius))
+  labels.push(Label { at: free else spots[0], weight })
+}
 
-  <g class="weight" transform={moved_to(track.at(fraction, aside: @aside))}>
-    <circle r="12.5"/>
-    <text y="5.5">"{weight}"</text>
-  </g>
+pub view Weights(land: Valley, legs: [Leg]) {
+  for i, label in place_labels(land, legs) key i {
+    <g class="weight" transform={moved_to(label.at)}>
+      <circle r={label_radius}/>
+      <text y="5.5">"{label.weight}"</text>
+    </g>
+  }
 }

@@ -1,6 +1,8 @@
 import test_tabs { BrowserTab, css, open_tab }
 import ../playing { pick_valley, trace_through }
-import ../rules/point { Point }
+import ../rules/levels
+import ../rules/preview { Preview }
+import ../rules/samples { route_through }
 
 with test_tabs
 
@@ -33,4 +35,14 @@ test "a band is drawn as wide as it's heavy" {
   trace_through(tab, ["Diver", "Well"])
   expect drawn_width(tab, ".map .band-sponges") == 3.0 * 3.0
   expect drawn_width(tab, ".map .band-water") == 6.0 * 3.0
+}
+
+test "numbers don't cover each other inside a sharp turn" {
+  land = levels.all[6].land
+  plan = Preview(land, route_through(land, [1, 4, 5, 6, 3, 6, 9, 8, 5]))
+  labels = place_labels(land, plan.legs)
+  expect labels.size == 13
+  for i, label in labels {
+    expect labels[..i].all(it => it.at.distance_to(label.at) > 25.0)
+  }
 }
