@@ -24,6 +24,8 @@ pub fn Preview.new(land: Valley, line: Route) -> Preview {
   claim result.legs.size <= line.roads.size
   claim every i, leg in result.legs { leg.road == line.roads[i] }
 
+  claim every leg in result.legs { leg == leg.before.walk(land, leg.road) }
+
   // Only a hill ever stops him short of the end of the line.
   claim result.legs.size == line.roads.size or result.refusal() is not none
 
