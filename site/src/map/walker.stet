@@ -44,7 +44,7 @@ view Splash() {
 fn label_offset(track: Track) -> Point {
   along = track.to - track.from
   if along.y.abs() < along.x.abs() { return Point(-8.0 * along.x.sign(), 38) }
-  Point(if along.x < 0.0 { 56.0 } else { -56.0 }, 8.0 * along.y.sign())
+  Point(if along.x < 0.0 { -58.0 } else { 58.0 }, 12)
 }
 
 pub view SittingMark() {
