@@ -17,6 +17,12 @@ pub type Trip {
     == @load.dry + @load.damp + @load.soaked + @sold.sum(it => it.sponges)
 
 pub fn Trip.new(land: Valley) -> Trip {
+  // He starts at home with nothing on his back, and nobody has traded yet.
+  claim result.at == home and result.load == Pack { salt: 0, dry: 0, damp: 0, soaked: 0 }
+  claim result.loaded.size == land.places.size and result.sold.size == land.places.size
+  claim every goods in result.loaded + result.sold { goods.salt == 0 and goods.sponges == 0 }
+  claim result.dissolved == 0
+
   nothing = List.filled(land.places.size, Goods {})
   Trip { at: home, load: Pack {}, loaded: nothing, sold: nothing, dissolved: 0 }
 }
@@ -26,6 +32,8 @@ pub data Tally { loaded: Int, carried: Int, sold: Int, dissolved: Int }
 
 pub fn Trip.tally(self) -> Tally {
   claim result.loaded == result.carried + result.sold + result.dissolved
+  claim result.loaded == @loaded.sum(it => it.salt) and result.carried == @load.salt
+  claim result.sold == @sold.sum(it => it.salt) and result.dissolved == @dissolved
 
   Tally {
     loaded: @loaded.sum(it => it.salt),
@@ -52,12 +60,32 @@ pub fn Trip.waiting_buyers(self, land: Valley) -> List<Int> {
 // the far end.
 pub data Leg { road: Road, is_refused: Bool, before: Trip, crossed: Trip, after: Trip }
 
+// What each kind of road does, as a player reads it. This shares no code with the walk.
+spec fn is_crossing(before: Trip, road: Road, after: Trip) -> Bool {
+  Pack { salt, dry, damp, soaked } = before.load
+  (washed_away, heaps) = match road.terrain {
+    :ford(depth) => (min(depth, salt), (0, 0, dry + damp + soaked))
+    :sun => (0, (dry + damp, soaked, 0))
+    :lane | :hill(_) => (0, (dry, damp, soaked))
+  }
+
+  after.at == road.to
+    and (after.load.dry, after.load.damp, after.load.soaked) == heaps
+    and after.load.salt == salt - washed_away
+    and after.dissolved == before.dissolved + washed_away
+    and after.loaded == before.loaded
+    and after.sold == before.sold
+}
+
 pub fn Trip.walk(self, land: Valley, road: Road) -> Leg {
   claim result.road == road and result.before == self
   claim result.is_refused == (road.terrain is :hill(limit) and @load.weight() > limit)
 
   // Sitting down costs nothing, and sells nothing.
   claim if result.is_refused { result.after == self } else { result.after.at == road.to }
+  claim if result.is_refused { result.crossed == self }
+
+  claim result.is_refused or is_crossing(self, road, result.crossed)
 
   // Only a ford takes salt from him, and it never gives any back.
   claim result.after.dissolved - @dissolved
