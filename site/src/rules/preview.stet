@@ -25,6 +25,7 @@ pub fn Preview.new(land: Valley, line: Route) -> Preview {
   claim every i, leg in result.legs { leg.road == line.roads[i] }
 
   claim every leg in result.legs { leg == leg.before.walk(land, leg.road) }
+  claim every leg in result.legs { leg.crossed.is_fair_in(land) and leg.after.is_fair_in(land) }
 
   // Only a hill ever stops him short of the end of the line.
   claim result.legs.size == line.roads.size or result.refusal() is not none

@@ -16,12 +16,26 @@ pub type Trip {
   claim @loaded.sum(it => it.sponges)
     == @load.dry + @load.damp + @load.soaked + @sold.sum(it => it.sponges)
 
+// No buyer has had more than they ordered, and no seller has loaded more than they had.
+pub spec fn Trip.is_fair_in(self, land: Valley) -> Bool {
+  @loaded.size == land.places.size
+    and @sold.size == land.places.size
+    and every i, place in land.places {
+      is_within(@loaded[i], place.offers) and is_within(@sold[i], place.wants)
+    }
+}
+
+spec fn is_within(part: Goods, whole: Goods) -> Bool {
+  part.salt <= whole.salt and part.sponges <= whole.sponges
+}
+
 pub fn Trip.new(land: Valley) -> Trip {
   // He starts at home with nothing on his back, and nobody has traded yet.
   claim result.at == home and result.load == Pack { salt: 0, dry: 0, damp: 0, soaked: 0 }
   claim result.loaded.size == land.places.size and result.sold.size == land.places.size
   claim every goods in result.loaded + result.sold { goods.salt == 0 and goods.sponges == 0 }
   claim result.dissolved == 0
+  claim result.is_fair_in(land)
 
   nothing = List.filled(land.places.size, Goods {})
   Trip { at: home, load: Pack {}, loaded: nothing, sold: nothing, dissolved: 0 }
@@ -43,7 +57,14 @@ pub fn Trip.tally(self) -> Tally {
   }
 }
 
+// Every buyer has had all that they ordered.
+pub spec fn Trip.has_served(self, land: Valley) -> Bool {
+  @sold.size == land.places.size and every i, place in land.places { @sold[i] == place.wants }
+}
+
 pub fn Trip.has_filled_orders(self, land: Valley) -> Bool {
+  claim result == @has_served(land)
+
   @sold == land.places.map(place => place.wants)
 }
 
@@ -77,6 +98,32 @@ spec fn is_crossing(before: Trip, road: Road, after: Trip) -> Bool {
     and after.sold == before.sold
 }
 
+// What a visit does, in the same way. The buyer goes first, and gets the wettest sponges.
+spec fn is_trade(before: Trip, place: Place, after: Trip) -> Bool {
+  Pack { salt, dry, damp, soaked } = before.load
+  here = before.at
+  salt_sold = min(place.wants.salt - before.sold[here].salt, salt)
+  sponges_sold = min(place.wants.sponges - before.sold[here].sponges, dry + damp + soaked)
+  salt_loaded = place.offers.salt - before.loaded[here].salt
+  sponges_loaded = place.offers.sponges - before.loaded[here].sponges
+
+  after.at == here
+    and after.dissolved == before.dissolved
+    and after.sold[here].salt == before.sold[here].salt + salt_sold
+    and after.sold[here].sponges == before.sold[here].sponges + sponges_sold
+    and after.loaded[here] == place.offers
+    and differ_only_at(here, before.sold, after.sold)
+    and differ_only_at(here, before.loaded, after.loaded)
+    and after.load.salt == salt - salt_sold + salt_loaded
+    and after.load.soaked == max(soaked - sponges_sold, 0)
+    and after.load.soaked + after.load.damp == max(soaked + damp - sponges_sold, 0)
+    and after.load.dry == min(dry, soaked + damp + dry - sponges_sold) + sponges_loaded
+}
+
+spec fn differ_only_at(place: Int, before: [Goods], after: [Goods]) -> Bool {
+  after.size == before.size and every i, goods in before { i == place or after[i] == goods }
+}
+
 pub fn Trip.walk(self, land: Valley, road: Road) -> Leg {
   claim result.road == road and result.before == self
   claim result.is_refused == (road.terrain is :hill(limit) and @load.weight() > limit)
@@ -85,7 +132,12 @@ pub fn Trip.walk(self, land: Valley, road: Road) -> Leg {
   claim if result.is_refused { result.after == self } else { result.after.at == road.to }
   claim if result.is_refused { result.crossed == self }
 
+  // Otherwise he crosses the road, and then trades at its far end.
   claim result.is_refused or is_crossing(self, road, result.crossed)
+  claim result.is_refused or is_trade(result.crossed, land.places[road.to], result.after)
+  claim if @is_fair_in(land) {
+    result.crossed.is_fair_in(land) and result.after.is_fair_in(land)
+  }
 
   // Only a ford takes salt from him, and it never gives any back.
   claim result.after.dissolved - @dissolved
@@ -145,6 +197,16 @@ fn Trip.after_trading(self, place: Place) -> Trip {
   Trip { ..self, load: @load.minus(sale).plus(pickup), loaded, sold }
 }
 
-pub fn Leg.sale(self) -> Goods { @after.sold[@road.to].minus(@before.sold[@road.to]) }
+pub fn Leg.sale(self) -> Goods {
+  claim @before.sold[@road.to].salt + result.salt == @after.sold[@road.to].salt
+  claim @before.sold[@road.to].sponges + result.sponges == @after.sold[@road.to].sponges
 
-pub fn Leg.pickup(self) -> Goods { @after.loaded[@road.to].minus(@before.loaded[@road.to]) }
+  @after.sold[@road.to].minus(@before.sold[@road.to])
+}
+
+pub fn Leg.pickup(self) -> Goods {
+  claim @before.loaded[@road.to].salt + result.salt == @after.loaded[@road.to].salt
+  claim @before.loaded[@road.to].sponges + result.sponges == @after.loaded[@road.to].sponges
+
+  @after.loaded[@road.to].minus(@before.loaded[@road.to])
+}
