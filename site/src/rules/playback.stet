@@ -22,6 +22,9 @@ pub fn sitting_spot(plan: Preview) -> Spot? {
     if leg.is_refused { result?.leg == i }
   }
 
+  // The mark is on the way up, short of the sign at the top.
+  claim if result is some(mark) { 0 < mark.pace and 2 * mark.pace < paces_per_road }
+
   if plan.refusal() is none { return none }
   Spot { leg: plan.legs.size - 1, pace: foot_of_hill }
 }
@@ -44,6 +47,19 @@ pub fn scene_after(plan: Preview, paces: Size) -> Scene {
   claim if paces >= plan.legs.size * paces_per_road { result.pose != :walking }
   claim if result.pose == :standing { sitting_spot(plan) is none }
   claim if result.pose != :walking { result.now == plan.end() }
+
+  // He takes the roads in order, a pace at a time, and never jumps ahead.
+  spec walked = result.spot.leg * paces_per_road + result.spot.pace
+  claim 0 <= result.spot.leg < plan.legs.size and walked <= paces
+  claim if result.pose == :walking { walked == paces and 0 <= result.spot.pace < paces_per_road }
+  claim if result.pose == :standing { walked == plan.legs.size * paces_per_road }
+
+  // He has what he brought onto this road until its middle, and then what the road made of that.
+  spec underfoot = plan.legs[result.spot.leg]
+  spec is_past_middle = 2 * result.spot.pace >= paces_per_road
+  claim if result.pose == :walking {
+    result.now == (if is_past_middle { underfoot.crossed } else { underfoot.before })
+  }
 
   for i, leg in plan.legs {
     pace = paces - i * paces_per_road

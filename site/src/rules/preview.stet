@@ -55,4 +55,8 @@ pub fn Preview.refusal(self) -> Leg? {
   if last.is_refused { last } else { none }
 }
 
-pub fn Preview.end(self) -> Trip { @legs.last()?.after else @start }
+pub fn Preview.end(self) -> Trip {
+  claim result == (if @legs.size == 0 { @start } else { @legs[@legs.size - 1].after })
+
+  @legs.last()?.after else @start
+}
