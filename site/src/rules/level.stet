@@ -15,12 +15,25 @@ pub type Carrot = delivered | quick | thrifty
 
 pub fn Level.has_salt(self) -> Bool { @land.places.any(it => it.offers.salt > 0) }
 
+// The carrot for thrift is only offered where there's salt to dissolve.
+pub spec fn Level.offers(self, carrot: Carrot) -> Bool {
+  carrot != :thrifty or any place in @land.places { place.offers.salt > 0 }
+}
+
 pub fn Level.carrots(self) -> List<Carrot> {
+  claim every carrot: Carrot { result.has(carrot) == @offers(carrot) }
+
   if @has_salt() { [:delivered, :quick, :thrifty] } else { [:delivered, :quick] }
 }
 
 pub fn Level.carrots_for(self, plan: Preview) -> List<Carrot> {
   claim result.is_empty() == not plan.end().has_filled_orders(@land)
+
+  spec is_done = plan.end().has_served(@land)
+  claim result.has(:delivered) == is_done
+  claim result.has(:quick) == (is_done and plan.legs.size <= @fewest_roads)
+  claim result.has(:thrifty)
+    == (is_done and @offers(:thrifty) and plan.end().dissolved <= @least_dissolved)
 
   if not plan.end().has_filled_orders(@land) { return [] }
 
