@@ -1,12 +1,11 @@
 // The state of play: which valley is open, the route that has been traced in it, and his walk.
 import ./progress
+import ./rules/attempt { Attempt }
 import ./rules/cues
 import ./rules/hint { Hint }
-import ./rules/level { Carrot, Level }
+import ./rules/level { Carrot }
 import ./rules/levels
 import ./rules/playback
-import ./rules/preview { Preview }
-import ./rules/route { Route }
 import ./rules/surprise
 import ./sound
 
@@ -18,24 +17,22 @@ pub const surprise_number: Int = levels.all.size
 // Something for the donkey to mention, until the route next changes.
 pub type Remark = no_road(to: Int) | too_long | enough | advice(toward: Carrot, step: Hint)
 
-// The surprise valley joins this list when it's first opened. Its carrots go when it does.
-var stages = levels.all
+// Each valley keeps its own route, so that a look at another one loses nothing. The surprise valley
+// joins this list when it's first opened. Its carrots go when it does.
+var attempts = levels.all.map(it => Attempt(it))
 var surprise_carrots = Set<Carrot>()
 
 pub var number = progress.first_unfinished()
-pub var line = Route()
 pub var remark: Remark? = none
-
-// The routes in the other valleys, so that a look at another one loses nothing.
-var lines_left = Map<Int, Route>()
 
 // How far he has walked. This is none until he sets off, and again once the route changes.
 var paces: Size? = none
 
-pub live stage = @stages[@number]
+pub live stage = @attempts[@number].stage
+pub live line = @attempts[@number].line
 pub live won = @stage.carrots().filter(it => has_won(@number, it))
 pub live land = @stage.land
-pub live plan = Preview(@land, @line)
+pub live plan = @attempts[@number].preview()
 pub live is_solved = @plan.end().has_filled_orders(@land)
 pub live scene = @paces.map(it => playback.scene_after(@plan, it))
 pub live pose = @scene?.pose else :standing
@@ -50,9 +47,7 @@ pub fn open(next: Int) {
   if next == @number { return }
   send_home()
   @remark = none
-  @lines_left[@number] = @line
-  @line = @lines_left.get(next) else Route()
-  if next == @stages.size { @stages.push(deal_surprise()) }
+  if next == @attempts.size { @attempts.push(deal_surprise()) }
   @number = next
 }
 
@@ -61,12 +56,13 @@ pub fn open_next() {
 }
 
 fn reshuffle() {
-  shorten_to(0)
-  @stages[surprise_number] = deal_surprise()
+  send_home()
+  @remark = none
+  @attempts[surprise_number] = deal_surprise()
   @surprise_carrots = Set()
 }
 
-fn deal_surprise() -> Level { surprise.deal(Random.below(1_000_000_000)) }
+fn deal_surprise() -> Attempt { Attempt(surprise.deal(Random.below(1_000_000_000))) }
 
 pub fn has_won(valley: Int, carrot: Carrot) -> Bool {
   if valley == surprise_number { return @surprise_carrots.has(carrot) }
@@ -92,7 +88,7 @@ pub fn go_to(place: Int) {
 
   send_home()
   @remark = none
-  @line.extend(@land, place) catch snag {
+  @attempts[@number].extend(place) catch snag {
     @remark = match snag {
       :no_road => :no_road(place)
       :too_long => :too_long
@@ -102,7 +98,7 @@ pub fn go_to(place: Int) {
 
 pub fn shorten_to(size: Size) {
   send_home()
-  @line.shorten_to(size)
+  @attempts[@number].shorten_to(size)
   @remark = none
 }
 
@@ -111,7 +107,7 @@ pub fn undo() { shorten_to(max(@line.roads.size - 1, 0)) }
 pub fn ask_for_hint() {
   carrot = @stage.carrots().first_where(it => not @won.has(it)) else :delivered
   send_home()
-  @remark = :advice(carrot, hint.toward(carrot, @stage, @line))
+  @remark = :advice(carrot, hint.toward(carrot, @attempts[@number]))
 }
 
 pub fn set_off() {

@@ -23,6 +23,12 @@ task follow_window {
 fn turned(spot: Point) -> Point { Point(spot.y, spot.x) }
 
 fn turned_valley(wide: Valley) -> Valley {
+  // A phone's map posts the same signs and tags as the valley that he walks.
+  claim result.roads == wide.roads and result.places.size == wide.places.size
+  claim every i, place in result.places {
+    identical(place, Place { ..wide.places[i], at: place.at })
+  }
+
   Valley {
     places: wide.places.map(it => Place { ..it, at: turned(it.at) }),
     roads: wide.roads,

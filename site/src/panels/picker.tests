@@ -34,3 +34,21 @@ test "a surprise valley lasts until another is dealt, which has a blank line and
   tab.click("Shuffle again")
   expect roads_traced(tab) == 0 and tab.is_disabled("Set off")
 }
+
+test "each valley shows its own route, and Undo in one leaves the others alone" {
+  tab = open_tab("/")
+  trace_through(tab, ["Salt pans", "Olive tree"])
+  pick_valley(tab, 2)
+  trace_through(tab, ["Diver", "Windmill", "Temple"])
+  pick_valley(tab, 1)
+  expect tab.texts(css(".diary b")) == ["Salt pans", "Olive tree"]
+  expect tab.texts(css(".diary .load")) == ["0", "8", "5"]
+  tab.click("Undo")
+  pick_valley(tab, 10)
+  tab.click("Shuffle again")
+  pick_valley(tab, 2)
+  expect tab.texts(css(".diary b")) == ["Diver", "Windmill", "Temple"]
+  expect tab.texts(css(".diary .load")) == ["0", "3", "3"]
+  pick_valley(tab, 1)
+  expect tab.texts(css(".diary b")) == ["Salt pans"]
+}

@@ -1,16 +1,18 @@
 // Advice that starts from whatever the player has traced so far.
-import ./level { Carrot, Level }
-import ./preview { Preview }
-import ./route { Route }
+import ./attempt { Attempt }
+import ./level { Carrot }
+import ./route
 import ./search
 
 pub type Hint = go_to(place: Int) | undo(roads: Int) | set_off
 
 // Keeps as much of the line as can still win the carrot.
-pub fn toward(carrot: Carrot, stage: Level, line: Route) -> Hint {
+pub fn toward(carrot: Carrot, traced: Attempt) -> Hint {
+  stage = traced.stage
+  line = traced.line
   most_roads = if carrot == :quick { stage.fewest_roads } else { route.longest }
   most_dissolved = if carrot == :thrifty { stage.least_dissolved } else { Int.max_value() }
-  plan = Preview(stage.land, line)
+  plan = traced.preview()
   walked = plan.legs.count(it => not it.is_refused)
 
   for kept in reverse 0..=min(walked, most_roads) {

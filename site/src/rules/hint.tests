@@ -1,8 +1,10 @@
 import ./levels
-import ./samples { route_through }
 
 fn hint_after(stops: [Int], carrot: Carrot = :delivered) -> Hint {
-  toward(carrot, levels.all[0], route_through(levels.all[0].land, stops))
+  var traced = Attempt(levels.all[0])
+  for stop in stops { traced.extend(stop) }
+
+  toward(carrot, traced)
 }
 
 test "a hint goes on if it can, and otherwise undoes as little as possible" {
@@ -17,21 +19,21 @@ test "a hint goes on if it can, and otherwise undoes as little as possible" {
 test "following the hints wins the carrot, from a blank line or a wandering one" {
   set_time_limit(120s)
   stage = levels.all[each(0..levels.all.size)]
-  var line = Route()
+  var traced = Attempt(stage)
   for turn in 0..each(0, 5, 24) {
-    choices = stage.land.roads_from(line.end())
-    line.extend(stage.land, choices[turn % choices.size].to)
+    choices = stage.land.roads_from(traced.line.end())
+    traced.extend(choices[turn % choices.size].to)
   }
 
   for carrot in stage.carrots() {
     for _ in 0..=route.longest {
-      match toward(carrot, stage, line) {
-        :go_to(place) => line.extend(stage.land, place)
-        :undo(roads) => line.shorten_to(line.roads.size - roads)
+      match toward(carrot, traced) {
+        :go_to(place) => traced.extend(place)
+        :undo(roads) => traced.shorten_to(traced.line.roads.size - roads)
         :set_off => break
       }
     }
 
-    expect stage.carrots_for(Preview(stage.land, line)).has(carrot)
+    expect stage.carrots_for(traced.preview()).has(carrot)
   }
 }

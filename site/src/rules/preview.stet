@@ -20,6 +20,9 @@ spec fn is_overloaded(leg: Leg) -> Bool {
 }
 
 pub fn Preview.new(land: Valley, line: Route) -> Preview {
+  proved require line.is_in(land)
+  claim every leg in result.legs { land.has_road(leg.road) }
+
   claim result.start == Trip(land)
   claim result.legs.size <= line.roads.size
   claim every i, leg in result.legs { leg.road == line.roads[i] }

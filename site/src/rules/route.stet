@@ -10,9 +10,22 @@ pub type Route { pub readonly roads: List<Road> }
   claim if @roads.size > 0 { @roads[0].from == home }
   claim every i in 1..@roads.size { @roads[i].from == @roads[i - 1].to }
 
-pub fn Route.new() -> Route { Route { roads: [] } }
+// Each of its roads is the one that this valley has between those two places.
+pub spec fn Route.is_in(self, land: Valley) -> Bool {
+  every road in @roads { land.road(road.from, road.to) == road }
+}
 
-pub fn Route.end(self) -> Int { @roads.last()?.to else home }
+pub fn Route.new() -> Route {
+  claim result.roads.is_empty()
+
+  Route { roads: [] }
+}
+
+pub fn Route.end(self) -> Int {
+  claim result == (if @roads.size == 0 { home } else { @roads[@roads.size - 1].to })
+
+  @roads.last()?.to else home
+}
 
 pub type Snag = no_road | too_long
 
@@ -26,4 +39,8 @@ pub fn Route.extend(edit self, land: Valley, to: Int) {
   @roads.push(land.road(@end(), to) else fail Snag.no_road)
 }
 
-pub fn Route.shorten_to(edit self, size: Size) { @roads.truncate(size) }
+pub fn Route.shorten_to(edit self, size: Size) {
+  claim @roads == (old @roads)[..min(size, old @roads.size)]
+
+  @roads.truncate(size)
+}

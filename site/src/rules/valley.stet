@@ -36,14 +36,18 @@ pub data Valley { places: List<Place>, roads: List<Road>, rivers: List<List<Poin
 // Every trip starts from the first place.
 pub const home = 0
 
+// The road is on the map, facing one way or the other.
+pub spec fn Valley.has_road(self, road: Road) -> Bool {
+  @roads.has(road) or @roads.has(Road { from: road.to, to: road.from, terrain: road.terrain })
+}
+
 // The road between two places, turned to face the way that he's going.
 pub fn Valley.road(self, from: Int, to: Int) -> Road? {
-  claim if result is some(found) {
-    found.from == from and found.to == to and (@roads.has(found) or @roads.has(found.reversed()))
-  }
-
+  claim if result is some(found) { found.from == from and found.to == to and @has_road(found) }
   claim if result is none {
-    every road in @roads { not road.joins(from, to) }
+    every road in @roads {
+      (road.from, road.to) != (from, to) and (road.to, road.from) != (from, to)
+    }
   }
 
   road = try @roads.first_where(it => it.joins(from, to))
