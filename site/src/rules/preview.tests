@@ -1,5 +1,8 @@
-import ./pack { Goods }
-import ./samples { route_through, small_valley }
+import random
+import ./levels
+import ./model { Model }
+import ./pack { Pack }
+import ./samples { random_route, random_valley, route_through, small_valley }
 import ./valley { Road }
 
 test "an empty route leaves him at home" {
@@ -15,37 +18,33 @@ test "the preview stops at the first hill that he refuses" {
   expect seen.end().tally().sold == 0
 }
 
-// A slow and obvious donkey, who handles one measure or one sponge at a time.
-data Model { land: Valley, salt: Int = 0, dissolved: Int = 0, sponge_weights: List<Int> = [] }
+fn expect_same(now: Trip, plain: Model, land: Valley) {
+  heaps = [1, 2, 3].map(weight => plain.sponge_weights.count(it => it == weight))
+  expect now.load == Pack { salt: plain.salt, dry: heaps[0], damp: heaps[1], soaked: heaps[2] }
+  expect now.load.weight() == plain.weight()
+  expect now.at == plain.at and now.dissolved == plain.dissolved
+  expect now.has_filled_orders(land) == plain.is_done()
+  for i, place in land.places {
+    expect now.sold[i].plus(plain.wants[i]) == place.wants
+    expect now.loaded[i].plus(plain.offers[i]) == place.offers
+    expect now.waiting_buyers(land).has(i) == not plain.wants[i].is_empty()
+  }
+}
 
-fn Model.weight(self) -> Int { @salt + @sponge_weights.sum() }
-
-// Returns false if he sits down.
-fn Model.walk(edit self, road: Road) -> Bool {
-  if road.terrain is :hill(limit) and @weight() > limit { return false }
-  if road.terrain is :sun { @sponge_weights = @sponge_weights.map(it => max(it - 1, 1)) }
-  if road.terrain is :ford(depth) {
-    @sponge_weights.fill(3)
-    for _ in 0..depth {
-      if @salt == 0 { break }
-      @salt -= 1
-      @dissolved += 1
+fn expect_like_model(land: Valley, line: Route) {
+  legs = Preview(land, line).legs
+  var plain = Model(land)
+  for i, road in line.roads {
+    has_walked = plain.cross(road)
+    expect legs[i].is_refused == not has_walked
+    expect_same(legs[i].crossed, plain, land)
+    if has_walked { plain.trade() }
+    expect_same(legs[i].after, plain, land)
+    if not has_walked {
+      expect legs.size == i + 1
+      return
     }
   }
-
-  edit place = @land.places[road.to]
-  while place.wants.salt > 0 and @salt > 0 {
-    place.wants.salt -= 1
-    @salt -= 1
-  }
-
-  @sponge_weights.sort()
-  while place.wants.sponges > 0 and @sponge_weights.pop() is not none { place.wants.sponges -= 1 }
-
-  @salt += place.offers.salt
-  @sponge_weights.grow_by(place.offers.sponges, 1)
-  place.offers = Goods {}
-  true
 }
 
 test "the preview agrees with a plain model" (turns: List<u8>, limit: u8, depth: u8) {
@@ -55,17 +54,31 @@ test "the preview agrees with a plain model" (turns: List<u8>, limit: u8, depth:
     line.extend(land, turn % 4) catch _ { continue }
   }
 
-  legs = Preview(land, line).legs
-  var model = Model { land }
-  for i, road in line.roads {
-    has_walked = model.walk(road)
-    expect legs[i].is_refused == not has_walked
-    expect legs[i].after.load.weight() == model.weight()
-    expect legs[i].after.load.salt == model.salt
-    expect legs[i].after.dissolved == model.dissolved
-    if not has_walked {
-      expect legs.size == i + 1
-      return
-    }
+  expect_like_model(land, line)
+}
+
+test "it agrees in each of the story's valleys" (seed: Int) {
+  var dice = random.new(seed)
+  for stage in levels.all {
+    expect_like_model(stage.land, random_route(stage.land, edit dice, 24))
   }
+}
+
+test "it agrees in random valleys, where sponges differ in wetness and buyers share the salt" {
+  var dice = random.new(1), legs = List<Leg>()
+  for _ in 0..1000 {
+    land = random_valley(edit dice)
+    line = random_route(land, edit dice, 24)
+    expect_like_model(land, line)
+    legs += Preview(land, line).legs
+  }
+
+  // The hard cases did come up.
+  loads_at_sales = legs.filter(it => it.sale().sponges > 0).map(it => it.crossed.load)
+  expect loads_at_sales.count(it => it.dry > 0 and it.damp > 0) >= 10
+  expect loads_at_sales.count(it => it.dry > 0 and it.soaked > 0) >= 10
+  salt_sales = legs.filter(it => it.sale().salt > 0)
+  expect salt_sales.count(leg => leg.after.sold.count(it => it.salt > 0) >= 3) >= 10
+  expect salt_sales.count(leg => leg.before.sold[leg.road.to].salt > 0) >= 10
+  expect legs.count(it => it.is_refused and it.before.load.water() > 0) >= 10
 }

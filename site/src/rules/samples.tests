@@ -1,7 +1,8 @@
+import random { Rng }
 import ./pack { Goods }
 import ./point { Point }
 import ./route { Route }
-import ./valley { Place, Road, Valley }
+import ./valley { Place, Road, Terrain, Valley }
 
 // A small valley that has every kind of road, and a buyer who wants both kinds of goods.
 pub fn small_valley(limit: u8 = 8, depth: u8 = 2) -> Valley {
@@ -19,6 +20,42 @@ pub fn small_valley(limit: u8 = 8, depth: u8 = 2) -> Valley {
       Road(2, 3, :hill(limit)),
     ],
   }
+}
+
+// Five places in a row, with three more roads anywhere. Any place may buy, sell or do both, and a road
+// may double another or lead back to where it began.
+pub fn random_valley(edit dice: Rng) -> Valley {
+  var land = Valley { places: [], roads: [] }
+  for i in 0..5 {
+    offers = Goods { salt: random_amount(edit dice, 7), sponges: random_amount(edit dice, 3) }
+    wants = Goods { salt: random_amount(edit dice, 2), sponges: random_amount(edit dice, 2) }
+    land.places.push(Place { site: :inn, at: Point {}, offers, wants })
+    if i > 0 { land.roads.push(Road(i - 1, i, random_terrain(edit dice))) }
+  }
+
+  for _ in 0..3 { land.roads.push(Road(dice.below(5), dice.below(5), random_terrain(edit dice))) }
+
+  land
+}
+
+fn random_amount(edit dice: Rng, most: Int) -> Int { dice.below(2) * (1 + dice.below(most)) }
+
+fn random_terrain(edit dice: Rng) -> Terrain {
+  match dice.below(4) {
+    0 => :lane
+    1 => :sun
+    2 => :ford(dice.below(4))
+    else => :hill(dice.below(16))
+  }
+}
+
+pub fn random_route(land: Valley, edit dice: Rng, roads: Int) -> Route {
+  var line = Route()
+  while line.roads.size < roads {
+    line.extend(land, dice.below(land.places.size)) catch _ { continue }
+  }
+
+  line
 }
 
 pub fn route_through(land: Valley, stops: [Int]) -> Route {
