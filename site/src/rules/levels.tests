@@ -1,3 +1,4 @@
+import ./model { Records }
 import ./preview { Preview }
 import ./samples { route_through }
 import ./search
@@ -13,6 +14,12 @@ test "every carrot can be won, and no target can be beaten" {
 
   won = carrots_along(stage, quickest.stops) + carrots_along(stage, thriftiest.stops)
   expect stage.carrots().all(it => won.has(it))
+}
+
+test "each target is the best that the plain model can do" {
+  set_time_limit(120s)
+  Level { land, fewest_roads, least_dissolved, .. } = all[each(0..all.size)]
+  expect model.records(land) == Records { fewest_roads, least_dissolved }
 }
 
 fn carrots_along(stage: Level, stops: [Int]) -> List<level.Carrot> {

@@ -1,5 +1,5 @@
-// A slow and obvious donkey, who handles one measure or one sponge at a time. He shares no code with
-// the game, so that he can check it.
+// A slow and obvious donkey, who handles one measure or one sponge at a time. He shares no code
+// with the game, so that he can check it.
 import ./pack { Goods }
 import ./valley { Road, Valley }
 
@@ -52,4 +52,40 @@ pub fn Model.trade(edit self) {
   @sponge_weights.grow_by(@offers[here].sponges, 1)
   @sponge_weights.sort()
   @offers[here] = Goods {}
+}
+
+pub data Records { fewest_roads: Int, least_dissolved: Int }
+
+// The best that any route of up to 24 roads can do, or none if no route fills every order. This
+// tries every place from everywhere that he can get to, and gives up on nothing.
+pub fn records(land: Valley) -> Records? {
+  var seen = Set<Model>(), herd: List<Model> = [Model(land)], best: Records? = none
+  for roads in 0..=24 {
+    var next = List<Model>()
+    for donkey in herd {
+      if donkey.is_done() {
+        so_far = best else Records { fewest_roads: roads, least_dissolved: donkey.dissolved }
+        best = Records { ..so_far, least_dissolved: min(so_far.least_dissolved, donkey.dissolved) }
+      }
+
+      for place in 0..land.places.size {
+        moved = donkey.sent_to(place, land) else continue
+        if not seen.has(moved) { next.push(moved) }
+        seen.add(moved)
+      }
+    }
+
+    herd = next
+  }
+
+  best
+}
+
+// This is none if there's no road there, or he sits down on it.
+fn Model.sent_to(self, place: Int, land: Valley) -> Model? {
+  road = try land.roads.first_where(it => [(@at, place), (place, @at)].has((it.from, it.to)))
+  var moved = self
+  if not moved.cross(Road { from: @at, to: place, terrain: road.terrain }) { return none }
+  moved.trade()
+  moved
 }

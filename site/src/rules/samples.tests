@@ -22,8 +22,8 @@ pub fn small_valley(limit: u8 = 8, depth: u8 = 2) -> Valley {
   }
 }
 
-// Five places in a row, with three more roads anywhere. Any place may buy, sell or do both, and a road
-// may double another or lead back to where it began.
+// Five places in a row, with three more roads anywhere. Any place may buy, sell or do both, and a
+// road may double another or lead back to where it began.
 pub fn random_valley(edit dice: Rng) -> Valley {
   var land = Valley { places: [], roads: [] }
   for i in 0..5 {
@@ -33,7 +33,9 @@ pub fn random_valley(edit dice: Rng) -> Valley {
     if i > 0 { land.roads.push(Road(i - 1, i, random_terrain(edit dice))) }
   }
 
-  for _ in 0..3 { land.roads.push(Road(dice.below(5), dice.below(5), random_terrain(edit dice))) }
+  for _ in 0..3 {
+    land.roads.push(Road(dice.below(5), dice.below(5), random_terrain(edit dice)))
+  }
 
   land
 }

@@ -14,6 +14,7 @@ pub fn shortest(
   most_dissolved: Int = Int.max_value(),
 ) -> Way? {
   allowance = min(most_dissolved, land.spare_salt())
+  exits = List.filled_by(land.places.size, place => land.roads_from(place))
   var seen = Set.of([start]), waiting = Deque<Way>()
   waiting.push_back(Way { stops: [], end: start })
   while waiting.pop_front() is some(way) {
@@ -21,7 +22,7 @@ pub fn shortest(
     if way.end.has_filled_orders(land) { return way }
     if way.stops.size >= most_roads { continue }
 
-    for road in land.roads_from(way.end.at) {
+    for road in exits[way.end.at] {
       end = way.end.walk(land, road).after
       if seen.has(end) { continue }
       seen.add(end)

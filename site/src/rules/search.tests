@@ -1,4 +1,7 @@
-import ./samples { small_valley }
+import random
+import ./model
+import ./samples { random_valley, small_valley }
+import ./valley { Road }
 
 test "the shortest way wades, and the thriftiest goes round" {
   land = small_valley(limit: 9)
@@ -19,4 +22,24 @@ test "there's no way if the hill is too steep, or the day too short" {
 test "a way may climb the same hill twice, with half of the order each time" {
   land = small_valley(limit: 5)
   expect shortest(land, Trip(land))?.stops == [2, 3, 2, 1, 2, 3]
+}
+
+test "a way doesn't take a second road between two places, since no line can" {
+  var land = small_valley(limit: 4)
+  land.roads.push(Road(3, 2, :lane))
+  expect shortest(land, Trip(land)) is none
+}
+
+test "the search agrees with the plain model, in valleys that can be solved and ones that can't" {
+  set_time_limit(120s)
+  var dice = random.new(1), solved = 0
+  for _ in 0..300 {
+    land = random_valley(edit dice)
+    best = model.records(land)
+    expect shortest(land, Trip(land))?.stops.size == best?.fewest_roads
+    expect thriftiest(land)?.end.dissolved == best?.least_dissolved
+    if best is not none { solved += 1 }
+  }
+
+  expect 50 <= solved <= 250
 }

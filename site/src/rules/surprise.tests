@@ -1,3 +1,4 @@
+import ./model { Records }
 import ./preview { Preview }
 import ./samples { route_through }
 
@@ -10,6 +11,12 @@ test "every carrot in a surprise valley can be won" {
   ways = [search.shortest(land, Trip(land)), search.thriftiest(land)].filter_map(it => it)
   won = ways.flat_map(it => stage.carrots_for(Preview(land, route_through(land, it.stops))))
   expect stage.carrots().all(it => won.has(it))
+}
+
+test "each target in a surprise valley is the best that the plain model can do" {
+  set_time_limit(120s)
+  Level { land, fewest_roads, least_dissolved, .. } = deal(each(0..60))
+  expect model.records(land) == Records { fewest_roads, least_dissolved }
 }
 
 test "another seed deals another valley" { expect deal(1).land != deal(2).land }

@@ -54,9 +54,16 @@ pub fn Valley.road(self, from: Int, to: Int) -> Road? {
   Road(from, to, road.terrain)
 }
 
+// The roads that a line can take from a place. If two join the same places, that's the first.
 pub fn Valley.roads_from(self, place: Int) -> List<Road> {
-  @roads.filter(it => it.from == place)
+  claim every road in result { @road(place, road.to) == road }
+  claim every to: Int {
+    if @road(place, to) is some(road) { result.has(road) }
+  }
+
+  touching = @roads.filter(it => it.from == place)
     + @roads.filter(it => it.to == place).map(it => it.reversed())
+  touching.filter(it => @road(place, it.to) == it)
 }
 
 fn Road.joins(self, one: Int, other: Int) -> Bool {
