@@ -57,6 +57,7 @@ fn advice(step: Hint, land: Valley) -> Text {
     :go_to(place) => "try {the(land, place)} next"
     :undo(roads) => "you'll have to undo {roads.with_noun("road", "roads")}"
     :set_off => "all that's left is to set off"
+    :out_of_reach => "you'd need wings, so never mind that carrot"
   }
 }
 

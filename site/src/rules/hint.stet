@@ -4,7 +4,7 @@ import ./level { Carrot }
 import ./route
 import ./search
 
-pub type Hint = go_to(place: Int) | undo(roads: Int) | set_off
+pub type Hint = go_to(place: Int) | undo(roads: Int) | set_off | out_of_reach
 
 // Keeps as much of the line as can still win the carrot.
 pub fn toward(carrot: Carrot, traced: Attempt) -> Hint {
@@ -27,5 +27,5 @@ pub fn toward(carrot: Carrot, traced: Attempt) -> Hint {
     return :go_to(way.stops.first() else return :set_off)
   }
 
-  panic("this carrot can't be won")
+  :out_of_reach
 }

@@ -1,3 +1,4 @@
+import ./level { Level }
 import ./levels
 
 fn hint_after(stops: [Int], carrot: Carrot = :delivered) -> Hint {
@@ -31,9 +32,19 @@ test "following the hints wins the carrot, from a blank line or a wandering one"
         :go_to(place) => traced.extend(place)
         :undo(roads) => traced.shorten_to(traced.line.roads.size - roads)
         :set_off => break
+        :out_of_reach => panic("the hint gave up")
       }
     }
 
     expect stage.carrots_for(traced.preview()).has(carrot)
   }
+}
+
+test "a hint says so if a target can't be met" {
+  var traced = Attempt(Level { ..levels.all[0], fewest_roads: 2, least_dissolved: 2 })
+  if each(false, true) { traced.extend(1) }
+
+  expect toward(:quick, traced) == :out_of_reach
+  expect toward(:thrifty, traced) == :out_of_reach
+  expect toward(:delivered, traced) is :go_to(_)
 }
