@@ -21,12 +21,13 @@ spec fn is_overloaded(leg: Leg) -> Bool {
 
 pub fn Preview.new(land: Valley, line: Route) -> Preview {
   proved require line.is_in(land)
-  claim every leg in result.legs { land.has_road(leg.road) }
+  claim every leg in result.legs { land.has_road(leg.road) and leg.road.from == leg.before.at }
 
   claim result.start == Trip(land)
   claim result.legs.size <= line.roads.size
   claim every i, leg in result.legs { leg.road == line.roads[i] }
 
+  claim every leg in result.legs { leg.before.walk(land, leg.road) returns _ }
   claim every leg in result.legs { leg == leg.before.walk(land, leg.road) }
   claim every leg in result.legs { leg.crossed.is_fair_in(land) and leg.after.is_fair_in(land) }
 

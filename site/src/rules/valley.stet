@@ -55,11 +55,14 @@ pub fn Valley.road(self, from: Int, to: Int) -> Road? {
 }
 
 // The roads that a line can take from a place. If two join the same places, that's the first.
-pub fn Valley.roads_from(self, place: Int) -> List<Road> {
-  claim every road in result { @road(place, road.to) == road }
-  claim every to: Int {
-    if @road(place, to) is some(road) { result.has(road) }
+pub spec fn Valley.are_exits(self, place: Int, exits: [Road]) -> Bool {
+  (every road in exits { @road(place, road.to) == road }) and every to: Int {
+    if @road(place, to) is some(road) { exits.has(road) }
   }
+}
+
+pub fn Valley.roads_from(self, place: Int) -> List<Road> {
+  claim @are_exits(place, result)
 
   touching = @roads.filter(it => it.from == place)
     + @roads.filter(it => it.to == place).map(it => it.reversed())
