@@ -1,6 +1,9 @@
 // A level is a valley with a story, and carrots to win there.
 import ./preview { Preview }
+import ./route
+import ./trip { Trip }
 import ./valley { Valley }
+import ./ways
 
 pub data Level {
   title: Text,
@@ -42,4 +45,19 @@ pub fn Level.carrots_for(self, plan: Preview) -> List<Carrot> {
   if @has_salt() and plan.end().dissolved <= @least_dissolved { won.push(:thrifty) }
 
   won
+}
+
+// Each target can be met in a day's walk, and neither can be beaten.
+pub spec fn Level.has_true_targets(self) -> Bool {
+  @fewest_roads <= route.longest
+    and @can_be_done(@fewest_roads, Int.max_value())
+    and not @can_be_done(@fewest_roads - 1, Int.max_value())
+    and @can_be_done(route.longest, @least_dissolved)
+    and not @can_be_done(route.longest, @least_dissolved - 1)
+}
+
+spec fn Level.can_be_done(self, most_roads: Int, most_dissolved: Int) -> Bool {
+  any stops: List<Int> {
+    ways.delivers(@land, Trip(@land), stops, most_roads, most_dissolved)
+  }
 }

@@ -7,6 +7,8 @@ import ./trip { Trip }
 import ./valley { Place, Terrain, Valley }
 
 pub fn deal(seed: Int) -> Level {
+  claim result.has_true_targets()
+
   var dice = random.new(seed)
   loop {
     // The earlier maps are too small to shuffle, and the later ones are slow to search.
@@ -38,6 +40,8 @@ fn relay_dry_roads(edit land: Valley, edit dice: Rng) {
 
 // A valley is worth playing if it can be solved in a fair number of roads, and its hills matter.
 fn as_puzzle(land: Valley) -> Level? {
+  claim if result is some(stage) { stage.has_true_targets() }
+
   roads = try fewest_roads(land)
   if not (6 <= roads <= 12) or roads < (try fewest_roads(flattened(land))) + 2 { return none }
 
