@@ -83,9 +83,14 @@ pub fn records(land: Valley) -> Records? {
 
 // This is none if there's no road there, or he sits down on it.
 fn Model.sent_to(self, place: Int, land: Valley) -> Model? {
-  road = try land.roads.first_where(it => [(@at, place), (place, @at)].has((it.from, it.to)))
+  road = try road_between(land, @at, place)
   var moved = self
-  if not moved.cross(Road { from: @at, to: place, terrain: road.terrain }) { return none }
+  if not moved.cross(road) { return none }
   moved.trade()
   moved
+}
+
+pub fn road_between(land: Valley, from: Int, to: Int) -> Road? {
+  road = try land.roads.first_where(it => [(from, to), (to, from)].has((it.from, it.to)))
+  Road { from, to, terrain: road.terrain }
 }
