@@ -38,6 +38,11 @@ test "no two places in a valley have the same name" {
   expect Set.of(places.map(it => it.site)).size == places.size
 }
 
+test "no place both buys and sells, since its tag only shows one of those" {
+  places = all[each(0..all.size)].land.places
+  expect places.all(it => it.offers.is_empty() or it.wants.is_empty())
+}
+
 test "one road or one measure over the target misses its carrot" {
   expect carrots_along(Level { ..lucky_slip, fewest_roads: 2 }, [1, 3, 4]) == [:delivered, :thrifty]
   expect carrots_along(Level { ..lucky_slip, least_dissolved: 2 }, [1, 3, 4])

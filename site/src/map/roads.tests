@@ -1,0 +1,21 @@
+import test_tabs { css, open_tab }
+import ../playing { pick_valley }
+import ../rules/levels
+
+test "each limit and depth is posted halfway along its own road" with test_tabs {
+  set_time_limit(120s)
+  tab = open_tab("/")
+  for i, stage in levels.all {
+    pick_valley(tab, i + 1)
+    for road in stage.land.roads {
+      middle = (stage.land.places[road.from].at + stage.land.places[road.to].at) / 2.0
+      posted = match road.terrain {
+        :hill(limit) => "{limit}"
+        :ford(depth) => "−{depth}"
+        :lane | :sun => ""
+      }
+
+      expect tab.texts(css(".sign[transform='{moved_to(middle)}']")).join("") == posted
+    }
+  }
+}
