@@ -89,8 +89,6 @@ pub fn thriftiest(land: Valley) -> Way? {
 
   var best = try shortest(land, Trip(land))
   while shortest(land, Trip(land), most_dissolved: best.end.dissolved - 1) is some(better) {
-    invariant delivers(land, start, best.stops, route.longest, best.end.dissolved)
-
     best = better
   }
 

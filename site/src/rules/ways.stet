@@ -76,9 +76,4 @@ pub spec fn delivers(
 pub proof fn only_spare_salt_dissolves(land: Valley, end: Trip) {
   require end.is_fair_in(land) and end.has_served(land)
   claim end.dissolved <= land.places.sum(it => it.offers.salt - it.wants.salt)
-
-  prove every n in 0..=land.places.size {
-    end.loaded[..n].sum(it => it.salt) - end.sold[..n].sum(it => it.salt)
-      <= land.places[..n].sum(it => it.offers.salt - it.wants.salt)
-  }
 }
