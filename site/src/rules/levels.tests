@@ -33,6 +33,11 @@ test "a route wins only the carrots that it has earned" {
   expect carrots_along(same_trick, [1, 3, 4, 5]) == [:delivered, :quick]
 }
 
+test "the place where every trip starts is the stable" {
+  land = all[each(0..all.size)].land
+  expect land.places[Trip(land).at].site == :stable
+}
+
 test "no two places in a valley have the same name" {
   places = all[each(0..all.size)].land.places
   expect Set.of(places.map(it => it.site)).size == places.size
