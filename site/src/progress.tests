@@ -30,3 +30,10 @@ test "three tabs that walk at once keep each other's carrots" with test_tabs {
   expect tabs[0].texts(css(".picker .sr-only"))[..3]
     == ["Valley 1, 3 of 3 carrots", "Valley 2, 2 of 2 carrots", "Valley 3, 0 of 2 carrots"]
 }
+
+test "a route is still there after a reload" with test_tabs {
+  tab = open_tab("/")
+  trace_through(tab, ["Salt pans", "Olive tree"])
+  tab.reload()
+  expect tab.texts(css(".diary b")) == ["Salt pans", "Olive tree"]
+}

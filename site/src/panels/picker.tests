@@ -52,3 +52,18 @@ test "each valley shows its own route, and Undo in one leaves the others alone" 
   pick_valley(tab, 1)
   expect tab.texts(css(".diary b")) == ["Salt pans"]
 }
+
+test "a surprise valley and its carrots are still there after a reload" {
+  set_time_limit(120s)
+  tab = open_tab("/")
+  pick_valley(tab, 10)
+  signs = tab.texts(css(".sign"))
+  follow_hints(tab)
+  walk(tab)
+  won = tab.count(css(".picker .won"))
+
+  tab.reload()
+  expect won >= 2 and tab.count(css(".picker .won")) == won
+  pick_valley(tab, 10)
+  expect tab.texts(css(".sign")) == signs
+}
