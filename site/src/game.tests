@@ -116,3 +116,32 @@ test "in each valley, he sits on the mark with what the plain model has" {
   expect tab.attribute(css(".milo"), "transform") == mark
   expect tab.count(css(".milo .donkey-sitting")) == 1
 }
+
+// All that the page shows in each valley. Leaving a valley makes Milo forget his last remark.
+fn tour(tab: BrowserTab) -> List<Text> {
+  pick_valley(tab, surprise_number + 1)
+  List.filled_by(surprise_number + 1, i => {
+    pick_valley(tab, i + 1)
+    tab.screen()
+  })
+}
+
+test "whatever was done last, every valley looks the same after a reload" {
+  set_time_limit(120s)
+  tab = open_tab("/")
+  buttons = ["Hint", "Undo", "Clear", "Shuffle again"]
+  round = each(0..4)
+  var dice = random.new(round)
+  for current in 0..=surprise_number {
+    pick_valley(tab, current + 1)
+    names = tab.texts(css(".map .name"))
+    for _ in 0..12 { trace_through(tab, [names[dice.below(names.size)]]) }
+
+    last = buttons[(round + current) % buttons.size]
+    if tab.is_visible(last) and tab.is_enabled(last) { tab.click(last) }
+  }
+
+  before = tour(tab)
+  tab.reload()
+  expect tour(tab) == before
+}
