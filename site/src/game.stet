@@ -1,5 +1,5 @@
 // The state of play: which valley is open, the route that has been traced in it, and his walk.
-import ./progress
+import ./progress { Prize, Sketch }
 import ./rules/attempt { Attempt }
 import ./rules/cues
 import ./rules/hint { Hint }
@@ -18,9 +18,11 @@ pub const surprise_number: Int = levels.all.size
 pub type Remark = no_road(to: Int) | too_long | enough | advice(toward: Carrot, step: Hint)
 
 // Each valley keeps its own route, so that a look at another one loses nothing. The surprise valley
-// joins this list when it's first opened. Its carrots go when it does.
-var attempts = levels.all.map(it => Attempt(it))
-var surprise_carrots = Set<Carrot>()
+// joins this list when it's first opened, and has no seed until then.
+var attempts =
+  List.filled_by(levels.all.size, i => Attempt.through(levels.all[i], progress.sketch_in(i).stops))
+
+var surprise_seed: Int? = none
 
 pub var number = progress.first_unfinished()
 pub var remark: Remark? = none
@@ -47,8 +49,11 @@ pub fn open(next: Int) {
   if next == @number { return }
   send_home()
   @remark = none
-  if next == @attempts.size { @attempts.push(deal_surprise()) }
   @number = next
+  if next == @attempts.size {
+    sketch = progress.sketch_in(surprise_number)
+    deal_surprise(sketch.seed else new_seed(), sketch.stops)
+  }
 }
 
 pub fn open_next() {
@@ -58,23 +63,34 @@ pub fn open_next() {
 fn reshuffle() {
   send_home()
   @remark = none
-  @attempts[surprise_number] = deal_surprise()
-  @surprise_carrots = Set()
+  deal_surprise(new_seed(), [])
 }
 
-fn deal_surprise() -> Attempt { Attempt(surprise.deal(Random.below(1_000_000_000))) }
+fn new_seed() -> Int { Random.below(1_000_000_000) }
 
-pub fn has_won(valley: Int, carrot: Carrot) -> Bool {
-  if valley == surprise_number { return @surprise_carrots.has(carrot) }
-  progress.has_won(valley, carrot)
+fn deal_surprise(seed: Int, stops: [Int]) {
+  @surprise_seed = seed
+  @attempts.truncate(surprise_number)
+  @attempts.push(Attempt.through(surprise.deal(seed), stops))
+  save_route()
 }
+
+fn seed_of(valley: Int) -> Int? {
+  if valley != surprise_number { return none }
+  if @surprise_seed is none { progress.sketch_in(valley).seed } else { @surprise_seed }
+}
+
+fn save_route() {
+  stops = @line.roads.map(it => it.to)
+  progress.keep(Sketch { valley: @number, seed: seed_of(@number), stops })
+}
+
+fn prize(valley: Int, carrot: Carrot) -> Prize { Prize { valley, carrot, seed: seed_of(valley) } }
+
+pub fn has_won(valley: Int, carrot: Carrot) -> Bool { progress.has_won(prize(valley, carrot)) }
 
 fn award(carrots: [Carrot]) {
-  if @number == surprise_number {
-    for carrot in carrots { @surprise_carrots.add(carrot) }
-  } else {
-    progress.award(@number, carrots)
-  }
+  for carrot in carrots { progress.award(prize(@number, carrot)) }
 }
 
 pub fn can_go_to(place: Int) -> Bool { @is_tracing and @land.road(@line.end(), place) is not none }
@@ -93,13 +109,18 @@ pub fn go_to(place: Int) {
       :no_road => :no_road(place)
       :too_long => :too_long
     }
+
+    return
   }
+
+  save_route()
 }
 
 pub fn shorten_to(size: Size) {
   send_home()
   @attempts[@number].shorten_to(size)
   @remark = none
+  save_route()
 }
 
 pub fn undo() { shorten_to(max(@line.roads.size - 1, 0)) }

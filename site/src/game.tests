@@ -1,6 +1,6 @@
 // Plays random sessions on the page, and compares all of its figures with the plain model's.
 import random { Rng }
-import test_tabs { BrowserTab, css, open_tab }
+import test_tabs { BrowserTab, css, open_tab, role }
 import ./playing { pick_valley, roads_traced, trace_through }
 import ./rules/model { Model }
 import ./rules/valley { Road, Valley }
@@ -135,10 +135,12 @@ test "whatever was done last, every valley looks the same after a reload" {
   for current in 0..=surprise_number {
     pick_valley(tab, current + 1)
     names = tab.texts(css(".map .name"))
-    for _ in 0..12 { trace_through(tab, [names[dice.below(names.size)]]) }
+    for _ in 0..12 {
+      tab.press_in(role(:button, names[dice.below(names.size)]), "enter")
+    }
 
     last = buttons[(round + current) % buttons.size]
-    if tab.is_visible(last) and tab.is_enabled(last) { tab.click(last) }
+    if tab.is_visible(last) and tab.is_enabled(last) { tab.press_in(last, "enter") }
   }
 
   before = tour(tab)

@@ -1,31 +1,45 @@
-// The carrots that have been won, which are kept in this browser.
+// The carrots that have been won and the routes that have been traced, which are kept in this
+// browser. A valley is known by its index in `levels.all`. The surprise valley comes after those,
+// and also has the `seed` that it was dealt from.
 import json { Json }
 import storage
 import ./rules/level { Carrot }
 import ./rules/levels
 
-// A valley is known by its index in `levels.all`.
-data Prize { valley: Int, carrot: Carrot }
+pub data Prize { valley: Int, carrot: Carrot, seed: Int? = none }
 data Progress { prizes: List<Prize> = [] }
 Progress is Json
 
+pub data Sketch { valley: Int, stops: List<Int>, seed: Int? = none }
+data Sketchbook { sketches: List<Sketch> = [] }
+Sketchbook is Json
+
+// Every tap saves a route, so routes have their own slot, where they can't race with a carrot.
 live saved = storage.slot("progress", Progress {})
+live sketchbook = storage.slot("routes", Sketchbook {})
 
-pub fn has_won(valley: Int, carrot: Carrot) -> Bool {
-  @saved.value.prizes.has(Prize { valley, carrot })
-}
+pub fn has_won(prize: Prize) -> Bool { @saved.value.prizes.has(prize) }
 
-pub fn award(valley: Int, carrots: [Carrot]) {
-  for carrot in carrots {
-    prize = Prize { valley, carrot }
-    @saved.change(it => if not it.prizes.has(prize) { it.prizes.push(prize) })
-  }
+pub fn award(prize: Prize) {
+  @saved.change(it => if not it.prizes.has(prize) { it.prizes.push(prize) })
 }
 
 pub fn first_unfinished() -> Int {
   for valley in 0..levels.all.size {
-    if not has_won(valley, :delivered) { return valley }
+    if not has_won(Prize { valley, carrot: :delivered }) { return valley }
   }
 
   0
+}
+
+pub fn sketch_in(valley: Int) -> Sketch {
+  @sketchbook.value.sketches.first_where(it => it.valley == valley)
+    else Sketch { valley, stops: [] }
+}
+
+pub fn keep(sketch: Sketch) {
+  @sketchbook.change(book => {
+    book.sketches.retain(it => it.valley != sketch.valley)
+    book.sketches.push(sketch)
+  })
 }

@@ -37,3 +37,46 @@ test "a route is still there after a reload" with test_tabs {
   tab.reload()
   expect tab.texts(css(".diary b")) == ["Salt pans", "Olive tree"]
 }
+
+test "tabs that trace different valleys keep each other's routes" with test_tabs {
+  (one, other) = (open_tab("/"), open_tab("/"))
+  pick_valley(other, 2)
+  trace_through(one, ["Salt pans"])
+  trace_through(other, ["Diver"])
+  trace_through(one, ["Well"])
+  other.reload()
+  expect other.texts(css(".diary b")) == ["Salt pans", "Well"]
+  pick_valley(other, 2)
+  expect other.texts(css(".diary b")) == ["Diver"]
+}
+
+test "a look at the surprise valley doesn't replace another tab's" with test_tabs {
+  (one, other) = (open_tab("/"), open_tab("/"))
+  pick_valley(one, 10)
+  one.click("Shuffle again")
+  pick_valley(other, 10)
+  expect other.texts(css(".map text")) == one.texts(css(".map text"))
+}
+
+test "a saved route is kept as far as it has roads" with test_tabs {
+  tab = open_tab("/")
+  stray = each(-1, 2, 3, 99)
+  tab.store(:local, "routes", `{"sketches":[{"valley":0,"stops":[1,2,` + "{stray},4" + `]}]}`)
+  tab.reload()
+  expect tab.texts(css(".diary b")) == ["Salt pans", "Well"]
+}
+
+test "a carrot that was saved with no seed still counts" with test_tabs {
+  tab = open_tab("/")
+  tab.store(:local, "progress", `{"prizes":[{"valley":0,"carrot":"delivered"}]}`)
+  tab.reload()
+  expect tab.is_visible("The same trick twice") and tab.count(css(".picker .won")) == 1
+}
+
+test "a route can be traced when nothing can be saved" with test_tabs {
+  tab = open_tab("/")
+  tab.set_storage_full(true)
+  trace_through(tab, ["Salt pans", "Well"])
+  expect tab.texts(css(".diary b")) == ["Salt pans", "Well"]
+  expect tab.has_text(css("body"), "couldn't be saved")
+}

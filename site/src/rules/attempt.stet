@@ -13,6 +13,22 @@ pub fn Attempt.new(take stage: Level) -> Attempt {
   Attempt { stage, line: Route() }
 }
 
+// Traces a saved route again. A save can't be trusted, so this stops where the player would have
+// to.
+pub fn Attempt.through(take stage: Level, stops: [Int]) -> Attempt {
+  spec kept = result.line.roads.size
+  claim identical(result.stage, stage) and kept <= stops.size
+  claim every i, road in result.line.roads { road.to == stops[i] }
+  claim kept == min(stops.size, 24) or stage.land.road(result.line.end(), stops[kept]) is none
+
+  var traced = Attempt(stage)
+  for stop in stops {
+    traced.extend(stop) catch _ { break }
+  }
+
+  traced
+}
+
 pub fn Attempt.extend(edit self, to: Int) {
   spec next = old @stage.land.road(@line.end(), to)
   claim succeeds == (next is not none and old @line.roads.size < 24)

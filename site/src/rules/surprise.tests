@@ -20,3 +20,15 @@ test "each target in a surprise valley is the best that the plain model can do" 
 }
 
 test "another seed deals another valley" { expect deal(1).land != deal(2).land }
+
+// A surprise valley is saved as its seed, so dealing differently would swap it for another.
+test "a seed deals the valley that it did when it was saved" {
+  land = deal(1).land
+  expect land.places.map(it => it.site)
+    == [:stable, :inn, :harbor, :well, :salt_mine, :olive_tree, :potter, :baker]
+  expect land.roads[..5].map(it => it.terrain) == [:hill(6), :hill(6), :hill(4), :hill(5), :sun]
+}
+
+test "any seed that a save could hold deals a valley" {
+  expect deal(each(Int.min_value(), -1, Int.max_value())).fewest_roads >= 6
+}
