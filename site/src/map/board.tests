@@ -1,5 +1,9 @@
+import random
 import test_tabs { BoundingBox, BrowserTab, css, open_tab }
 import ../playing { pick_valley, trace_through }
+import ../rules/levels
+import ../rules/trip { Trip }
+import ../rules/valley { Road }
 
 with test_tabs
 
@@ -53,4 +57,33 @@ test "the ribbon's number doesn't hide a buyer's tag on a phone" {
   pick_valley(tab, 5)
   trace_through(tab, ["Salt pans", "Fishmonger", "Salt mine"])
   expect covered(tab) == []
+}
+
+test "nothing on the map is hidden on a long ramble, or at any hill that he refuses on the way" {
+  set_time_limit(120s)
+  current = each(0..levels.all.size)
+  land = levels.all[current].land
+  tab = open_tab("/")
+  tab.resize(each(1280, 390), 900)
+  pick_valley(tab, current + 1)
+
+  var dice = random.new(current), now = Trip(land), tried = Set<(Road, Bool)>()
+  for _ in 0..16 {
+    var legs = land.roads_from(now.at).map(it => now.walk(land, it))
+    for leg in legs.filter(it => it.is_refused and not tried.has((it.road, true))) {
+      tried.add((leg.road, true))
+      trace_through(tab, [land.title_of(leg.road.to)])
+      expect tab.count(css(".sitting-mark")) == 1 and covered(tab) == []
+      tab.click("Undo")
+    }
+
+    // He takes a new road if he can.
+    dice.shuffle(edit legs)
+    open = legs.filter(it => not it.is_refused and not it.after.has_filled_orders(land))
+    next = open.min_by(it => tried.has((it.road, false))) else break
+    tried.add((next.road, false))
+    trace_through(tab, [land.title_of(next.road.to)])
+    expect covered(tab) == []
+    now = next.after
+  }
 }
