@@ -2,7 +2,7 @@
 import ../game
 import ./layout
 import ./line { Line }
-import ./places { Places, Tags }
+import ./places { Names, Places, Tags }
 import ./ribbon { Ribbon, Weights }
 import ./roads { Roads, Signs }
 import ./scenery { Scenery }
@@ -10,6 +10,8 @@ import ./tracing { Invitations, LooseEnd, Tracing }
 import ./walker { SittingMark, Walker }
 
 pub view Board() {
+  live taken = places.patches(layout.land) + roads.patches(layout.land)
+
   <Tracing>
     <svg
       class="map"
@@ -24,10 +26,11 @@ pub view Board() {
       <LooseEnd/>
       <Invitations/>
       <Places land={layout.land}/>
+      <SittingMark taken={@taken}/>
+      <Names land={layout.land}/>
       <Signs land={layout.land}/>
       <Tags land={layout.land} now={game.shown}/>
-      <Weights land={layout.land} legs={game.plan.legs}/>
-      <SittingMark/>
+      <Weights land={layout.land} legs={game.plan.legs} taken={@taken + walker.patches(@taken)}/>
       <Walker/>
     </svg>
   </Tracing>

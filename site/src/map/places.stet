@@ -2,17 +2,41 @@
 import ../art/buildings { Building }
 import ../art/symbols { Salt, Sponge }
 import ../rules/pack { Goods }
+import ../rules/point { Point }
 import ../rules/trip { Trip }
 import ../rules/valley { Valley }
 import ./geometry { moved_to }
+import ./spacing { Patch }
+
+// What each place takes up: its building, its name, and its tag at the widest that it gets.
+pub fn patches(land: Valley) -> List<Patch> {
+  var taken = List<Patch>()
+  for place in land.places {
+    name_width = 11.0 * F64(place.site.title.size)
+    taken.push(Patch { middle: place.at + Point(0, -14), size: Point(64, 56) })
+    taken.push(Patch { middle: place.at + Point(0, 42), size: Point(name_width, 18) })
+
+    goods = place.offers.plus(place.wants)
+    if goods.is_empty() { continue }
+    width = tag_width("wants", goods, is_shared: not place.wants.is_empty())
+    taken.push(Patch { middle: place.at + Point(0, -64), size: Point(F64(width), 28) })
+  }
+
+  taken
+}
 
 pub view Places(land: Valley) {
   for i, place in land.places key i {
     <g aria-hidden="true" transform={moved_to(place.at)}>
       <ellipse class="square" cy="4" rx="47" ry="29"/>
       <g transform="translate(0 8)"><Building site={place.site}/></g>
-      <text class="name" y="48">{place.site.title}</text>
     </g>
+  }
+}
+
+pub view Names(land: Valley) {
+  for i, place in land.places key i {
+    <text class="name" transform={moved_to(place.at)} y="48">{place.site.title}</text>
   }
 }
 
@@ -35,22 +59,30 @@ pub view Tags(land: Valley, now: Trip) {
   }
 }
 
+fn verb_width(verb: Str) -> Int { 12 + verb.size * 8 }
+
+fn slot_width(is_shared: Bool) -> Int {
+  if is_shared { 56 } else { 42 }
+}
+
+fn tag_width(verb: Str, goods: Goods, is_shared: Bool = false) -> Int {
+  verb_width(verb) + [goods.salt, goods.sponges].count(it => it > 0) * slot_width(is_shared) + 6
+}
+
 // With a `share`, each amount is written as a part of the whole, such as 3/5.
 view Tag(verb: Str, goods: Goods, share: Goods? = none) {
-  live slot = if share is none { 42 } else { 56 }
-  live verb_width = 12 + verb.size * 8
-  live salt_width = if goods.salt > 0 { @slot } else { 0 }
-  live width = @verb_width + @salt_width + (if goods.sponges > 0 { @slot } else { 0 }) + 6
+  live width = tag_width(verb, goods, is_shared: share is not none)
+  live salt_end = verb_width(verb) + slot_width(share is not none)
 
   <path class="pointer" d="M -7 13 L 0 21 L 7 13"/>
   <g transform="translate({-@width / 2} 0)">
     <rect y="-14" width={@width} height="28" rx="14"/>
     <text class="verb" x="10" y="5">{verb}</text>
     if goods.salt > 0 {
-      <Amount end={@verb_width + @slot} part={share?.salt} whole={goods.salt}><Salt/></Amount>
+      <Amount end={@salt_end} part={share?.salt} whole={goods.salt}><Salt/></Amount>
     }
     if goods.sponges > 0 {
-      <Amount end={@verb_width + @salt_width + @slot} part={share?.sponges} whole={goods.sponges}>
+      <Amount end={@width - 6} part={share?.sponges} whole={goods.sponges}>
         <Sponge/>
       </Amount>
     }

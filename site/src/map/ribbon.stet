@@ -4,6 +4,7 @@ import ../rules/point { Point }
 import ../rules/trip { Leg }
 import ../rules/valley { Valley }
 import ./geometry { Track, moved_to, path_through }
+import ./spacing { Patch }
 
 const width_per_weight = 3.0
 
@@ -34,37 +35,39 @@ data Label { at: Point, weight: Int }
 const label_radius = 12.5
 
 // The ribbon's numbers: one for each road, and a second if the road changes the load.
-fn place_labels(land: Valley, legs: [Leg]) -> List<Label> {
+fn place_labels(land: Valley, legs: [Leg], take taken: List<Patch>) -> List<Label> {
   var labels = List<Label>()
   for leg in latest(legs) {
     track = Track(land, leg.road)
     (before, after) = (leg.before.load, leg.crossed.load)
     if before.weight() > 0 and not leg.is_refused {
-      add_label(edit labels, track, 0.3, before.weight())
+      labels.push(place_label(track, 0.3, before.weight(), edit taken))
     }
 
-    if after != before { add_label(edit labels, track, 0.68, after.weight()) }
+    if after != before {
+      labels.push(place_label(track, 0.68, after.weight(), edit taken))
+    }
   }
 
   labels
 }
 
-// Inside a sharp turn, the spot beside the ribbon may be taken. The label then moves along the
-// road, or onto the ribbon itself.
-fn add_label(edit labels: List<Label>, track: Track, fraction: F64, weight: Int) {
-  aside = offset(F64(weight)) + 8.0
-  spots = [
-    track.at(fraction, aside: max(aside, 26.0)),
-    track.at((fraction + 0.5) / 2.0, aside: max(aside, 34.0)),
-    track.at(fraction, aside: 12.0),
-    track.at(fraction, aside: -14.0),
-  ]
-  free = spots.first_where(spot => labels.all(it => it.at.distance_to(spot) > 2.0 * label_radius))
-  labels.push(Label { at: free else spots[0], weight })
+// The spot beside the ribbon may be taken. The label then moves along its own half of the road, or
+// onto the ribbon itself, or further off.
+fn place_label(track: Track, fraction: F64, weight: Int, edit taken: List<Patch>) -> Label {
+  beside = max(offset(F64(weight)) + 8.0, 26.0)
+  spots = [beside, beside + 12.0, 12.0, beside + 26.0, -14.0, -34.0].flat_map(
+    aside => [0.0, 0.4, 0.8, -0.3].map(
+      it => track.at(fraction + (0.5 - fraction) * it, aside: aside)
+    )
+  )
+  patch = spacing.clearest(spots, Point(2, 2) * label_radius, taken)
+  taken.push(patch)
+  Label { at: patch.middle, weight }
 }
 
-pub view Weights(land: Valley, legs: [Leg]) {
-  for i, label in place_labels(land, legs) key i {
+pub view Weights(land: Valley, legs: [Leg], taken: [Patch]) {
+  for i, label in place_labels(land, legs, taken) key i {
     <g class="weight" transform={moved_to(label.at)}>
       <circle r={label_radius}/>
       <text y="5.5">"{label.weight}"</text>

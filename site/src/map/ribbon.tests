@@ -3,6 +3,8 @@ import ../playing { pick_valley, trace_through }
 import ../rules/levels
 import ../rules/preview { Preview }
 import ../rules/samples { route_through }
+import ./places
+import ./roads
 
 with test_tabs
 
@@ -40,7 +42,7 @@ test "a band is drawn as wide as it's heavy" {
 test "numbers don't cover each other inside a sharp turn" {
   land = levels.all[6].land
   plan = Preview(land, route_through(land, [1, 4, 5, 6, 3, 6, 9, 8, 5]))
-  labels = place_labels(land, plan.legs)
+  labels = place_labels(land, plan.legs, places.patches(land) + roads.patches(land))
   expect labels.size == 13
   for i, label in labels {
     expect labels[..i].all(it => it.at.distance_to(label.at) > 25.0)

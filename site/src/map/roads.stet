@@ -1,7 +1,9 @@
 // The roads, and the signs that say what each one does to the load.
 import ../art/symbols { Sign }
+import ../rules/point { Point }
 import ../rules/valley { Valley }
 import ./geometry { Track, moved_to, path_through }
+import ./spacing { Patch }
 
 pub view Roads(land: Valley) {
   for i, road in land.roads key i {
@@ -39,6 +41,18 @@ view Hill() {
     fill="#7d9f55"
     d="M -24 -26 Q -15 -47 -4 -47 T 16 -26 q -6 4 -10 -2 q -6 7 -12 0 q -9 8 -18 2"
   />
+}
+
+// What each sign takes up.
+pub fn patches(land: Valley) -> List<Patch> {
+  land.roads.map(road => Patch {
+    middle: Track(land, road).middle(),
+    size: match road.terrain {
+      :lane => Point(0, 0)
+      :sun | :hill(_) => Point(36, 36)
+      :ford(_) => Point(58, 30)
+    },
+  })
 }
 
 pub view Signs(land: Valley) {

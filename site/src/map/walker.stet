@@ -7,10 +7,13 @@ import ../rules/point { Point }
 import ../rules/valley { home }
 import ./geometry { Track, moved_to }
 import ./layout
+import ./spacing { Patch }
 
 fn track_of(spot: Spot) -> Track { Track(layout.land, game.plan.legs[spot.leg].road) }
 
-fn position(spot: Spot) -> Text { moved_to(track_of(spot).at(playback.fraction(spot.pace))) }
+fn point_of(spot: Spot) -> Point { track_of(spot).at(playback.fraction(spot.pace)) }
+
+fn position(spot: Spot) -> Text { moved_to(point_of(spot)) }
 
 // This sizes him for the map, and turns him to face the way that he's going.
 fn stance(spot: Spot?) -> Text {
@@ -40,26 +43,36 @@ view Splash() {
   </g>
 }
 
-// The mark's label goes under it, unless that would cover the hill's sign or a building.
-fn label_offset(track: Track) -> Point {
-  along = track.to - track.from
-  if along.y.abs() < along.x.abs() { return Point(-8.0 * along.x.sign(), 38) }
-  Point(if along.x < 0.0 { -58.0 } else { 58.0 }, 12)
+const ring_radius = 36.0
+
+// The mark's label touches its ring, wherever there's room.
+fn label_patch(spot: Spot, taken: [Patch]) -> Patch {
+  offsets = [
+    Point(0, 38), Point(58, 12), Point(36, 36), Point(62, -12), Point(44, -34), Point(0, -44),
+  ]
+  spots = offsets.flat_map(it => [it, Point(-it.x, it.y)]).map(it => point_of(spot) + it)
+  spacing.clearest(spots, Point(66, 25), taken)
 }
 
-pub view SittingMark() {
+// What the mark and its label take up, if there is one.
+pub fn patches(taken: [Patch]) -> List<Patch> {
+  spot = playback.sitting_spot(game.plan) else return []
+  [Patch { middle: point_of(spot), size: Point(2, 2) * ring_radius }, label_patch(spot, taken)]
+}
+
+pub view SittingMark(taken: [Patch]) {
   spot = playback.sitting_spot(game.plan) else return
   leg = game.plan.legs[spot.leg]
   :hill(limit) = leg.road.terrain else return
 
   <g class="sitting-mark" transform={position(spot)}>
-    <circle r="36"/>
+    <circle r={ring_radius}/>
     if game.pose != :sitting {
       <g opacity="0.75" transform="scale(0.8) {stance(spot)}">
         <Donkey pose={:sitting} load={leg.before.load}/>
       </g>
     }
-    <g transform={moved_to(label_offset(track_of(spot)))}>
+    <g transform={moved_to(label_patch(spot, taken).middle - point_of(spot))}>
       <rect x="-33" y="-12.5" width="66" height="25" rx="12.5"/>
       <text y="6">"{leg.before.load.weight()} > {limit}"</text>
     </g>
