@@ -1,5 +1,5 @@
 import test_tabs { css, open_tab, role }
-import ../playing { roads_traced, speech, trace_through }
+import ../playing { pick_valley, roads_traced, speech, trace_through }
 
 with test_tabs
 
@@ -107,4 +107,28 @@ test "a line can be dragged from Milo's nose, as he says" {
   tab.finger_move(css(".map"), 350.0, 300.0)
   tab.finger_up()
   expect roads_traced(tab) == 1
+}
+
+test "a second finger on another place doesn't end a drag" {
+  tab = open_tab("/")
+  tab.finger_down(role(:button, "Salt pans"), 40.0, 40.0)
+  tab.finger_down(role(:button, "Baker"), 40.0, 40.0, finger: 2)
+  tab.finger_up(finger: 2)
+  tab.finger_move(css(".map"), 630.0, 480.0)
+  tab.finger_up()
+  expect roads_traced(tab) == 2
+}
+
+test "a mouse that was let go where the map couldn't hear it draws nothing" {
+  tab = open_tab("/")
+  pick_valley(tab, 2)
+  tab.point_at(role(:button, "Bathhouse"), 40.0, 40.0)
+  tab.pointer_down()
+
+  // The first valley has fewer places, so the button that was following the mouse goes.
+  tab.press_in(css("[role=tab][aria-selected=true]"), "left")
+  tab.point_at(css("h1"), 10.0, 10.0)
+  tab.pointer_up()
+  tab.hover(role(:button, "Salt pans"))
+  expect roads_traced(tab) == 0
 }
