@@ -132,3 +132,35 @@ test "a mouse that was let go where the map couldn't hear it draws nothing" {
   tab.hover(role(:button, "Salt pans"))
   expect roads_traced(tab) == 0
 }
+
+test "a drag lasts until its own finger lifts, whenever another comes or goes" {
+  set_time_limit(120s)
+  tab = open_tab("/")
+  other_place = role(:button, each("Salt pans", "Baker"))
+  is_other_first = each(false, true)
+  if is_other_first { tab.finger_down(other_place, 60.0, 60.0, finger: 2) }
+  tab.finger_down(role(:button, "Salt pans"), 40.0, 40.0)
+  if not is_other_first { tab.finger_down(other_place, 60.0, 60.0, finger: 2) }
+  if each(false, true) { tab.finger_up(finger: 2) }
+  tab.finger_move(css(".map"), 630.0, 480.0)
+  tab.finger_up()
+  expect tab.texts(css(".diary b")) == ["Salt pans", "Olive tree"]
+  expect tab.count(css(".loose-end")) == 0
+}
+
+test "once the mouse is let go it draws nothing, whatever happened while it was down" {
+  set_time_limit(120s)
+  tab = open_tab("/")
+  pick_valley(tab, 2)
+  tab.point_at(role(:button, each("Diver", "Bathhouse")), 40.0, 40.0)
+  tab.pointer_down()
+  tab.press_in(css("[role=tab][aria-selected=true]"), each("enter", "left", "right"))
+  tab.point_at(css(each("h1", ".map")), 20.0, 20.0)
+  tab.pointer_up()
+
+  traced = roads_traced(tab)
+  for name in tab.texts(css(".map .name")) {
+    tab.hover(role(:button, name))
+    expect roads_traced(tab) == traced and tab.count(css(".loose-end")) == 0
+  }
+}
