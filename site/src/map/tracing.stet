@@ -1,5 +1,6 @@
 // Turns taps and drags on the map into a route. Each place has a real button laid over it, so the
 // keyboard works too, and a finger anywhere else still scrolls the page.
+import browser
 import ../game
 import ../rules/point { Point }
 import ../rules/valley { home }
@@ -10,27 +11,34 @@ import ./layout
 // A dragged line catches on a place from this far away.
 const reach = 58.0
 
-// `tip` is where the pointer is on the map, once it has moved.
-data Drag { pointer: Int, tip: Point? = none }
+// The ids of the pointers that went down on a place, and are still down.
+var dragging = Set<Int>()
 
-var drag: Drag? = none
+// Where on the map one of them last moved to.
+var loose_end: Point? = none
 
 fn press(place: Int, event: PointerEvent) {
   if event.button != 0 { return }
-  @drag = Drag { pointer: event.id }
+  @dragging.add(event.id)
   game.go_to(place)
 }
 
 fn follow(event: PointerEvent) {
-  if @drag?.pointer != event.id { return }
+  // The map doesn't hear every release, as when a menu has opened over it.
+  if not is_down(event) { let_go(event) }
+  if not @dragging.has(event.id) { return }
   tip = Point(event.x, event.y) * (layout.size.x / event.width)
-  @drag = Drag { pointer: event.id, tip }
+  @loose_end = tip
   place = layout.land.places.find_where(it => it.at.distance_to(tip) < reach) else return
   if game.can_go_to(place) { game.go_to(place) }
 }
 
+fn is_down(event: PointerEvent) -> Bool {
+  browser.event_of(event.handle)?.as<MouseEvent>()?.buttons != 0
+}
+
 fn let_go(event: PointerEvent) {
-  if @drag?.pointer == event.id { @drag = none }
+  if @dragging.swap_remove(event.id) { @loose_end = none }
 }
 
 // A screen reader gets from this what other people get from the tags and the signs.
@@ -68,7 +76,7 @@ pub view Tracing(children: view()) {
 
 // The loose end of the line, between the last place and the pointer.
 pub view LooseEnd() {
-  if @drag?.tip is some(tip) and game.is_tracing {
+  if @loose_end is some(tip) and game.is_tracing {
     <path class="loose-end" d={path_through([layout.land.places[game.line.end()].at, tip])}/>
   }
 }
