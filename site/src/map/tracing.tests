@@ -164,3 +164,11 @@ test "once the mouse is let go it draws nothing, whatever happened while it was 
     expect roads_traced(tab) == traced and tab.count(css(".loose-end")) == 0
   }
 }
+
+test "after 24 roads, no place has a white ring and he doesn't ask for another" {
+  tab = open_tab("/")
+  for _ in 0..12 { trace_through(tab, ["Salt pans", "Stable"]) }
+
+  expect tab.count(css(".invitation")) == 0
+  expect speech(tab) == "24 roads is all I'll walk in a day. Undo a few!"
+}
