@@ -172,3 +172,24 @@ test "after 24 roads, no place has a white ring and he doesn't ask for another" 
   expect tab.count(css(".invitation")) == 0
   expect speech(tab) == "24 roads is all I'll walk in a day. Undo a few!"
 }
+
+test "there are as many white rings as places that a tap can add, at any length of route" {
+  set_time_limit(120s)
+  tab = open_tab("/")
+  shuttle = List.filled_by(24, i => ["Salt pans", "Well"][i % 2])
+  for stop in if each(false, true) { shuttle } else { ["Salt pans", "Olive tree", "Baker"] } {
+    tab.press_in(role(:button, stop), "enter")
+    (rings, traced) = (tab.count(css(".invitation")), roads_traced(tab))
+    expect rings > 0 or not speech(tab).ends_with("Where next?")
+
+    var accepted = 0
+    for name in tab.texts(css(".map .name")) {
+      tab.press_in(role(:button, name), "enter")
+      if roads_traced(tab) == traced { continue }
+      accepted += 1
+      tab.click("Undo")
+    }
+
+    expect rings == accepted
+  }
+}
