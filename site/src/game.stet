@@ -6,6 +6,7 @@ import ./rules/hint { Hint }
 import ./rules/level { Carrot }
 import ./rules/levels
 import ./rules/playback
+import ./rules/route
 import ./rules/surprise
 import ./sound
 
@@ -39,7 +40,7 @@ pub live is_solved = @plan.end().has_filled_orders(@land)
 pub live scene = @paces.map(it => playback.scene_after(@plan, it))
 pub live pose = @scene?.pose else :standing
 pub live is_walking = @pose == :walking
-pub live is_tracing = not @is_walking and not @is_solved
+pub live is_tracing = not @is_walking and not @is_solved and @line.roads.size < route.longest
 pub live has_delivered = @is_solved and @scene?.pose == :standing
 
 // The figures on the page follow his walk. Until he sets off, they're for the end of the line.

@@ -9,6 +9,8 @@ import ./rules/route
 import ./rules/trip { Leg }
 import ./rules/valley { Place, Terrain, Valley }
 
+const days_limit = "{route.longest} roads is all I'll walk in a day. Undo a few!"
+
 pub fn goods(amount: Goods) -> Text {
   var parts = List<Text>()
   if amount.salt > 0 { parts.push("{amount.salt} salt") }
@@ -46,7 +48,7 @@ pub fn remark(said: Remark, stage: Level, from: Int) -> Text {
   match said {
     :no_road(to) => "No road runs straight from {the(land, from)} to {the(land, to)}. "
       + "Pick a place with a white ring."
-    :too_long => "{route.longest} roads is all I'll walk in a day. Undo a few!"
+    :too_long => days_limit
     :enough => "Every order is filled already, so I needn't go further. Let's set off!"
     :advice(carrot, step) => "To {goal(carrot, stage).lower_ascii()}, {advice(step, land)}."
   }
@@ -76,6 +78,7 @@ pub fn outlook(plan: Preview, land: Valley) -> Text {
     return "Oh dear. With {last.after.dissolved} salt dissolved, there won't be enough to go round."
   }
 
+  if plan.legs.size == route.longest { return days_limit }
   "{crossing(last)}I'll leave {place} carrying {weight}. Where next?"
 }
 
