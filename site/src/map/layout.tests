@@ -1,4 +1,4 @@
-import test_tabs { css, open_tab, role }
+import test_tabs { BrowserTab, css, open_tab, role }
 import ../playing { pick_valley, roads_traced, trace_through }
 
 with test_tabs
@@ -22,4 +22,16 @@ test "the page fits phones and tablets" {
     tab.resize(width, 800)
     expect not tab.overflows_horizontally(css("html"))
   }
+}
+
+fn is_focus_in_sight(tab: BrowserTab) -> Bool {
+  focus = tab.bounding_box(css(":focus"))
+  focus.y >= 0.0 and not focus.overlaps(tab.bounding_box(css(".controls")))
+}
+
+test "in a narrow window, tabbing to the baker brings him out from under the controls" {
+  tab = open_tab("/")
+  tab.resize(390, 800)
+  tab.press_in(role(:button, "Olive tree"), "tab")
+  expect tab.is_focused(role(:button, "Baker")) and is_focus_in_sight(tab)
 }
