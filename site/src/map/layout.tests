@@ -35,3 +35,18 @@ test "in a narrow window, tabbing to the baker brings him out from under the con
   tab.press_in(role(:button, "Olive tree"), "tab")
   expect tab.is_focused(role(:button, "Baker")) and is_focus_in_sight(tab)
 }
+
+test "every place that Tab reaches is in sight, in any valley and any narrow window" {
+  set_time_limit(120s)
+  tab = open_tab("/")
+  (width, height) = each((320, 568), (390, 664), (580, 900))
+  tab.resize(width, height)
+  for number in 1..=9 {
+    pick_valley(tab, number)
+    tab.focus(role(:button, "Stable"))
+    for name in tab.texts(css(".map .name"))[1..] {
+      tab.press("tab")
+      expect tab.is_focused(role(:button, name)) and is_focus_in_sight(tab)
+    }
+  }
+}
