@@ -193,3 +193,9 @@ test "there are as many white rings as places that a tap can add, at any length 
     expect rings == accepted
   }
 }
+
+test "a screen reader hears what a buyer will get, as the tag shows it" {
+  tab = open_tab("/")
+  trace_through(tab, ["Salt pans", "Olive tree", "Salt pans", "Well", "Baker"])
+  expect tab.attribute(role(:button, "Baker"), "aria-description") == "Wants 5 salt. Gets 2 salt."
+}
