@@ -53,6 +53,19 @@ fn expect_shown(tab: BrowserTab, land: Valley, roads: [Road]) {
   expect tab.texts(css(".sitting-mark")) == marks
   expect tab.texts(css(".buyer text")) == buyers_tags(land, end)
   expect tab.texts(css(".tally b")) == tally_figures(land, end)
+
+  // A screen reader is told each buyer's order, and then what they get of it.
+  for i, place in land.places {
+    (order, left) = (place.wants, end.wants[i])
+    if order.is_empty() { continue }
+    amounts = [order.salt, order.sponges, order.salt - left.salt, order.sponges - left.sponges]
+    expect amounts_read_out(tab, place.site.title) == amounts.filter(it => it > 0)
+  }
+}
+
+fn amounts_read_out(tab: BrowserTab, name: Str) -> List<Int>? {
+  description = try tab.attribute(role(:button, name), "aria-description")
+  description.cut_text("One road away").0.split(' ').list().filter_map(it => it.to_int())
 }
 
 // A road on from the end of a route, which only turns straight back at a dead end.
