@@ -28,8 +28,9 @@ pub fn terrain(kind: Terrain) -> Text {
   }
 }
 
-pub fn business(place: Place) -> Text {
+pub fn business(place: Place, sold: Goods) -> Text {
   if not place.offers.is_empty() { return "Loads {goods(place.offers)}." }
+  if not sold.is_empty() { return "Wants {goods(place.wants)}. Gets {goods(sold)}." }
   if not place.wants.is_empty() { return "Wants {goods(place.wants)}." }
   "A crossroads."
 }

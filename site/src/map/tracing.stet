@@ -43,7 +43,7 @@ fn let_go(event: PointerEvent) {
 
 // A screen reader gets from this what other people get from the tags and the signs.
 fn describe(place: Int) -> Text {
-  business = words.business(layout.land.places[place])
+  business = words.business(layout.land.places[place], game.shown.sold[place])
   road = layout.land.road(game.line.end(), place) else return business
   "{business} One road away, {words.terrain(road.terrain)}."
 }
