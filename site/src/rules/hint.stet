@@ -46,6 +46,11 @@ spec fn is_sound(step: Hint, carrot: Carrot, stage: Level, plan: Preview, size: 
 pub fn toward(carrot: Carrot, traced: Attempt) -> Hint {
   claim is_sound(result, carrot, traced.stage, traced.preview(), traced.line.roads.size)
 
+  // The page takes no more roads once every order is filled, so a hint mustn't ask for one.
+  claim if result is :go_to(_) {
+    not wins(carrot, traced.stage, traced.preview(), traced.line.roads.size, [])
+  }
+
   stage = traced.stage
   line = traced.line
   most_roads = if carrot == :quick { stage.fewest_roads } else { route.longest }

@@ -54,6 +54,9 @@ pub fn scene_after(plan: Preview, paces: Size) -> Scene {
   claim if result.pose == :walking { walked == paces and 0 <= result.spot.pace < paces_per_road }
   claim if result.pose == :standing { walked == plan.legs.size * paces_per_road }
 
+  // He's never off the end of his road.
+  claim 0 <= result.spot.pace <= paces_per_road
+
   // He has what he brought onto this road until its middle, and then what the road made of that.
   spec underfoot = plan.legs[result.spot.leg]
   spec is_past_middle = 2 * result.spot.pace >= paces_per_road

@@ -69,6 +69,10 @@ pub fn Trip.has_filled_orders(self, land: Valley) -> Bool {
 }
 
 pub fn Trip.waiting_buyers(self, land: Valley) -> List<Int> {
+  claim every i: Int {
+    result.has(i) == (0 <= i < land.places.size and @sold[i] != land.places[i].wants)
+  }
+
   var waiting = List<Int>()
   for i, place in land.places {
     if @sold[i] != place.wants { waiting.push(i) }
