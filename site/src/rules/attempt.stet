@@ -13,8 +13,7 @@ pub fn Attempt.new(take stage: Level) -> Attempt {
   Attempt { stage, line: Route() }
 }
 
-// Traces a saved route again. A save can't be trusted, so this stops where the player would have
-// to.
+// Traces a saved route again. A save can't be trusted, so this stops at a road that can't be added.
 pub fn Attempt.through(take stage: Level, stops: [Int]) -> Attempt {
   spec kept = result.line.roads.size
   claim identical(result.stage, stage) and kept <= stops.size
