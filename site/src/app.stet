@@ -12,7 +12,7 @@ import ./sound { MuteButton }
 
 fn tally_title() -> Text {
   if game.scene is not none { return "The salt so far" }
-  if game.plan.refusal() is not none { return "The salt when he sits down" }
+  if game.has_mark { return "The salt when he sits down" }
   "The salt at the end of the line"
 }
 

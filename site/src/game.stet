@@ -16,7 +16,12 @@ const paces_per_ms = 0.7
 pub const surprise_number: Int = levels.all.size
 
 // Something for the donkey to mention, until the route next changes.
-pub type Remark = no_road(to: Int) | too_long | enough | advice(toward: Carrot, step: Hint)
+pub type Remark =
+  | no_road(to: Int)
+  | too_long
+  | past_mark
+  | enough
+  | advice(toward: Carrot, step: Hint)
 
 // Each valley keeps its own route, so that a look at another one loses nothing. The surprise valley
 // joins this list when it's first opened, and has no seed until then.
@@ -37,10 +42,14 @@ pub live won = @stage.carrots().filter(it => has_won(@number, it))
 pub live land = @stage.land
 pub live plan = @attempts[@number].preview()
 pub live is_solved = @plan.end().has_filled_orders(@land)
+pub live has_mark = @plan.refusal() is not none
 pub live scene = @paces.map(it => playback.scene_after(@plan, it))
 pub live pose = @scene?.pose else :standing
 pub live is_walking = @pose == :walking
-pub live is_tracing = not @is_walking and not @is_solved and @line.roads.size < route.longest
+
+pub live is_tracing =
+  not @is_walking and not @is_solved and not @has_mark and @line.roads.size < route.longest
+
 pub live has_delivered = @is_solved and @scene?.pose == :standing
 
 // The figures on the page follow his walk. Until he sets off, they're for the end of the line.
@@ -109,6 +118,7 @@ pub fn go_to(place: Int) {
     @remark = match snag {
       :no_road => :no_road(place)
       :too_long => :too_long
+      :past_mark => :past_mark
     }
 
     return

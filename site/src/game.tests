@@ -51,6 +51,7 @@ fn expect_shown(tab: BrowserTab, land: Valley, roads: [Road]) {
   Outcome { end, marks } = outcome_of(land, roads)
   expect roads_traced(tab) == roads.size
   expect tab.texts(css(".sitting-mark")) == marks
+  expect marks.is_empty() or tab.count(css(".invitation")) == 0
   expect tab.texts(css(".buyer text")) == buyers_tags(land, end)
   expect tab.texts(css(".tally b")) == tally_figures(land, end)
 
@@ -94,7 +95,8 @@ test "the page agrees with the plain model after every tap, undo and change of v
       } else {
         road = onward(valley, roads, edit dice)
         trace_through(tab, [valley.title_of(road.to)])
-        if not outcome_of(valley, roads).end.is_done() { roads.push(road) }
+        so_far = outcome_of(valley, roads)
+        if not so_far.end.is_done() and so_far.marks.is_empty() { roads.push(road) }
       }
 
       expect_shown(tab, valley, roads)
@@ -116,12 +118,12 @@ test "in each valley, he sits on the mark with what the plain model has" {
     roads.push(onward(valley, roads, edit dice))
   }
 
-  // The line goes on past the hill.
-  roads.push(onward(valley, roads, edit dice))
-
   tab = open_tab("/")
   pick_valley(tab, current + 1)
   for road in roads { trace_through(tab, [valley.title_of(road.to)]) }
+
+  // A tap beyond the hill adds nothing.
+  trace_through(tab, [valley.title_of(onward(valley, roads, edit dice).to)])
 
   mark = tab.attribute(css(".sitting-mark"), "transform")
   playing.walk(tab)

@@ -1,5 +1,5 @@
 import test_tabs { css, open_tab, wait }
-import ./playing { pick_valley, trace_through }
+import ./playing { pick_valley, roads_traced, trace_through }
 
 // Saved carrots go by a valley's index, so a new valley has to go at the end.
 test "the valleys are in the order that saved carrots expect" {
@@ -79,4 +79,13 @@ test "a route can be traced when nothing can be saved" with test_tabs {
   trace_through(tab, ["Salt pans", "Well"])
   expect tab.texts(css(".diary b")) == ["Salt pans", "Well"]
   expect tab.has_text(css("body"), "couldn't be saved")
+}
+
+test "a route that was saved running past its mark opens cut there" with test_tabs {
+  tab = open_tab("/")
+  tab.store(:local, "routes", `{"sketches":[{"valley":5,"stops":[2,5,7,6,3]}]}`)
+  tab.reload()
+  pick_valley(tab, 6)
+  expect roads_traced(tab) == 3 and tab.texts(css(".sitting-mark")) == ["12 > 7"]
+  expect tab.texts(css(".tally b")) == ["10", "8", "0", "2"]
 }

@@ -50,6 +50,8 @@ pub fn remark(said: Remark, stage: Level, from: Int) -> Text {
     :no_road(to) => "No road runs straight from {the(land, from)} to {the(land, to)}. "
       + "Pick a place with a white ring."
     :too_long => days_limit
+    :past_mark =>
+      "I'd sit down at the hill before {the(land, from)}. " + "Undo will let you find another way."
     :enough => "Every order is filled already, so I needn't go further. Let's set off!"
     :advice(carrot, step) => "To {goal(carrot, stage).lower_ascii()}, {advice(step, land)}."
   }

@@ -44,6 +44,7 @@ fn let_go(event: PointerEvent) {
 // A screen reader gets from this what other people get from the tags and the signs.
 fn describe(place: Int) -> Text {
   business = words.business(layout.land.places[place], game.shown.sold[place])
+  if game.has_mark { return business }
   road = layout.land.road(game.line.end(), place) else return business
   "{business} One road away, {words.terrain(road.terrain)}."
 }

@@ -199,3 +199,32 @@ test "a screen reader hears what a buyer will get, as the tag shows it" {
   trace_through(tab, ["Salt pans", "Olive tree", "Salt pans", "Well", "Baker"])
   expect tab.attribute(role(:button, "Baker"), "aria-description") == "Wants 5 salt. Gets 2 salt."
 }
+
+test "the line stops at the mark, and he says that Undo will find another way" {
+  tab = open_tab("/")
+  pick_valley(tab, 6)
+  trace_through(tab, ["Salt mine", "Harbor", "Olive tree"])
+  expect tab.texts(css(".sitting-mark")) == ["12 > 7"] and tab.count(css(".invitation")) == 0
+
+  // The baker has a road from the olive tree, the well has none, and the harbor is the way back.
+  place = role(:button, each("Baker", "Well", "Harbor"))
+  if each(false, true) { tab.click(place) } else { tab.press_in(place, "enter") }
+  expect roads_traced(tab) == 3
+  expect speech(tab)
+    == "I'd sit down at the hill before the olive tree. Undo will let you find another way."
+  expect tab.attribute(role(:button, "Baker"), "aria-description") == "Wants 3 salt."
+
+  // The rings are round the salt mine, the baker and the olive tree.
+  tab.click("Undo")
+  expect tab.count(css(".invitation")) == 3
+  for x in [240, 635, 915] { expect tab.count(css(".invitation[cx='{x}']")) == 1 }
+}
+
+test "a drag stops at the mark too" {
+  tab = open_tab("/")
+  tab.finger_down(role(:button, "Salt pans"), 40.0, 40.0)
+  tab.finger_move(css(".map"), 610.0, 120.0)
+  tab.finger_move(css(".map"), 890.0, 300.0)
+  tab.finger_move(css(".map"), 630.0, 480.0)
+  expect roads_traced(tab) == 3 and tab.count(css(".loose-end")) == 0
+}

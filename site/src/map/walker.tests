@@ -11,7 +11,7 @@ test "he sits on the very spot that was marked before he set off" {
   expect tab.count(css(".sitting-mark")) == 0
   trace_through(tab, ["Baker", "Olive tree"])
   expect tab.texts(css(".sitting-mark")) == ["8 > 6"]
-  expect tab.count(css(".unwalked")) == 2
+  expect tab.count(css(".unwalked")) == 1
   expect tab.texts(css(".buyer text")) == ["wants", "5"]
 
   // This is 27% of the way from the well to the baker, where the road bends 7 to the right.

@@ -44,7 +44,7 @@ pub view Controls() {
 }
 
 view Talk() {
-  live is_worried = game.plan.refusal() is not none and not game.is_walking
+  live is_worried = game.has_mark and not game.is_walking
 
   <div class="talk">
     <svg class="portrait" viewBox="-42 -96 98 104" aria-hidden="true">

@@ -2,10 +2,13 @@
 // turn up in another valley, or outlast a shuffle of its own.
 import ./level { Level }
 import ./preview { Preview }
-import ./route { Route }
+import ./route { Route, Snag }
+import ./ways
 
 pub type Attempt { pub readonly stage: Level, pub readonly line: Route }
   claim @line.is_in(@stage.land)
+  // He sets foot on every road of the line, so none comes after a hill where he sits down.
+  claim ways.starts_every_road(@stage.land, @line.roads.map(it => it.to))
 
 pub fn Attempt.new(take stage: Level) -> Attempt {
   claim identical(result.stage, stage) and result.line.roads.is_empty()
@@ -18,7 +21,9 @@ pub fn Attempt.through(take stage: Level, stops: [Int]) -> Attempt {
   spec kept = result.line.roads.size
   claim identical(result.stage, stage) and kept <= stops.size
   claim every i, road in result.line.roads { road.to == stops[i] }
-  claim kept == min(stops.size, 24) or stage.land.road(result.line.end(), stops[kept]) is none
+  claim kept == min(stops.size, 24)
+    or stage.land.road(result.line.end(), stops[kept]) is none
+    or result.preview().refusal() is not none
 
   var traced = Attempt(stage)
   for stop in stops {
@@ -30,11 +35,14 @@ pub fn Attempt.through(take stage: Level, stops: [Int]) -> Attempt {
 
 pub fn Attempt.extend(edit self, to: Int) {
   spec next = old @stage.land.road(@line.end(), to)
-  claim succeeds == (next is not none and old @line.roads.size < 24)
+  spec is_marked = (old @preview().refusal()) is not none
+  claim succeeds == (next is not none and old @line.roads.size < 24 and not is_marked)
   claim if succeeds and next is some(road) { @line.roads == old @line.roads + [road] }
   claim if fails { @line == old @line }
   claim identical(@stage, old @stage)
 
+  if @preview().refusal() is not none { fail Snag.past_mark }
+  proof ways.matches_the_preview(@stage.land, @line)
   @line.extend(@stage.land, to)
 }
 
@@ -48,5 +56,11 @@ pub fn Attempt.shorten_to(edit self, size: Size) {
 pub fn Attempt.preview(self) -> Preview {
   claim result == Preview(@stage.land, @line)
 
-  Preview(@stage.land, @line)
+  // The whole line is previewed, and only its last road can have the mark.
+  claim result.legs.size == @line.roads.size
+  claim every i, leg in result.legs { not leg.is_refused or i == @line.roads.size - 1 }
+
+  plan = Preview(@stage.land, @line)
+  proof ways.matches_up_to(@stage.land, plan, @line.roads.map(it => it.to), plan.legs.size)
+  plan
 }

@@ -12,7 +12,7 @@ test "a hint goes on if it can, and otherwise undoes as little as possible" {
   expect hint_after([1]) == :go_to(3)
   expect hint_after([1, 2]) == :go_to(1)
   expect hint_after([1, 2], carrot: :quick) == :undo(1)
-  expect hint_after([1, 2, 4, 3]) == :undo(2)
+  expect hint_after([1, 2, 4]) == :undo(1)
   expect hint_after([1, 3, 1, 2]) == :undo(2)
   expect hint_after([1, 3, 4]) == :set_off
 }
@@ -22,6 +22,9 @@ test "following the hints wins the carrot, from a blank line or a wandering one"
   stage = levels.all[each(0..levels.all.size)]
   var traced = Attempt(stage)
   for turn in 0..each(0, 5, 24) {
+    // He wanders on from a hill that he refuses by taking that road off again.
+    if traced.preview().refusal() is not none { traced.shorten_to(traced.line.roads.size - 1) }
+
     choices = stage.land.roads_from(traced.line.end())
     traced.extend(choices[turn % choices.size].to)
   }

@@ -27,7 +27,8 @@ pub fn Route.end(self) -> Int {
   @roads.last()?.to else home
 }
 
-pub type Snag = no_road | too_long
+// Why a line can't go on. A route knows nothing of his load, so `past_mark` comes from an Attempt.
+pub type Snag = no_road | too_long | past_mark
 
 pub fn Route.extend(edit self, land: Valley, to: Int) {
   claim succeeds == (land.road(old @end(), to) is not none and old @roads.size < longest)

@@ -20,7 +20,12 @@ pub spec fn after_stops(land: Valley, start: Trip, stops: [Int]) -> Trip? {
   after_stop(land, try after_stops(land, start, stops[..stops.size - 1]), last)
 }
 
-// That's just what a player sees who traces those stops.
+// He gets as far as the start of each road, so only the last can be one that he refuses.
+pub spec fn starts_every_road(land: Valley, stops: [Int]) -> Bool {
+  every count in 0..stops.size { after_stops(land, Trip(land), stops[..count]) is not none }
+}
+
+// `after_stops` is just what a player sees who traces those stops.
 pub proof fn matches_the_preview(land: Valley, line: Route) {
   require line.is_in(land) and Preview(land, line) returns _
 
@@ -33,7 +38,7 @@ pub proof fn matches_the_preview(land: Valley, line: Route) {
   if plan.refusal() is not none { stays_down(land, plan.start, stops, plan.legs.size) }
 }
 
-proof fn matches_up_to(land: Valley, plan: Preview, stops: [Int], count: Int) {
+pub proof fn matches_up_to(land: Valley, plan: Preview, stops: [Int], count: Int) {
   require 0 <= count <= plan.legs.size <= stops.size
   require every i, leg in plan.legs {
     after_stop(land, leg.before, stops[i]) == (if leg.is_refused { none } else { some(leg.after) })
