@@ -7,6 +7,7 @@ import ./rules/level { Carrot }
 import ./rules/levels
 import ./rules/playback
 import ./rules/route
+import ./rules/slate { Slate }
 import ./rules/surprise
 import ./sound
 
@@ -23,10 +24,12 @@ pub type Remark =
   | enough
   | advice(toward: Carrot, step: Hint)
 
-// Each valley keeps its own route, so that a look at another one loses nothing. The surprise valley
-// joins this list when it's first opened, and has no seed until then.
-var attempts =
-  List.filled_by(levels.all.size, i => Attempt.through(levels.all[i], progress.sketch_in(i).stops))
+// Each valley keeps its own route and erasure, so that a look at another one loses nothing. The
+// surprise valley joins this list when it's first opened, and has no seed until then.
+var slates = List.filled_by(
+  levels.all.size,
+  i => Slate(Attempt.through(levels.all[i], progress.sketch_in(i).stops)),
+)
 
 var surprise_seed: Int? = none
 
@@ -36,11 +39,13 @@ pub var remark: Remark? = none
 // How far he has walked. This is none until he sets off, and again once the route changes.
 var paces: Size? = none
 
-pub live stage = @attempts[@number].stage
-pub live line = @attempts[@number].line
+live traced = @slates[@number].traced
+pub live stage = @traced.stage
+pub live line = @traced.line
+pub live can_undo = @slates[@number].can_undo()
 pub live won = @stage.carrots().filter(it => has_won(@number, it))
 pub live land = @stage.land
-pub live plan = @attempts[@number].preview()
+pub live plan = @traced.preview()
 pub live is_solved = @plan.end().has_filled_orders(@land)
 pub live has_mark = @plan.refusal() is not none
 pub live scene = @paces.map(it => playback.scene_after(@plan, it))
@@ -60,7 +65,7 @@ pub fn open(next: Int) {
   send_home()
   @remark = none
   @number = next
-  if next == @attempts.size {
+  if next == @slates.size {
     sketch = progress.sketch_in(surprise_number)
     deal_surprise(sketch.seed else new_seed(), sketch.stops)
   }
@@ -80,8 +85,8 @@ fn new_seed() -> Int { Random.below(1_000_000_000) }
 
 fn deal_surprise(seed: Int, stops: [Int]) {
   @surprise_seed = seed
-  @attempts.truncate(surprise_number)
-  @attempts.push(Attempt.through(surprise.deal(seed), stops))
+  @slates.truncate(surprise_number)
+  @slates.push(Slate(Attempt.through(surprise.deal(seed), stops)))
   save_route()
 }
 
@@ -114,7 +119,7 @@ pub fn go_to(place: Int) {
 
   send_home()
   @remark = none
-  @attempts[@number].extend(place) catch snag {
+  @slates[@number].extend(place) catch snag {
     @remark = match snag {
       :no_road => :no_road(place)
       :too_long => :too_long
@@ -127,19 +132,24 @@ pub fn go_to(place: Int) {
   save_route()
 }
 
-pub fn shorten_to(size: Size) {
+pub fn clear() {
   send_home()
-  @attempts[@number].shorten_to(size)
+  @slates[@number].clear()
   @remark = none
   save_route()
 }
 
-pub fn undo() { shorten_to(max(@line.roads.size - 1, 0)) }
+pub fn undo() {
+  send_home()
+  @slates[@number].undo()
+  @remark = none
+  save_route()
+}
 
 pub fn ask_for_hint() {
   carrot = @stage.carrots().first_where(it => not @won.has(it)) else :delivered
   send_home()
-  @remark = :advice(carrot, hint.toward(carrot, @attempts[@number]))
+  @remark = :advice(carrot, hint.toward(carrot, @traced))
 }
 
 pub fn set_off() {

@@ -38,7 +38,7 @@ test "Undo takes back one road, and Clear takes back the rest" {
   tab.click("Undo")
   expect roads_traced(tab) == 2
   tab.click("Clear")
-  expect roads_traced(tab) == 0 and tab.is_disabled("Undo")
+  expect roads_traced(tab) == 0 and tab.is_disabled("Clear") and tab.is_enabled("Undo")
 }
 
 test "the keyboard can trace a route, and each place describes the road to it" {

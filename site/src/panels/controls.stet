@@ -18,7 +18,6 @@ fn start_or_stop(event: PointerEvent) {
 
 pub view Controls() {
   live is_blank = game.line.roads.is_empty()
-  live can_erase = not @is_blank and not game.is_walking
 
   <section class="controls" aria-label="Milo">
     <Talk/>
@@ -30,10 +29,10 @@ pub view Controls() {
       }
     </button>
     <div class="buttons">
-      <button disabled={not @can_erase} on.click={game.undo()}>
+      <button disabled={game.is_walking or not game.can_undo} on.click={game.undo()}>
         <Icon name={icons.undo_2}/>"Undo"
       </button>
-      <button disabled={not @can_erase} on.click={game.shorten_to(0)}>
+      <button disabled={game.is_walking or @is_blank} on.click={game.clear()}>
         <Icon name={icons.eraser}/>"Clear"
       </button>
       <button disabled={game.is_walking} on.click={game.ask_for_hint()}>

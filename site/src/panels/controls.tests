@@ -1,5 +1,5 @@
 import test_tabs { css, open_tab }
-import ../playing { speech, trace_through, walk }
+import ../playing { pick_valley, roads_traced, speech, trace_through, walk }
 
 with test_tabs
 
@@ -35,4 +35,60 @@ test "a double click on Set off doesn't stop him again" {
   trace_through(tab, ["Salt pans"])
   tab.double_click("Set off")
   expect tab.is_visible("Stop")
+}
+
+test "Undo brings back a cleared route in its own valley, saves it, and then takes off roads" {
+  tab = open_tab("/")
+  pick_valley(tab, 4)
+  trace_through(tab, ["Diver", "Salt pans", "Baker"])
+  tab.click("Clear")
+  pick_valley(tab, 1)
+  expect tab.is_disabled("Undo")
+  pick_valley(tab, 4)
+  tab.click("Undo")
+  expect roads_traced(tab) == 3 and tab.texts(css(".tally b")) == ["8", "1", "5", "2"]
+
+  tab.reload()
+  pick_valley(tab, 4)
+  expect tab.texts(css(".diary b")) == ["Diver", "Salt pans", "Baker"]
+  for left in [2, 1, 0] {
+    tab.click("Undo")
+    expect roads_traced(tab) == left
+  }
+
+  expect tab.is_disabled("Undo")
+}
+
+test "a new road or a reload forgets what was cleared" {
+  tab = open_tab("/")
+  pick_valley(tab, 4)
+  trace_through(tab, ["Diver", "Salt pans", "Baker"])
+  tab.click("Clear")
+  if each(false, true) {
+    tab.reload()
+    pick_valley(tab, 4)
+  } else {
+    trace_through(tab, ["Salt pans"])
+    tab.click("Undo")
+  }
+
+  expect roads_traced(tab) == 0 and tab.is_disabled("Undo")
+}
+
+test "a hint, a tap that adds no road, and an erasure in another valley forget nothing" {
+  tab = open_tab("/")
+  trace_through(tab, ["Salt pans", "Well", "Baker"])
+  tab.double_click("Clear")
+  tab.click("Hint")
+  trace_through(tab, ["Stable", "Baker"])
+  pick_valley(tab, 2)
+  trace_through(tab, ["Diver"])
+  tab.click("Clear")
+
+  pick_valley(tab, 1)
+  tab.click("Undo")
+  expect roads_traced(tab) == 3 and tab.texts(css(".sitting-mark")) == ["8 > 6"]
+  pick_valley(tab, 2)
+  tab.click("Undo")
+  expect tab.texts(css(".diary b")) == ["Diver"]
 }

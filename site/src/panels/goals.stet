@@ -43,7 +43,7 @@ pub view Celebration() {
     <Goals won={game.stage.carrots_for(game.plan)}/>
     if @has_more_to_win { <p>"A different route would win another carrot."</p> }
     <footer>
-      <button on.click={game.shorten_to(0)}>"Try another route"</button>
+      <button on.click={game.clear()}>"Try another route"</button>
       <button class="primary" autofocus on.click={game.open_next()}>"Next valley"</button>
     </footer>
   </dialog.Dialog>

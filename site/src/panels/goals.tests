@@ -64,3 +64,15 @@ test "a damaged save starts afresh" {
   tab.reload()
   expect tab.is_visible("The lucky slip")
 }
+
+test "Undo after Try another route brings back the route, with Milo at the stable" {
+  tab = open_tab("/")
+  at_home = tab.attribute(css(".milo"), "transform")
+  trace_through(tab, ["Salt pans", "Olive tree", "Baker"])
+  walk(tab)
+  tab.click("Try another route")
+  expect roads_traced(tab) == 0
+  tab.click("Undo")
+  expect roads_traced(tab) == 3 and tab.attribute(css(".milo"), "transform") == at_home
+  expect tab.count(css("dialog")) == 0 and tab.count(css(".goals .won")) == 3
+}

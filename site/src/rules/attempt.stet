@@ -3,6 +3,7 @@
 import ./level { Level }
 import ./preview { Preview }
 import ./route { Route, Snag }
+import ./valley { Road }
 import ./ways
 
 pub type Attempt { pub readonly stage: Level, pub readonly line: Route }
@@ -33,10 +34,15 @@ pub fn Attempt.through(take stage: Level, stops: [Int]) -> Attempt {
   traced
 }
 
+// The road by which the line may go on to a place, if it may.
+pub spec fn Attempt.next_road(self, to: Int) -> Road? {
+  if @line.roads.size == 24 or @preview().refusal() is not none { return none }
+  @stage.land.road(@line.end(), to)
+}
+
 pub fn Attempt.extend(edit self, to: Int) {
-  spec next = old @stage.land.road(@line.end(), to)
-  spec is_marked = (old @preview().refusal()) is not none
-  claim succeeds == (next is not none and old @line.roads.size < 24 and not is_marked)
+  spec next = old @next_road(to)
+  claim succeeds == (next is not none)
   claim if succeeds and next is some(road) { @line.roads == old @line.roads + [road] }
   claim if fails { @line == old @line }
   claim identical(@stage, old @stage)
