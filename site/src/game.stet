@@ -25,13 +25,11 @@ pub type Remark =
   | advice(toward: Carrot, step: Hint)
 
 // Each valley keeps its own route and erasure, so that a look at another one loses nothing. The
-// surprise valley joins this list when it's first opened, and has no seed until then.
+// surprise valley joins this list when it's first opened.
 var slates = List.filled_by(
   levels.all.size,
   i => Slate(Attempt.through(levels.all[i], progress.sketch_in(i).stops)),
 )
-
-var surprise_seed: Int? = none
 
 pub var number = progress.first_unfinished()
 pub var remark: Remark? = none
@@ -67,7 +65,8 @@ pub fn open(next: Int) {
   @number = next
   if next == @slates.size {
     sketch = progress.sketch_in(surprise_number)
-    deal_surprise(sketch.seed else new_seed(), sketch.stops)
+    @slates.push(Slate(Attempt.through(surprise.deal(sketch.seed else new_seed()), sketch.stops)))
+    save_route()
   }
 }
 
@@ -76,23 +75,18 @@ pub fn open_next() {
 }
 
 fn reshuffle() {
+  has_carrot = not @won.is_empty()
   send_home()
+  @slates[@number].replace(surprise.deal(new_seed()), has_carrot)
   @remark = none
-  deal_surprise(new_seed(), [])
+  save_route()
 }
 
 fn new_seed() -> Int { Random.below(1_000_000_000) }
 
-fn deal_surprise(seed: Int, stops: [Int]) {
-  @surprise_seed = seed
-  @slates.truncate(surprise_number)
-  @slates.push(Slate(Attempt.through(surprise.deal(seed), stops)))
-  save_route()
-}
-
 fn seed_of(valley: Int) -> Int? {
-  if valley != surprise_number { return none }
-  if @surprise_seed is none { progress.sketch_in(valley).seed } else { @surprise_seed }
+  opened = @slates.get(valley) else return progress.sketch_in(valley).seed
+  opened.traced.stage.seed
 }
 
 fn save_route() {

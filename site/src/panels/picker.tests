@@ -67,3 +67,55 @@ test "a surprise valley and its carrots are still there after a reload" {
   pick_valley(tab, 10)
   expect tab.texts(css(".sign")) == signs
 }
+
+test "one Undo brings back a surprise valley that was won, even after two shuffles" {
+  set_time_limit(120s)
+  tab = open_tab("/")
+  pick_valley(tab, 10)
+  follow_hints(tab)
+  walk(tab)
+  (map, stops) = (tab.texts(css(".map text")), tab.texts(css(".diary b")))
+  won = tab.count(css(".picker .won"))
+  tab.click("Next valley")
+  tab.click("Shuffle again")
+  expect tab.texts(css(".map text")) != map and tab.count(css(".won")) == 0
+
+  tab.click("Undo")
+  if each(false, true) {
+    tab.reload()
+    pick_valley(tab, 10)
+  }
+
+  expect tab.texts(css(".map text")) == map and tab.texts(css(".diary b")) == stops
+  expect won >= 2 and tab.count(css(".picker .won")) == won and tab.count(css("dialog")) == 0
+}
+
+test "a route that was cleared before a shuffle comes back with its own valley" {
+  set_time_limit(120s)
+  tab = open_tab("/")
+  pick_valley(tab, 10)
+  tab.click("Shuffle again")
+  expect tab.is_disabled("Undo")
+
+  follow_hints(tab)
+  (map, stops) = (tab.texts(css(".map text")), tab.texts(css(".diary b")))
+  tab.click("Clear")
+  tab.click("Shuffle again")
+  tab.click("Undo")
+  expect tab.texts(css(".map text")) == map and tab.texts(css(".diary b")) == stops
+}
+
+test "shuffling a valley that has carrots and no route is its latest erasure" {
+  set_time_limit(120s)
+  tab = open_tab("/")
+  pick_valley(tab, 10)
+  map = tab.texts(css(".map text"))
+  follow_hints(tab)
+  walk(tab)
+  won = tab.count(css(".picker .won"))
+  tab.click("Try another route")
+  tab.click("Shuffle again")
+  tab.click("Undo")
+  expect tab.texts(css(".map text")) == map and tab.count(css(".picker .won")) == won
+  expect roads_traced(tab) == 0 and tab.is_disabled("Undo")
+}

@@ -12,6 +12,7 @@ pub data Level {
   fewest_roads: Int,
   least_dissolved: Int,
   land: Valley,
+  seed: Int? = none,  // A surprise valley's route and carrots are saved under this.
 }
 
 pub type Carrot = delivered | quick | thrifty

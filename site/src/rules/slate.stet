@@ -1,6 +1,7 @@
 // What's traced in a valley, and what was last erased there. An erased route is kept with its own
 // level, so Undo has no way to put it into another.
 import ./attempt { Attempt }
+import ./level { Level }
 
 pub type Slate { pub readonly traced: Attempt, pub readonly erased: Attempt? }
   // Undo never has to choose between taking off a road and bringing something back.
@@ -37,6 +38,17 @@ pub fn Slate.clear(edit self) {
   @traced.shorten_to(0)
 }
 
+// Puts another valley in this one's place. That's an erasure only if this one has something to
+// lose.
+pub fn Slate.replace(edit self, take stage: Level, has_carrot: Bool) {
+  spec is_untouched = old @traced.line.roads.is_empty() and not has_carrot
+  claim identical(@traced.stage, stage) and @traced.line.roads.is_empty()
+  claim identical(@erased, if is_untouched { old @erased } else { some(old @traced) })
+
+  if has_carrot or not @traced.line.roads.is_empty() { @erased = @traced }
+  @traced = Attempt(stage)
+}
+
 pub fn Slate.can_undo(self) -> Bool { @erased is not none or not @traced.line.roads.is_empty() }
 
 pub fn Slate.undo(edit self) {
@@ -56,4 +68,27 @@ pub fn Slate.undo(edit self) {
   } else {
     @traced.shorten_to(max(@traced.line.roads.size - 1, 0))
   }
+}
+
+// A stray tap on Clear or on Shuffle again costs a child nothing, even with a shuffle after it.
+pub proof fn a_slip_loses_nothing(before: Slate, first: Level, second: Level, has_carrot: Bool) {
+  require not before.traced.line.roads.is_empty()
+  claim every slip in [cleared(before), shuffled(before, first, has_carrot)] {
+    identical(undone(slip), before) and identical(undone(shuffled(slip, second, false)), before)
+  }
+}
+
+fn cleared(take changed: Slate) -> Slate {
+  changed.clear()
+  changed
+}
+
+fn shuffled(take changed: Slate, stage: Level, has_carrot: Bool) -> Slate {
+  changed.replace(stage, has_carrot)
+  changed
+}
+
+fn undone(take changed: Slate) -> Slate {
+  changed.undo()
+  changed
 }

@@ -7,7 +7,7 @@ import ./trip { Trip }
 import ./valley { Place, Terrain, Valley }
 
 pub fn deal(seed: Int) -> Level {
-  claim result.has_true_targets()
+  claim result.has_true_targets() and result.seed == seed
 
   var dice = random.new(seed)
   loop {
@@ -15,7 +15,7 @@ pub fn deal(seed: Int) -> Level {
     var land = levels.all[3 + dice.below(4)].land
     shuffle_traders(edit land, edit dice)
     relay_dry_roads(edit land, edit dice)
-    if as_puzzle(land) is some(stage) { return stage }
+    if as_puzzle(land) is some(stage) { return Level { ..stage, seed } }
   }
 }
 
