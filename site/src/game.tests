@@ -129,6 +129,7 @@ test "in each valley, he sits on the mark with what the plain model has" {
   playing.walk(tab)
   expect_shown(tab, valley, roads)
   expect tab.attribute(css(".milo"), "transform") == mark
+  expect tab.attribute(css(".sitting-ring"), "transform") == mark
   expect tab.count(css(".milo .donkey-sitting")) == 1
 }
 

@@ -7,11 +7,9 @@ import ./ribbon { Ribbon, Weights }
 import ./roads { Roads, Signs }
 import ./scenery { Scenery }
 import ./tracing { Invitations, LooseEnd, Tracing }
-import ./walker { SittingMark, Walker }
+import ./walker { SittingMark, SittingRing, Walker }
 
 pub view Board() {
-  live taken = places.patches(layout.land) + roads.patches(layout.land)
-
   <Tracing>
     <svg
       class="map"
@@ -26,12 +24,22 @@ pub view Board() {
       <LooseEnd/>
       <Invitations/>
       <Places land={layout.land}/>
-      <SittingMark taken={@taken}/>
-      <Names land={layout.land}/>
-      <Signs land={layout.land}/>
-      <Tags land={layout.land} now={game.shown}/>
-      <Weights land={layout.land} legs={game.plan.legs} taken={@taken + walker.patches(@taken)}/>
+      <SittingRing/>
+      // He walks in front of the words and numbers, and stops behind them. They change places and
+      // he doesn't, since drawing him afresh would skip his sitting down.
+      if game.is_walking { <Labels/> }
       <Walker/>
+      if not game.is_walking { <Labels/> }
     </svg>
   </Tracing>
+}
+
+view Labels() {
+  live taken = places.patches(layout.land) + roads.patches(layout.land)
+
+  <SittingMark taken={@taken}/>
+  <Names land={layout.land}/>
+  <Signs land={layout.land}/>
+  <Tags land={layout.land} now={game.shown}/>
+  <Weights land={layout.land} legs={game.plan.legs} taken={@taken + walker.patches(@taken)}/>
 }

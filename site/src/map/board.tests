@@ -1,6 +1,6 @@
 import random
 import test_tabs { BoundingBox, BrowserTab, css, open_tab }
-import ../playing { pick_valley, trace_through }
+import ../playing { pick_valley, trace_through, walk }
 import ../rules/levels
 import ../rules/trip { Trip }
 import ../rules/valley { Road }
@@ -22,7 +22,7 @@ fn inked_part(box: BoundingBox) -> BoundingBox {
 fn covered(tab: BrowserTab) -> List<Text> {
   drawn = css(
     ".map text, .sign :is(circle, rect), :is(.buyer, .seller) rect, .weight circle, "
-      + ".sitting-mark > circle, .sitting-mark > g > rect"
+      + ".sitting-ring > circle, .sitting-mark > g > rect, .milo"
   )
   boxes = tab.bounding_boxes(drawn).map(inked_part)
   texts = tab.texts(drawn)
@@ -86,4 +86,28 @@ test "nothing on the map is hidden on a long ramble, or at any hill that he refu
     expect covered(tab) == []
     now = next.after
   }
+}
+
+test "once he has stopped, sitting or standing, Milo hides no word or number" {
+  set_time_limit(120s)
+  tab = open_tab("/")
+  tab.resize(each(1280, 390), 800)
+  (number, stops, near_him) = each(
+    (6, "Salt mine,Harbor,Olive tree", "12 > 7"),
+    (7, "Salt mine,Diver,Well,Olive tree", "18 > 9"),
+    (1, "Salt pans", "Salt pans"),
+  )
+  pick_valley(tab, number)
+  trace_through(tab, stops.split(',').list())
+  walk(tab)
+  expect tab.texts(css(".map text")).has(near_him) and covered(tab) == []
+  expect tab.count(css(".milo ~ text, .milo ~ * text")) == tab.count(css(".map text"))
+}
+
+test "while he walks, nothing is drawn over him" {
+  tab = open_tab("/")
+  trace_through(tab, ["Salt pans"])
+  tab.click("Set off")
+  expect tab.count(css(".map > .milo:last-child")) == 1
+  expect tab.texts(css(".sign .limit")) == ["6", "5"]
 }

@@ -60,18 +60,26 @@ pub fn patches(taken: [Patch]) -> List<Patch> {
   [Patch { middle: point_of(spot), size: Point(2, 2) * ring_radius }, label_patch(spot, taken)]
 }
 
+// The mark's ring lies on the ground, and has a picture of him until he sits there himself.
+pub view SittingRing() {
+  spot = playback.sitting_spot(game.plan) else return
+
+  <g class="sitting-ring" transform={position(spot)}>
+    <circle r={ring_radius}/>
+    if game.pose != :sitting {
+      <g opacity="0.75" transform="scale(0.8) {stance(spot)}">
+        <Donkey pose={:sitting} load={game.plan.legs[spot.leg].before.load}/>
+      </g>
+    }
+  </g>
+}
+
 pub view SittingMark(taken: [Patch]) {
   spot = playback.sitting_spot(game.plan) else return
   leg = game.plan.legs[spot.leg]
   :hill(limit) = leg.road.terrain else return
 
   <g class="sitting-mark" transform={position(spot)}>
-    <circle r={ring_radius}/>
-    if game.pose != :sitting {
-      <g opacity="0.75" transform="scale(0.8) {stance(spot)}">
-        <Donkey pose={:sitting} load={leg.before.load}/>
-      </g>
-    }
     <g transform={moved_to(label_patch(spot, taken).middle - point_of(spot))}>
       <rect x="-33" y="-12.5" width="66" height="25" rx="12.5"/>
       <text y="6">"{leg.before.load.weight()} > {limit}"</text>

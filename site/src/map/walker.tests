@@ -17,6 +17,7 @@ test "he sits on the very spot that was marked before he set off" {
   // This is 27% of the way from the well to the baker, where the road bends 7 to the right.
   mark = tab.attribute(css(".sitting-mark"), "transform")
   expect mark == "translate(681.8 174.4)"
+  expect tab.attribute(css(".sitting-ring"), "transform") == mark
 
   walk(tab)
   expect milo(tab) == mark and tab.count(css(".milo .donkey-sitting")) == 1
