@@ -35,8 +35,3 @@ button:not(.primary, .plain, .ghost, .link, [role=tab], :disabled):hover { backg
 .band-salt { fill: var(--salt) }
 .band-sponges { fill: var(--sponge) }
 .band-water { fill: var(--water) }
-
-/* The controls float over the foot of a tall map, so the focus has to scroll clear of them. */
-@media (max-width: 600px) and (orientation: portrait) {
-  html:has(.tracing :focus-visible) { scroll-padding-block: 3rem 15rem }
-}

@@ -32,3 +32,26 @@ h1 { margin: 0; font-size: 1.8rem }
   .story h2 { font-size: 1.2rem }
   .valley { grid-template: "story" "board" "controls" "goals" "diary" / minmax(0, 1fr) }
 }
+
+/* On a phone, the map and the controls come first, and the header is laid in a row after them. */
+@media (max-width: 600px) and (orientation: portrait), (min-width: 560px) and (max-width: 1000px) and (max-height: 500px) {
+  .page { display: grid; grid-template: repeat(6, auto) / minmax(0, 1fr); row-gap: 8px; padding: 6px 6px 16px }
+  main, .valley { display: grid; grid-area: 1 / 1 / -1; grid-template: subgrid / minmax(0, 1fr); gap: 8px 6px }
+  header { position: relative; grid-area: 3 / 1; flex-wrap: wrap-reverse; gap: 8px 2px; padding: 0 }
+  h1 { font-size: 1.5rem }
+  .story h2 { font-size: 1.2rem }
+}
+
+/* The map's size comes from the window alone, so Milo's words can't change it. It takes all that
+   the controls leave, and at least two fifths of its full size, where its figures are over 8px. */
+@media (max-width: 600px) and (orientation: portrait) {
+  .valley { grid-template-areas: "board" "controls" "." "story" "goals" "diary" }
+  .board { justify-self: center; width: clamp(248px, (100svh - 134px) * 0.62, 100%) }
+}
+
+@media (min-width: 560px) and (max-width: 1000px) and (max-height: 500px) {
+  .valley {
+    grid-template-areas: "board controls" "board controls" ". ." "story story" "goals goals" "diary diary";
+    grid-template-columns: clamp(400px, (100svh - 14px) / 0.62, 100% - 146px) minmax(0, 1fr);
+  }
+}

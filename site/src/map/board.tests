@@ -64,7 +64,8 @@ test "nothing on the map is hidden on a long ramble, or at any hill that he refu
   current = each(0..levels.all.size)
   land = levels.all[current].land
   tab = open_tab("/")
-  tab.resize(each(1280, 390), 900)
+  (width, height) = each((1280, 900), (390, 900), (667, 375))
+  tab.resize(width, height)
   pick_valley(tab, current + 1)
 
   var dice = random.new(current), now = Trip(land), tried = Set<(Road, Bool)>()
@@ -91,7 +92,8 @@ test "nothing on the map is hidden on a long ramble, or at any hill that he refu
 test "once he has stopped, sitting or standing, Milo hides no word or number" {
   set_time_limit(120s)
   tab = open_tab("/")
-  tab.resize(each(1280, 390), 800)
+  (width, height) = each((1280, 800), (375, 667), (667, 375))
+  tab.resize(width, height)
   (number, stops, near_him) = each(
     (6, "Salt mine,Harbor,Olive tree", "12 > 7"),
     (7, "Salt mine,Diver,Well,Olive tree", "18 > 9"),

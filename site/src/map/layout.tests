@@ -1,4 +1,4 @@
-import test_tabs { BrowserTab, css, open_tab, role }
+import test_tabs { BoundingBox, BrowserTab, css, open_tab, role }
 import ../playing { pick_valley, roads_traced, trace_through }
 
 with test_tabs
@@ -29,7 +29,7 @@ fn is_focus_in_sight(tab: BrowserTab) -> Bool {
   focus.y >= 0.0 and not focus.overlaps(tab.bounding_box(css(".controls")))
 }
 
-test "in a narrow window, tabbing to the baker brings him out from under the controls" {
+test "in a narrow window, the controls don't cover the baker when Tab reaches him" {
   tab = open_tab("/")
   tab.resize(390, 800)
   tab.press_in(role(:button, "Olive tree"), "tab")
@@ -49,4 +49,115 @@ test "every place that Tab reaches is in sight, in any valley and any narrow win
       expect tab.is_focused(role(:button, name)) and is_focus_in_sight(tab)
     }
   }
+}
+
+data Phone { width: Int, height: Int }
+
+const phones = [
+  Phone { width: 390, height: 800 },
+  Phone { width: 375, height: 667 },
+  Phone { width: 844, height: 390 },
+  Phone { width: 667, height: 375 },
+]
+
+fn Phone.open(self) -> BrowserTab {
+  tab = test_tabs.open_blank_tab()
+  tab.add_touch_screen()
+  tab.resize(@width, @height)
+  tab.visit("/")
+  tab
+}
+
+fn Phone.shows(self, box: BoundingBox) -> Bool {
+  0.0 <= box.x <= F64(@width) - box.width and 0.0 <= box.y <= F64(@height) - box.height
+}
+
+fn expect_whole_puzzle(tab: BrowserTab, phone: Phone) {
+  parts = tab.bounding_boxes(css(".map, .speech, .go, .buttons button"))
+  expect parts.size == 6
+  for i, part in parts {
+    expect phone.shows(part) and not parts[..i].any(it => it.overlaps(part))
+    if i > 0 and phone.width > phone.height { expect part.x >= parts[0].x + parts[0].width }
+  }
+
+  for other in tab.bounding_boxes(css(".page > header, .story, .goals, .diary")) {
+    expect not parts.any(it => it.overlaps(other))
+  }
+
+  expect not tab.overflows_horizontally(css("html"))
+}
+
+// In any of the page's fonts, a text's box is less than 1.4 times as high as its type.
+fn expect_legible(tab: BrowserTab) {
+  figures = tab.bounding_boxes(css(".limit, .depth, .buyer .amount"))
+  expect figures.size >= 4 and figures.all(it => it.height >= 8.0 * 1.4)
+}
+
+test "on a phone, every valley opens with its map, his words and the four buttons in sight" {
+  set_time_limit(120s)
+  phone = phones[each(0..phones.size)]
+  tab = phone.open()
+  expect_whole_puzzle(tab, phone)
+  for number in 1..=10 {
+    pick_valley(tab, number)
+    expect_whole_puzzle(tab, phone)
+    expect_legible(tab)
+  }
+
+  tab.tap("Shuffle again")
+  expect_whole_puzzle(tab, phone)
+  tab.tap("Mute")
+  tab.reload()
+  expect_whole_puzzle(tab, phone)
+}
+
+test "on a phone, the last valley is played through with the map still and Milo in sight" {
+  set_time_limit(120s)
+  phone = phones[each(0..phones.size)]
+  tab = phone.open()
+  pick_valley(tab, 9)
+  map = tab.bounding_box(css(".map"))
+  stops = [
+    "Baker", "Salt mine", "Diver", "Inn", "Salt pans", "Diver", "Temple", "Windmill", "Baker",
+    "Stable", "Fishmonger", "Bathhouse",
+  ]
+  for stop in stops {
+    tab.tap(role(:button, stop))
+    expect tab.bounding_box(css(".map")) == map
+    expect_whole_puzzle(tab, phone)
+  }
+
+  expect_legible(tab)
+  tab.set_frame_rate(10)
+  tab.tap("Set off")
+  expect tab.is_visible("Stop")
+  while tab.is_visible("Stop") {
+    expect tab.bounding_box(css(".map")) == map and phone.shows(tab.bounding_box(css(".milo")))
+    test_tabs.wait(300ms)
+  }
+
+  expect tab.texts(css("dialog small")) == ["4 of 4", "12 roads", "3 salt"]
+}
+
+test "on a phone, his longest speeches move neither the map nor the buttons" {
+  set_time_limit(120s)
+  phone = phones[each(0..phones.size)]
+  tab = phone.open()
+  pick_valley(tab, 7)
+  steady = css(".map, .speech, .go, .buttons button")
+  before = tab.bounding_boxes(steady)
+  for stop in ["Salt mine", "Fishmonger", "Diver", "Well", "Olive tree", "Baker", "Hint"] {
+    tab.tap(role(:button, stop))
+    expect tab.bounding_boxes(steady) == before
+  }
+
+  playing.walk(tab)
+  expect tab.bounding_boxes(steady) == before and not tab.overflows_horizontally(css(".speech"))
+}
+
+test "at 1280 by 800, the header is above the map, and the story and the controls are beside it" {
+  tab = open_tab("/")
+  expect tab.bounding_boxes(css(".picker, .story, .map")).map(it => it.y) == [10.0, 66.0, 66.0]
+  expect tab.bounding_boxes(css(".story, .map, .controls, .diary")).map(it => (it.x, it.width))
+    == [(910.0, 340.0), (30.0, 860.0), (910.0, 340.0), (30.0, 1220.0)]
 }

@@ -10,6 +10,8 @@ rect { fill: var(--tag); stroke: var(--rim); stroke-width: 2 }
 .verb { font-size: 14px; text-anchor: start; fill: var(--rim) }
 .amount { font-size: 18px; text-anchor: end }
 
-@media (max-width: 600px) {
+@media (max-width: 600px), (min-width: 560px) and (max-width: 1000px) and (max-height: 500px) {
   .name { font-size: 19px }
+  .buyer .amount { font-size: 21px }
+  .emptied { scale: 0.9; translate: 0 2px }
 }

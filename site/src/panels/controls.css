@@ -37,8 +37,8 @@
 .buttons { display: flex; gap: 8px }
 .buttons button { flex: 1; min-height: 44px }
 
-/* Under the map, the controls shrink to a bar. It stays in reach while a tall map scrolls. */
-@media (max-width: 940px) {
+/* Under the map, the controls shrink to a bar. */
+@media (max-width: 940px), (min-width: 560px) and (max-width: 1000px) and (max-height: 500px) {
   .controls { grid-template-columns: 2fr 3fr; gap: 6px; padding: 6px 0; background: var(--paper) }
   .talk { grid-column: 1 / -1; grid-template-columns: 58px 1fr }
   .speech { min-height: 4.8em; padding: 3px 10px; line-height: 1.3 }
@@ -48,7 +48,18 @@
   .buttons button { flex-direction: column; gap: 0; padding: 0 4px; font-size: 0.75rem }
 }
 
+/* An upright phone leaves room under the map for three lines of speech and a row of buttons. */
 @media (max-width: 600px) and (orientation: portrait) {
-  .controls { position: sticky; bottom: 0; margin: 0 -10px; padding: 6px 10px }
+  .controls { padding: 0 }
   .speech { font-size: 0.85rem }
+}
+
+/* Sideways, they're a column beside the map, and his words take what the buttons leave. */
+@media (min-width: 560px) and (max-width: 1000px) and (max-height: 500px) {
+  .controls { grid-template: 1fr auto auto / minmax(0, 1fr); padding: 0 }
+  .talk { grid-template: clamp(56px, 28vw - 128px, 110px) 1fr / minmax(0, 1fr); align-items: stretch }
+  .portrait { height: 100% }
+  .speech { padding: 3px 8px; font-size: clamp(0.85rem, 1.9vw, 0.95rem) }
+  .speech::before { inset: -8px auto auto 58%; rotate: 135deg }
+  .buttons { gap: 4px }
 }

@@ -21,7 +21,7 @@
 
 .bunch { display: flex; font-size: 9.5px }
 
-@media (max-width: 940px) {
+@media (max-width: 940px), (min-width: 560px) and (max-width: 1000px) and (max-height: 500px) {
   .picker { order: 1; display: grid; grid-template-columns: repeat(10, 1fr); width: 100% }
 }
 

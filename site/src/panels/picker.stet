@@ -2,6 +2,7 @@
 import widgets/tabs
 import ../art/carrots { CarrotPicture }
 import ../game
+import ../map/layout
 import ../rules/level { Carrot }
 import ../rules/levels
 
@@ -15,6 +16,8 @@ pub view Picker() {
     items={numbers}
     selected={game.number}
     on.select={game.open(value)}
+    // A tap on the open valley leads back to its map too. Tabs passes on no click for that.
+    on.mouseup={layout.show_map()}
   >
     view label(number) { <Label number={number}/> }
   </tabs.Tabs>
