@@ -2,6 +2,7 @@
 import widgets/tabs
 import ./game
 import ./map/board { Board }
+import ./map/tracing
 import ./panels/controls { Controls }
 import ./panels/diary { Diary }
 import ./panels/goals { Celebration, Goals }
@@ -17,7 +18,7 @@ fn tally_title() -> Text {
 }
 
 view Page() {
-  <div class="page light">
+  <div class="page light" on.pointerdown={tracing.note_press(event)}>
     <header>
       <h1>"Salt and Sponges"</h1>
       <Picker/>

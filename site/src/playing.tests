@@ -20,3 +20,13 @@ pub fn walk(tab: BrowserTab) {
 pub fn pick_valley(tab: BrowserTab, number: Int) {
   tab.click(css("[role=tab]:nth-child({number})"))
 }
+
+pub fn follow_hints(tab: BrowserTab) {
+  names = tab.texts(css(".map .name"))
+  loop {
+    tab.click("Hint")
+    advice = speech(tab)
+    name = names.first_where(it => advice.contains("try the {it.lower_ascii()} next")) else return
+    trace_through(tab, [name])
+  }
+}

@@ -161,3 +161,39 @@ test "at 1280 by 800, the header is above the map, and the story and the control
   expect tab.bounding_boxes(css(".story, .map, .controls, .diary")).map(it => (it.x, it.width))
     == [(910.0, 340.0), (30.0, 860.0), (910.0, 340.0), (30.0, 1220.0)]
 }
+
+test "a double tap that scrolls a place under the finger traces no road, and so forgets nothing" {
+  tab = phones[1].open()
+  (ninth, fishmonger) = (css("[role=tab]:nth-child(9)"), role(:button, "Fishmonger"))
+  tab.tap(ninth)
+  tab.tap(role(:button, "Baker"))
+  tab.tap("Clear")
+  landing = tab.bounding_box(fishmonger)
+  tab.scroll_by(css(".speech"), 0.0, 487.0)
+  test_tabs.wait(1s)
+  expect tab.bounding_box(ninth).overlaps(landing)
+
+  tab.double_click(ninth)
+  expect roads_traced(tab) == 0 and tab.is_enabled("Undo")
+
+  // A tap that's meant still counts.
+  test_tabs.wait(600ms)
+  tab.tap(fishmonger)
+  expect roads_traced(tab) == 1
+}
+
+test "a double tap on Try another route doesn't trace a road to the place that's under it" {
+  set_time_limit(120s)
+  tab = phones[2].open()
+  pick_valley(tab, 8)
+  playing.follow_hints(tab)
+  diver = tab.bounding_box(role(:button, "Diver"))
+  playing.walk(tab)
+  button = tab.bounding_box("Try another route")
+  expect button.overlaps(diver)
+
+  tab.point_at("Try another route", diver.x + diver.width / 2.0 - button.x, button.height / 2.0)
+  tab.double_click("Try another route")
+  tab.click("Undo")
+  expect roads_traced(tab) == 10
+}

@@ -17,8 +17,28 @@ var dragging = Set<Int>()
 // Where on the map one of them last moved to.
 var loose_end: Point? = none
 
+// Where in the window the latest press was, and when, unless it was on a place.
+data Press { at: Point, ms: F64 }
+var press_elsewhere: Press? = none
+
+fn Press.new(event: PointerEvent) -> Press {
+  Press { at: Point(event.client_x, event.client_y), ms: event.time_stamp }
+}
+
+// The page calls this for every press, after any place has heard it.
+pub fn note_press(event: PointerEvent) {
+  @press_elsewhere = if @dragging.has(event.id) { none } else { Press(event) }
+}
+
+// Half of a double tap can close a box or scroll the page, and leave a place under the finger. A
+// road from the other half would make Undo forget what had just been erased.
+fn is_stray(now: Press) -> Bool {
+  first = @press_elsewhere else return false
+  now.ms - first.ms < 500.0 and now.at.distance_to(first.at) < 24.0
+}
+
 fn press(place: Int, event: PointerEvent) {
-  if event.button != 0 { return }
+  if event.button != 0 or is_stray(Press(event)) { return }
   @dragging.add(event.id)
   game.go_to(place)
 }

@@ -3,6 +3,7 @@ import widgets/dialog
 import ../art/carrots { CarrotPicture }
 import ../art/donkey { Donkey }
 import ../game
+import ../map/tracing
 import ../rules/level { Carrot }
 import ../words
 
@@ -42,7 +43,8 @@ pub view Celebration() {
     <p class="moral">"Moral: {game.stage.moral}"</p>
     <Goals won={game.stage.carrots_for(game.plan)}/>
     if @has_more_to_win { <p>"A different route would win another carrot."</p> }
-    <footer>
+    // A dialog keeps its presses from the page.
+    <footer on.pointerdown={tracing.note_press(event)}>
       <button on.click={game.clear()}>"Try another route"</button>
       <button class="primary" autofocus on.click={game.open_next()}>"Next valley"</button>
     </footer>

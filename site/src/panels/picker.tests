@@ -1,17 +1,7 @@
-import test_tabs { BrowserTab, css, open_tab }
-import ../playing { pick_valley, roads_traced, speech, trace_through, walk }
+import test_tabs { css, open_tab }
+import ../playing { follow_hints, pick_valley, roads_traced, trace_through, walk }
 
 with test_tabs
-
-fn follow_hints(tab: BrowserTab) {
-  names = tab.texts(css(".map .name"))
-  loop {
-    tab.click("Hint")
-    advice = speech(tab)
-    name = names.first_where(it => advice.contains("try the {it.lower_ascii()} next")) else return
-    trace_through(tab, [name])
-  }
-}
 
 test "a surprise valley lasts until another is dealt, which has a blank line and no carrots" {
   set_time_limit(120s)
