@@ -37,7 +37,7 @@ h1 { margin: 0; font-size: 1.8rem }
 @media (max-width: 600px) and (orientation: portrait), (min-width: 560px) and (max-width: 1000px) and (max-height: 500px) {
   .page { display: grid; grid-template: repeat(6, auto) / minmax(0, 1fr); row-gap: 8px; padding: 6px 6px 16px }
   main, .valley { display: grid; grid-area: 1 / 1 / -1; grid-template: subgrid / minmax(0, 1fr); gap: 8px 6px }
-  header { position: relative; grid-area: 3 / 1; flex-wrap: wrap-reverse; gap: 8px 2px; padding: 0 }
+  header { position: relative; grid-area: 3 / 1; flex-wrap: wrap-reverse; gap: 8px 2px; padding: 0; scroll-margin-top: 6px }
   h1 { font-size: 1.5rem }
   .story h2 { font-size: 1.2rem }
 }

@@ -19,7 +19,7 @@ fn tally_title() -> Text {
 
 view Page() {
   <div class="page light" on.pointerdown={tracing.note_press(event)}>
-    <header>
+    <header id="header">
       <h1>"Salt and Sponges"</h1>
       <Picker/>
       <div class="extras"><Help/><MuteButton/></div>

@@ -80,7 +80,7 @@ fn expect_whole_puzzle(tab: BrowserTab, phone: Phone) {
     if i > 0 and phone.width > phone.height { expect part.x >= parts[0].x + parts[0].width }
   }
 
-  for other in tab.bounding_boxes(css(".page > header, .story, .goals, .diary")) {
+  for other in tab.bounding_boxes(css(".page > header, .story, .goals, .diary, .more")) {
     expect not parts.any(it => it.overlaps(other))
   }
 
@@ -137,6 +137,10 @@ test "on a phone, the last valley is played through with the map still and Milo 
   }
 
   expect tab.texts(css("dialog small")) == ["4 of 4", "12 roads", "3 salt"]
+  box = tab.bounding_box(css("dialog"))
+  for part in tab.bounding_boxes(css("dialog > :is(svg, h2, footer)")) {
+    expect phone.shows(part) and box.y <= part.y <= box.y + box.height - part.height
+  }
 }
 
 test "on a phone, his longest speeches move neither the map nor the buttons" {
@@ -190,10 +194,24 @@ test "a double tap on Try another route doesn't trace a road to the place that's
   diver = tab.bounding_box(role(:button, "Diver"))
   playing.walk(tab)
   button = tab.bounding_box("Try another route")
-  expect button.overlaps(diver)
+  radius = diver.width / 2.0
+  finger = Point(button.x + 8.0, button.y + 22.0)
+  expect finger.distance_to(Point(diver.x + radius, diver.y + radius)) < radius
 
-  tab.point_at("Try another route", diver.x + diver.width / 2.0 - button.x, button.height / 2.0)
+  tab.point_at("Try another route", 8.0, 22.0)
   tab.double_click("Try another route")
   tab.click("Undo")
   expect roads_traced(tab) == 10
+}
+
+test "on a phone, an arrow leads down to the picker, the help, the story and the goals" {
+  phone = phones[each(0..phones.size)]
+  tab = phone.open()
+  expect phone.shows(tab.bounding_box("Valleys, story and carrots"))
+  tab.tap("Valleys, story and carrots")
+  parts = tab.bounding_boxes(css(".picker, .extras, .story, .goal-list"))
+  expect parts.size == 4 and parts.all(it => phone.shows(it))
+
+  tab.resize(1280, 800)
+  expect not tab.is_visible("Valleys, story and carrots")
 }

@@ -36,6 +36,7 @@
 .go { min-height: 48px; font-size: 1.15rem; font-weight: 700 }
 .buttons { display: flex; gap: 8px }
 .buttons button { flex: 1; min-height: 44px }
+.more { display: none; width: 40px; height: 44px }
 
 /* Under the map, the controls shrink to a bar. */
 @media (max-width: 940px), (min-width: 560px) and (max-width: 1000px) and (max-height: 500px) {
@@ -50,16 +51,18 @@
 
 /* An upright phone leaves room under the map for three lines of speech and a row of buttons. */
 @media (max-width: 600px) and (orientation: portrait) {
-  .controls { padding: 0 }
+  .controls { grid-template-columns: 2fr 3fr auto; padding: 0 }
+  .more { display: flex }
   .speech { font-size: 0.85rem }
 }
 
 /* Sideways, they're a column beside the map, and his words take what the buttons leave. */
 @media (min-width: 560px) and (max-width: 1000px) and (max-height: 500px) {
-  .controls { grid-template: 1fr auto auto / minmax(0, 1fr); padding: 0 }
+  .controls { position: relative; grid-template: 1fr auto auto / minmax(0, 1fr); padding: 0 }
   .talk { grid-template: clamp(56px, 28vw - 128px, 110px) 1fr / minmax(0, 1fr); align-items: stretch }
   .portrait { height: 100% }
   .speech { padding: 3px 8px; font-size: clamp(0.85rem, 1.9vw, 0.95rem) }
   .speech::before { inset: -8px auto auto 58%; rotate: 135deg }
   .buttons { gap: 4px }
+  .more { display: flex; position: absolute; top: 0; right: 0 }
 }

@@ -12,6 +12,13 @@ h2 { font-size: 1.8rem }
 footer { display: flex; gap: 8px }
 footer button { flex: 1; min-height: 44px }
 
+/* On a sideways phone, Milo stands beside the rest, so that all of it fits. */
+@media (min-width: 560px) and (max-width: 1000px) and (max-height: 500px) {
+  .celebration { grid-template-columns: auto 1fr; gap: 6px 20px; width: 34rem; padding-block: 12px }
+  .celebration > * { grid-column: 2 }
+  .celebration > svg { grid-area: 1 / 1 / span 4; align-self: center }
+}
+
 @media (prefers-reduced-motion: no-preference) {
   .celebration > svg { animation: hop 0.28s ease-out 6 alternate }
 }
