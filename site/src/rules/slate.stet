@@ -78,6 +78,7 @@ pub proof fn a_slip_loses_nothing(before: Slate, first: Level, second: Level, ha
   }
 }
 
+// A claim can't edit a slate, so these three give it the outcome as a value.
 fn cleared(take changed: Slate) -> Slate {
   changed.clear()
   changed
