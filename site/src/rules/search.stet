@@ -69,7 +69,8 @@ pub fn shortest(
   none
 }
 
-// The way from home that dissolves the least salt.
+// The way from home that dissolves the least salt. This is the same search, but when it finds a way
+// it goes on for the rest of the day, looking only for one that dissolves less.
 pub fn thriftiest(land: Valley) -> Way? {
   spec start = Trip(land)
   claim if result is some(way) {
@@ -87,12 +88,58 @@ pub fn thriftiest(land: Valley) -> Way? {
     )
   }
 
-  var best = try shortest(land, Trip(land))
-  while shortest(land, Trip(land), most_dissolved: best.end.dissolved - 1) is some(better) {
-    best = better
+  var best: Way? = none, allowance = land.spare_salt()
+  prove every rival: List<Int> {
+    if delivers(land, start, rival, route.longest, Int.max_value()) {
+      delivers(land, start, rival, route.longest, allowance)
+    }
+  } by {
+    if after_stops(land, start, rival) is some(end) { ways.only_spare_salt_dissolves(land, end) }
+  }
+
+  exits = List.filled_by(land.places.size, place => land.roads_from(place))
+  var seen = Set.of([Trip(land)]), waiting: List<Way> = [Way { stops: [], end: Trip(land) }]
+  var roads = 0
+  while roads <= route.longest {
+    invariant roads >= 0
+    invariant is_best_so_far(land, best, allowance)
+    invariant are_real(land, start, waiting, roads)
+    invariant has_all_of_length(land, start, allowance, seen, roads)
+    invariant every now in seen {
+      is_dealt_with(land, allowance, seen, now) or any way in waiting { way.end == now }
+    }
+
+    invariant every rival: List<Int> {
+      if delivers(land, start, rival, route.longest, allowance) { rival.size >= roads }
+    }
+
+    spec earlier_allowance = allowance
+    for i, way in waiting {
+      invariant allowance <= earlier_allowance and is_best_so_far(land, best, allowance)
+      invariant every it in waiting[..i] {
+        it.end.dissolved > allowance or not it.end.has_served(land)
+      }
+
+      if way.end.dissolved <= allowance and way.end.has_filled_orders(land) {
+        best = way
+        allowance = way.end.dissolved - 1
+      }
+    }
+
+    spec earlier = seen
+    waiting = one_road_on(land, exits, waiting, allowance, edit seen)
+    prove every now in earlier { is_dealt_with(land, allowance, seen, now) }
+    proof goes_on(land, start, allowance, earlier, seen, roads)
+    roads += 1
   }
 
   best
+}
+
+spec fn is_best_so_far(land: Valley, best: Way?, allowance: Int) -> Bool {
+  way = best else return allowance == land.places.sum(it => it.offers.salt - it.wants.salt)
+  allowance == way.end.dissolved - 1
+    and delivers(land, Trip(land), way.stops, route.longest, way.end.dissolved)
 }
 
 // The ways that are one road longer than these, and end in a state that hasn't been seen.
