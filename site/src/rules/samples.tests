@@ -1,6 +1,8 @@
 import random { Rng }
+import ./levels
 import ./pack { Goods }
 import ./point { Point }
+import ./puzzle { Change, Puzzle }
 import ./route { Route }
 import ./valley { Place, Road, Terrain, Valley }
 
@@ -67,4 +69,12 @@ pub fn route_through(land: Valley, stops: [Int]) -> Route {
   }
 
   line
+}
+
+// A story valley, by its number on the page, after some changes in the workshop.
+pub fn made_from(number: Int, changes: [Change]) -> Puzzle {
+  var made = Puzzle.copy_of(levels.all[number - 1].land) else panic("it can't be copied")
+  for change in changes { made = made.after(change) else panic("a change was refused") }
+
+  made
 }
