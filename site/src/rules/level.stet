@@ -48,17 +48,19 @@ pub fn Level.carrots_for(self, plan: Preview) -> List<Carrot> {
   won
 }
 
-// Each target can be met in a day's walk, and neither can be beaten.
 pub spec fn Level.has_true_targets(self) -> Bool {
-  @fewest_roads <= route.longest
-    and @can_be_done(@fewest_roads, Int.max_value())
-    and not @can_be_done(@fewest_roads - 1, Int.max_value())
-    and @can_be_done(route.longest, @least_dissolved)
-    and not @can_be_done(route.longest, @least_dissolved - 1)
+  are_true_targets(@land, @fewest_roads, @least_dissolved)
 }
 
-spec fn Level.can_be_done(self, most_roads: Int, most_dissolved: Int) -> Bool {
-  any stops: List<Int> {
-    ways.delivers(@land, Trip(@land), stops, most_roads, most_dissolved)
-  }
+// Each target can be met in a day's walk, and neither can be beaten.
+pub spec fn are_true_targets(land: Valley, fewest_roads: Int, least_dissolved: Int) -> Bool {
+  fewest_roads <= route.longest
+    and can_be_done(land, fewest_roads, Int.max_value())
+    and not can_be_done(land, fewest_roads - 1, Int.max_value())
+    and can_be_done(land, route.longest, least_dissolved)
+    and not can_be_done(land, route.longest, least_dissolved - 1)
+}
+
+spec fn can_be_done(land: Valley, most_roads: Int, most_dissolved: Int) -> Bool {
+  any stops: List<Int> { ways.delivers(land, Trip(land), stops, most_roads, most_dissolved) }
 }

@@ -4,7 +4,7 @@ import ./pack { Goods }
 import ./point { Point }
 import ./puzzle { Change, Puzzle }
 import ./route { Route }
-import ./valley { Place, Road, Terrain, Valley }
+import ./valley { Place, Road, Site, Terrain, Valley }
 
 // A small valley that has every kind of road, and a buyer who wants both kinds of goods.
 pub fn small_valley(limit: u8 = 8, depth: u8 = 2) -> Valley {
@@ -75,6 +75,25 @@ pub fn route_through(land: Valley, stops: [Int]) -> Route {
 pub fn made_from(number: Int, changes: [Change]) -> Puzzle {
   var made = Puzzle.copy_of(levels.all[number - 1].land) else panic("it can't be copied")
   for change in changes { made = made.after(change) else panic("a change was refused") }
+
+  made
+}
+
+pub fn random_puzzle(edit dice: Rng) -> Puzzle {
+  var made = made_from(1 + dice.below(9), [])
+  for _ in 0..dice.below(16) {
+    (road, place) = (dice.below(made.terrains.size), dice.below(made.spots.size))
+    change: Change = match dice.below(3) {
+      0 => :terrain(road, random_terrain(edit dice))
+      1 => :site(place, Site.all[dice.below(Site.all.size)])
+      else => :goods(
+        place,
+        Goods { salt: random_amount(edit dice, 12), sponges: random_amount(edit dice, 6) },
+      )
+    }
+
+    if made.after(change) is some(changed) { made = changed }
+  }
 
   made
 }
