@@ -35,6 +35,14 @@ pub fn judge(land: Valley) -> Verdict {
     level.are_true_targets(land, fewest_roads, least_dissolved)
   }
 
+  prove every stops: List<Int> {
+    if ways.delivers(land, Trip(land), stops, route.longest, Int.max_value()) {
+      has_salt and has_sponges
+    }
+  } by {
+    if ways.after_stops(land, Trip(land), stops) is some(end) { ways.had_enough(land, end) }
+  }
+
   if land.places.all(it => it.wants.is_empty()) { return :no_buyer }
   if land.spare_salt() < 0 { return :short_of_salt }
   if land.places.sum(it => it.offers.sponges - it.wants.sponges) < 0 { return :short_of_sponges }

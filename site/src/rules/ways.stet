@@ -82,3 +82,15 @@ pub proof fn only_spare_salt_dissolves(land: Valley, end: Trip) {
   require end.is_fair_in(land) and end.has_served(land)
   claim end.dissolved <= land.places.sum(it => it.offers.salt - it.wants.salt)
 }
+
+// This is why a valley that's short of goods needs no search.
+pub proof fn had_enough(land: Valley, end: Trip) {
+  require end.is_fair_in(land) and end.has_served(land)
+  claim land.places.sum(it => it.offers.salt) >= land.places.sum(it => it.wants.salt)
+  claim land.places.sum(it => it.offers.sponges) >= land.places.sum(it => it.wants.sponges)
+
+  prove end.loaded.sum(it => it.salt) <= land.places.sum(it => it.offers.salt)
+  prove end.sold.sum(it => it.salt) == land.places.sum(it => it.wants.salt)
+  prove end.loaded.sum(it => it.sponges) <= land.places.sum(it => it.offers.sponges)
+  prove end.sold.sum(it => it.sponges) == land.places.sum(it => it.wants.sponges)
+}
