@@ -1,5 +1,6 @@
 // A valley of your own is a name and a puzzle. Its targets are never saved or sent, but worked out
 // when it's opened, so no save or link can give it false ones.
+import bytes { Bytes }
 import unicode
 import ./level { Level }
 import ./puzzle { Puzzle }
@@ -15,6 +16,7 @@ fn is_name(text: Str) -> Bool {
 }
 
 pub data Design { name: Name, puzzle: Puzzle }
+Design is Bytes
 
 pub fn Design.named(typed: Str, take puzzle: Puzzle) -> Design? {
   Design { name: try Name.of(unicode.trim(typed)), puzzle }

@@ -1,5 +1,6 @@
 // What the workshop can make of a valley. No Puzzle is outside the workshop's limits, even one
 // that was read from a link or a save.
+import bytes { Bytes }
 import json { Json }
 import ./levels
 import ./pack { Goods }
@@ -47,7 +48,7 @@ pub type Puzzle {
 }
   claim is_allowed(@map, @spots, @terrains)
 
-pub Puzzle is Json
+pub Puzzle is Json, Bytes
 
 fn is_allowed(map: Int, spots: [Spot], terrains: [Terrain]) -> Bool {
   if not (0 <= map < levels.all.size) { return false }

@@ -1,4 +1,5 @@
 import random { Rng }
+import ./design { Design }
 import ./levels
 import ./pack { Goods }
 import ./point { Point }
@@ -97,3 +98,5 @@ pub fn random_puzzle(edit dice: Rng) -> Puzzle {
 
   made
 }
+
+pub fn dry_feet() -> Design { Design { name: "Dry feet", puzzle: made_from(1, [:terrain(3, :hill(8))]) } }

@@ -1,0 +1,41 @@
+import random
+import ./samples { dry_feet, random_puzzle }
+
+test "a code holds its design, in letters that a link leaves alone" (seed: Int, typed: Text) {
+  var dice = random.new(seed)
+  made = Design.named(typed, random_puzzle(edit dice)) else return
+  code = code_of(made)
+  expect design_in(code) == made
+  expect code.bytes.all(it => it is 'a'..='z' | 'A'..='Z' | '0'..='9' | '-' | '_' | '.')
+}
+
+test "a code that's cut short anywhere, or has any one character wrong, holds nothing" {
+  code = code_of(dry_feet())
+  for at in 0..code.size {
+    expect design_in(code[..at]) is none
+    slip = if code[at] == '1' { "2" } else { "1" }
+    expect design_in("{code[..at]}{slip}{code[at + 1..]}") is none
+  }
+}
+
+// The code of "Dry feet" with another limit on its hill of 8, and a checksum to match.
+pub fn forged_code(limit: u8) -> Text {
+  other = Design { ..dry_feet(), puzzle: samples.made_from(1, []) }
+  var encoded = bytes.encode(dry_feet())
+  for at, byte in bytes.encode(other) {
+    if encoded[at] != byte { encoded[at] = limit }
+  }
+
+  "{codec.base64_url(encoded)}.{crc.crc32(0, encoded)}"
+}
+
+test "a code that breaks a limit holds nothing, though its checksum is right" {
+  limit: u8 = each(0, 1, 20, 21)
+  expect (design_in(forged_code(limit)) is not none) == (1 <= limit <= 20)
+}
+
+test "a code that has been sent still holds its design" {
+  sent = "gt8wVbFIRHJ5IGZlZXSDEzBoaDvuAKUC39lf4MAKBILEhI-1AADA0mKCxISPtQAIwLyKgsSEj7UAAMCfKYLEhI-1"
+    + "AADAljqCxISPtQAFZcDFVsDFVsFEjgPBplAIwaZQBQ.204512289"
+  expect design_in(sent) == dry_feet()
+}
