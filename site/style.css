@@ -30,6 +30,9 @@ button:not(.primary, .plain, .ghost, .link, [role=tab], :disabled):hover { backg
 :where(svg text) { fill: var(--ink); font-weight: 700; text-anchor: middle }
 :where(.inked) { stroke: var(--ink); stroke-width: 1.5; stroke-linecap: round; stroke-linejoin: round }
 
+/* The game and the workshop each draw a map. */
+.map { display: block; width: 100%; border-radius: 18px; box-shadow: 0 0 0 1px #46321f22, 0 4px 0 #a9bd74 }
+
 /* The ribbon is drawn both on the map and under it. */
 .band { stroke: #46321f70; stroke-width: 1; stroke-linejoin: round }
 .band-salt { fill: var(--salt) }

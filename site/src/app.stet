@@ -1,7 +1,9 @@
 // Salt and Sponges: plan a donkey's delivery round, and watch him walk it.
+import widgets/dialog
 import widgets/tabs
 import ./game
 import ./map/board { Board }
+import ./map/drawing_board { DrawingBoard }
 import ./map/tracing
 import ./panels/controls { Controls }
 import ./panels/diary { Diary }
@@ -9,7 +11,9 @@ import ./panels/goals { Celebration, Goals }
 import ./panels/help { Help, Scales }
 import ./panels/picker { Picker }
 import ./panels/tally { SaltTally }
+import ./panels/tools { ThrowAway, Tools }
 import ./sound { MuteButton }
+import ./workshop { Draft }
 
 fn tally_title() -> Text {
   if game.scene is not none { return "The salt so far" }
@@ -26,28 +30,47 @@ view Page() {
     </header>
     <main>
       <tabs.Panel id="valleys" class="valley">
-        <hgroup class="story">
-          <h2>{game.stage.title}</h2>
-          <p>
-            "{game.stage.story} "
-            if game.number == game.surprise_number {
-              <button class="link" on.click={game.open_next()}>"Shuffle again"</button>
-            }
-          </p>
-        </hgroup>
-        <div class="board"><Board/></div>
-        <Controls/>
-        <div class="goals">
-          <Goals won={game.won}/>
-          if game.stage.has_salt() {
-            <SaltTally salt={game.shown.tally()} title={tally_title()}/>
-          } else {
-            <Scales/>
-          }
-        </div>
-        <Diary/>
+        if game.is_in_workshop and workshop.draft is some(draft) {
+          <Making draft={draft}/>
+        } else {
+          <Playing/>
+        }
       </tabs.Panel>
     </main>
     if game.has_delivered { <Celebration/> }
+    <dialog.ConfirmDialog/>
   </div>
+}
+
+view Playing() {
+  <hgroup class="story">
+    <h2>{game.stage.title}</h2>
+    <p>
+      "{game.stage.story} "
+      if game.number == game.surprise_number {
+        <button class="link" on.click={game.open_next()}>"Shuffle again"</button>
+      }
+    </p>
+  </hgroup>
+  <div class="board"><Board/></div>
+  <Controls/>
+  <div class="goals">
+    <Goals won={game.won}/>
+    if game.stage.has_salt() {
+      <SaltTally salt={game.shown.tally()} title={tally_title()}/>
+    } else {
+      <Scales/>
+    }
+  </div>
+  <Diary/>
+}
+
+view Making(draft: Draft) {
+  <hgroup class="story">
+    <h2>"The workshop"</h2>
+    <p>"Change this copy as you like. Milo checks that it can still be done."</p>
+  </hgroup>
+  <div class="board"><DrawingBoard wide={draft.puzzle.land()}/></div>
+  <Tools draft={draft}/>
+  <div class="goals"><ThrowAway/><Scales/></div>
 }

@@ -32,6 +32,7 @@ var slates = List.filled_by(
 )
 
 pub var number = progress.first_unfinished()
+pub var is_in_workshop = false
 pub var remark: Remark? = none
 
 // How far he has walked. This is none until he sets off, and again once the route changes.
@@ -59,6 +60,7 @@ pub live has_delivered = @is_solved and @scene?.pose == :standing
 pub live shown = @scene?.now else @plan.end()
 
 pub fn open(next: Int) {
+  leave_workshop()
   if next == @number { return }
   send_home()
   @remark = none
@@ -69,6 +71,14 @@ pub fn open(next: Int) {
     save_route()
   }
 }
+
+pub fn go_to_workshop() {
+  send_home()
+  @remark = none
+  @is_in_workshop = true
+}
+
+pub fn leave_workshop() { @is_in_workshop = false }
 
 pub fn open_next() {
   if @number == surprise_number { reshuffle() } else { open(@number + 1) }

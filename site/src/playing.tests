@@ -30,3 +30,13 @@ pub fn follow_hints(tab: BrowserTab) {
     trace_through(tab, [name])
   }
 }
+
+pub fn make_your_own(tab: BrowserTab, number: Int) {
+  pick_valley(tab, number)
+  tab.click("Make your own")
+}
+
+pub fn verdict_of(tab: BrowserTab) -> Text {
+  expect test_tabs.becomes_true(1s, () => speech(tab) != "Let me think…")
+  speech(tab)
+}

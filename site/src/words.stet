@@ -8,6 +8,7 @@ import ./rules/preview { Preview }
 import ./rules/route
 import ./rules/trip { Leg }
 import ./rules/valley { Place, Terrain, Valley }
+import ./rules/verdict { Verdict }
 
 const days_limit = "{route.longest} roads is all I'll walk in a day. Undo a few!"
 
@@ -64,6 +65,27 @@ fn advice(step: Hint, land: Valley) -> Text {
     :set_off => "all that's left is to set off"
     :out_of_reach => "you'd need wings, so never mind that carrot"
   }
+}
+
+// What the donkey thinks of a valley in the workshop.
+pub fn verdict(found: Verdict, land: Valley) -> Text {
+  match found {
+    :possible(roads, dissolved) => {
+      quickest = "It can be done! My quickest way takes {roads} roads"
+      if not land.has_salt() { return "{quickest}." }
+      amount = if dissolved == 0 { "no" } else { "{dissolved}" }
+      "{quickest}, and my thriftiest has {amount} salt dissolved."
+    }
+    :no_buyer => "Nobody is buying, so I've nothing to deliver."
+    :short_of_salt => "Too little salt is on offer. {shortfall(land, it => it.salt)}"
+    :short_of_sponges => "Too few sponges are on offer. {shortfall(land, it => it.sponges)}"
+    :no_route => "No route of {route.longest} roads or fewer fills every order."
+  }
+}
+
+fn shortfall(land: Valley, amount: fn(Goods) -> Int) -> Text {
+  "Buyers want {land.places.sum(it => amount(it.wants))}, "
+    + "and sellers load {land.places.sum(it => amount(it.offers))}."
 }
 
 // What the donkey thinks of the route so far.

@@ -15,7 +15,11 @@ const sideways = "(min-width: 560px) and (max-width: 1000px) and (max-height: 50
 var is_tall = Window.matches_media(upright)
 
 pub live size = if @is_tall { turned(wide_size) } else { wide_size }
-pub live land = if @is_tall { turned_valley(game.land) } else { game.land }
+pub live land = fitted(game.land)
+
+pub fn fitted(wide: Valley) -> Valley {
+  if @is_tall { turned_valley(wide) } else { wide }
+}
 
 task follow_window {
   loop {
@@ -34,7 +38,7 @@ pub fn show_map() {
 }
 
 task show_each_valley {
-  restart on game.number, game.stage.seed
+  restart on game.number, game.stage.seed, game.is_in_workshop
 
   show_map()
 }

@@ -2,6 +2,8 @@
 import icons { Icon }
 import ../art/donkey { Donkey }
 import ../game
+import ../rules/pack { Pack }
+import ../rules/playback { Pose }
 import ../words
 
 fn what_he_says() -> Text {
@@ -20,7 +22,12 @@ pub view Controls() {
   live is_blank = game.line.roads.is_empty()
 
   <section class="controls" aria-label="Milo">
-    <Talk/>
+    <Talk
+      speech={what_he_says()}
+      is_worried={game.has_mark and not game.is_walking}
+      pose={game.pose}
+      load={game.shown.load}
+    />
     <button class="go primary" disabled={@is_blank} on.click={start_or_stop(event)}>
       if game.is_walking {
         <Icon name={icons.square}/>"Stop"
@@ -50,13 +57,11 @@ pub view Controls() {
   </section>
 }
 
-view Talk() {
-  live is_worried = game.has_mark and not game.is_walking
-
+pub view Talk(speech: Str, is_worried: Bool, pose: Pose, load: Pack) {
   <div class="talk">
     <svg class="portrait" viewBox="-42 -96 98 104" aria-hidden="true">
-      <Donkey pose={if @is_worried { :sitting } else { game.pose }} load={game.shown.load}/>
+      <Donkey pose={if is_worried { :sitting } else { pose }} load={load}/>
     </svg>
-    <p class="speech" class.worried={@is_worried} role="status">{what_he_says()}</p>
+    <p class="speech" class.worried={is_worried} role="status">{speech}</p>
   </div>
 }

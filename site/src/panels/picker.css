@@ -21,6 +21,10 @@
 
 .bunch { display: flex; font-size: 9.5px }
 
+.own { display: flex }
+.own button { gap: 5px; height: 46px; padding: 0 6px; font-size: 0.8rem; line-height: 1.15 }
+.own span { width: 5.4em; text-align: start; white-space: normal }
+
 @media (max-width: 940px), (min-width: 560px) and (max-width: 1000px) and (max-height: 500px) {
   .picker { order: 1; display: grid; grid-template-columns: repeat(10, 1fr); width: 100% }
 }

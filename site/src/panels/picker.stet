@@ -1,12 +1,15 @@
 // A tab for each valley, with the carrots that have been won there.
+import icons { Icon }
 import widgets/tabs
 import ../art/carrots { CarrotPicture }
 import ../game
 import ../map/layout
 import ../rules/level { Carrot }
 import ../rules/levels
+import ../workshop
 
 const numbers = List.filled_by(game.surprise_number + 1, i => Int(i))
+const no_tab = -1
 
 pub view Picker() {
   <tabs.Tabs
@@ -14,13 +17,27 @@ pub view Picker() {
     class="picker"
     aria-label="Valleys"
     items={numbers}
-    selected={game.number}
+    selected={if game.is_in_workshop { no_tab } else { game.number }}
     on.select={game.open(value)}
     // A tap on the open valley leads back to its map too. Tabs passes on no click for that.
     on.mouseup={layout.show_map()}
   >
     view label(number) { <Label number={number}/> }
   </tabs.Tabs>
+  <div class="own">
+    <button
+      class="ghost"
+      on.click={
+        workshop.enter()
+        layout.show_map()
+      }
+    >
+      <Icon name={icons.hammer}/>
+      <span>
+        if workshop.draft is none { "Make your own" } else { "Back to the workshop" }
+      </span>
+    </button>
+  </div>
 }
 
 view Label(number: Int) {

@@ -17,7 +17,7 @@ pub data Level {
 
 pub type Carrot = delivered | quick | thrifty
 
-pub fn Level.has_salt(self) -> Bool { @land.places.any(it => it.offers.salt > 0) }
+pub fn Level.has_salt(self) -> Bool { @land.has_salt() }
 
 // The carrot for thrift is only offered where there's salt to dissolve.
 pub spec fn Level.offers(self, carrot: Carrot) -> Bool {
@@ -62,5 +62,7 @@ pub spec fn are_true_targets(land: Valley, fewest_roads: Int, least_dissolved: I
 }
 
 spec fn can_be_done(land: Valley, most_roads: Int, most_dissolved: Int) -> Bool {
-  any stops: List<Int> { ways.delivers(land, Trip(land), stops, most_roads, most_dissolved) }
+  any stops: List<Int> {
+    ways.delivers(land, Trip(land), stops, most_roads, most_dissolved)
+  }
 }

@@ -87,10 +87,10 @@ pub fn random_puzzle(edit dice: Rng) -> Puzzle {
     change: Change = match dice.below(3) {
       0 => :terrain(road, random_terrain(edit dice))
       1 => :site(place, Site.all[dice.below(Site.all.size)])
-      else => :goods(
-        place,
-        Goods { salt: random_amount(edit dice, 12), sponges: random_amount(edit dice, 6) },
-      )
+      else => :goods(place, Goods {
+        salt: random_amount(edit dice, 12),
+        sponges: random_amount(edit dice, 6),
+      })
     }
 
     if made.after(change) is some(changed) { made = changed }
@@ -99,4 +99,6 @@ pub fn random_puzzle(edit dice: Rng) -> Puzzle {
   made
 }
 
-pub fn dry_feet() -> Design { Design { name: "Dry feet", puzzle: made_from(1, [:terrain(3, :hill(8))]) } }
+pub fn dry_feet() -> Design {
+  Design { name: "Dry feet", puzzle: made_from(1, [:terrain(3, :hill(8))]) }
+}

@@ -73,6 +73,8 @@ fn Road.joins(self, one: Int, other: Int) -> Bool {
   (@from == one and @to == other) or (@from == other and @to == one)
 }
 
+pub fn Valley.has_salt(self) -> Bool { @places.any(it => it.offers.salt > 0) }
+
 // Once more salt than this has dissolved, some buyer has to go short.
 pub fn Valley.spare_salt(self) -> Int { @places.sum(it => it.offers.salt - it.wants.salt) }
 

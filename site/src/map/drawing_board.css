@@ -1,0 +1,1 @@
+.picking { position: relative; user-select: none; -webkit-user-select: none }

@@ -1,0 +1,40 @@
+// Milo's verdict on the draft, and the workshop's buttons.
+import icons { Icon }
+import widgets/dialog
+import ../rules/pack { Pack }
+import ../words
+import ../workshop { Draft }
+import ./controls { Talk }
+
+fn what_he_says(draft: Draft) -> Text {
+  verdict = workshop.verdict else return "Let me think…"
+  words.verdict(verdict, draft.puzzle.land())
+}
+
+pub view Tools(draft: Draft) {
+  live is_worried = workshop.verdict is some(found) and found is not :possible(_, _)
+
+  <section class="tools" aria-label="Workshop">
+    <Talk speech={what_he_says(draft)} is_worried={@is_worried} pose={:standing} load={Pack {}}/>
+    <label class="naming">
+      "Name"
+      <input autocomplete="off" value={draft.name} on.input={workshop.rename(value)}/>
+    </label>
+  </section>
+}
+
+action ask_to_throw_away() {
+  skip if running
+
+  is_sure = await dialog.confirm(
+    "Throw away this draft?",
+    detail: "It can't be brought back.",
+    accept: "Throw away",
+    is_destructive: true,
+  )
+  if is_sure { workshop.throw_away() }
+}
+
+pub view ThrowAway() {
+  <button on.click={ask_to_throw_away()}><Icon name={icons.trash_2}/>"Throw it away"</button>
+}

@@ -1,0 +1,57 @@
+// The state of the workshop: the one draft, and what Milo makes of it.
+import json { Json }
+import storage
+import worker
+import ./game
+import ./rules/puzzle { Puzzle }
+import ./rules/verdict { Verdict, judge }
+
+// The name is as it was typed, so it may not be one that can be kept.
+pub data Draft { name: Text, puzzle: Puzzle }
+data Bench { draft: Draft? = none }
+Bench is Json
+
+live bench = storage.slot("draft", Bench {}, on.outside_change: start_over())
+
+pub live draft = @bench.value.draft
+live puzzle = @draft?.puzzle
+
+// A verdict is kept with its puzzle, so that it can't be shown for another.
+data Check { puzzle: Puzzle, verdict: Verdict }
+var latest_check: Check? = none
+
+// This is none while he's thinking.
+pub live verdict = if @latest_check?.puzzle == @puzzle { @latest_check?.verdict } else { none }
+
+task check_draft {
+  run while game.is_in_workshop
+  restart on @puzzle
+
+  checked = @puzzle else return
+
+  // A busy valley's search would hold up the page, so it's only run here if there's no worker.
+  found = await worker.run(() => judge(checked.land())) else judge(checked.land())
+  @latest_check = Check { puzzle: checked, verdict: found }
+}
+
+pub fn enter() {
+  copied = Puzzle.copy_of(game.land) else panic("every valley is within the workshop's limits")
+  @bench.change(it => if it.draft is none {
+    it.draft = Draft { name: "My valley", puzzle: copied }
+  })
+
+  game.go_to_workshop()
+}
+
+pub fn rename(name: Str) {
+  @bench.change(it => if edit it.draft is some(draft) { draft.name = name })
+}
+
+pub fn throw_away() {
+  @bench.set(Bench {})
+  start_over()
+}
+
+fn start_over() {
+  if @draft is none { game.leave_workshop() }
+}

@@ -1,0 +1,55 @@
+import test_tabs { css, open_tab }
+import ./playing { make_your_own, pick_valley, roads_traced, trace_through, verdict_of }
+
+with test_tabs
+
+test "the workshop opens with a copy of the valley, and Milo gives its targets but no route" {
+  tab = open_tab("/")
+  map = tab.texts(css(".map text"))
+  trace_through(tab, ["Salt pans"])
+  tab.click("Make your own")
+  expect tab.texts(css(".map text")) == map and roads_traced(tab) == 0
+  expect tab.value("Name") == "My valley"
+  expect verdict_of(tab)
+    == "It can be done! My quickest way takes 3 roads, and my thriftiest has 3 salt dissolved."
+  pick_valley(tab, 1)
+  expect roads_traced(tab) == 1
+}
+
+test "there's one draft, which lasts until it's thrown away" {
+  tab = open_tab("/")
+  make_your_own(tab, 2)
+  tab.type("Name", "Soggy")
+  pick_valley(tab, 3)
+  tab.reload()
+  expect not tab.is_visible("Make your own")
+  tab.click("Back to the workshop")
+  tab.click("Throw it away")
+  tab.click("Cancel")
+  expect tab.value("Name") == "Soggy"
+  expect verdict_of(tab) == "It can be done! My quickest way takes 4 roads."
+
+  tab.click("Throw it away")
+  tab.click("Throw away")
+  expect tab.is_visible("The lucky slip")
+  tab.reload()
+  tab.click("Make your own")
+  expect tab.value("Name") == "My valley" and tab.texts(css(".sign .limit")) == ["6", "5"]
+}
+
+test "going to the workshop stops his walk, which wins nothing" {
+  tab = open_tab("/")
+  trace_through(tab, ["Salt pans", "Olive tree", "Baker"])
+  tab.click("Set off")
+  tab.click("Make your own")
+  test_tabs.wait(10s)
+  expect tab.count(css(".won, dialog")) == 0
+}
+
+test "the keyboard can get from the workshop to another valley" {
+  tab = open_tab("/")
+  tab.click("Make your own")
+  tab.press_in("Back to the workshop", "shift+tab")
+  tab.press("right")
+  expect tab.is_visible("The same trick twice")
+}
