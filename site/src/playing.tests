@@ -40,3 +40,14 @@ pub fn verdict_of(tab: BrowserTab) -> Text {
   expect test_tabs.becomes_true(1s, () => speech(tab) != "Let me think…")
   speech(tab)
 }
+
+pub fn set_figure(tab: BrowserTab, part: Str, figure: Str, count: Int) {
+  tab.click(test_tabs.role(:button, part))
+  tab.type(figure, "{count}")
+}
+
+pub fn turn_into(tab: BrowserTab, place: Str, site: Str) {
+  tab.click(test_tabs.role(:button, place))
+  tab.click("Place")
+  tab.click(test_tabs.role(:option, site))
+}

@@ -9,6 +9,7 @@ import ./rules/route
 import ./rules/trip { Leg }
 import ./rules/valley { Place, Terrain, Valley }
 import ./rules/verdict { Verdict }
+import ./workshop { Part }
 
 const days_limit = "{route.longest} roads is all I'll walk in a day. Undo a few!"
 
@@ -26,6 +27,14 @@ pub fn terrain(kind: Terrain) -> Text {
     :sun => "through the sunshine"
     :ford(depth) => "through a ford that dissolves {depth} salt"
     :hill(limit) => "over a hill with a limit of {limit}"
+  }
+}
+
+pub fn part(picked: Part, land: Valley) -> Text {
+  match picked {
+    :place(place) => land.title_of(place)
+    :road(i) =>
+      "Road between {land.title_of(land.roads[i].from)} and {land.title_of(land.roads[i].to)}"
   }
 }
 

@@ -2,8 +2,9 @@
 import json { Json }
 import storage
 import worker
+import extra/undo { History }
 import ./game
-import ./rules/puzzle { Puzzle }
+import ./rules/puzzle { Change, Puzzle }
 import ./rules/verdict { Verdict, judge }
 
 // The name is as it was typed, so it may not be one that can be kept.
@@ -15,6 +16,12 @@ live bench = storage.slot("draft", Bench {}, on.outside_change: start_over())
 
 pub live draft = @bench.value.draft
 live puzzle = @draft?.puzzle
+
+// A road or a place, by its index.
+pub type Part = road(Int) | place(Int)
+pub var picked: Part? = none
+
+var history = History<Puzzle>.new(max_steps: Size.largest())
 
 // A verdict is kept with its puzzle, so that it can't be shown for another.
 data Check { puzzle: Puzzle, verdict: Verdict }
@@ -43,6 +50,27 @@ pub fn enter() {
   game.go_to_workshop()
 }
 
+pub fn pick(part: Part) { @picked = part }
+
+pub fn apply(change: Change) {
+  before = @puzzle else return
+  after = before.after(change) else panic("the workshop only offers changes that it allows")
+  if after == before { return }
+  @history.record(before)
+  save(after)
+}
+
+pub fn can_undo() -> Bool { @history.can_undo() }
+
+pub fn take_back() {
+  var earlier = copy @puzzle else return
+  if @history.undo(edit earlier) { save(earlier) }
+}
+
+fn save(changed: Puzzle) {
+  @bench.change(it => if edit it.draft is some(draft) { draft.puzzle = changed })
+}
+
 pub fn rename(name: Str) {
   @bench.change(it => if edit it.draft is some(draft) { draft.name = name })
 }
@@ -53,5 +81,7 @@ pub fn throw_away() {
 }
 
 fn start_over() {
+  @history.clear()
+  @picked = none
   if @draft is none { game.leave_workshop() }
 }

@@ -5,6 +5,7 @@ import ../rules/pack { Pack }
 import ../words
 import ../workshop { Draft }
 import ./controls { Talk }
+import ./editor { Editor }
 
 fn what_he_says(draft: Draft) -> Text {
   verdict = workshop.verdict else return "Let me think…"
@@ -16,10 +17,16 @@ pub view Tools(draft: Draft) {
 
   <section class="tools" aria-label="Workshop">
     <Talk speech={what_he_says(draft)} is_worried={@is_worried} pose={:standing} load={Pack {}}/>
+    <Editor made={draft.puzzle}/>
     <label class="naming">
       "Name"
       <input autocomplete="off" value={draft.name} on.input={workshop.rename(value)}/>
     </label>
+    <div class="buttons">
+      <button disabled={not workshop.can_undo()} on.click={workshop.take_back()}>
+        <Icon name={icons.undo_2}/>"Undo"
+      </button>
+    </div>
   </section>
 }
 
