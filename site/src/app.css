@@ -22,7 +22,7 @@ h1 { margin: 0; font-size: 1.8rem }
 .board { grid-area: board }
 .goals { grid-area: goals; display: grid; align-content: space-between; gap: 12px }
 .story { grid-area: story }
-.story h2 { font-size: 1.45rem }
+.story h2 { font-size: 1.45rem; overflow-wrap: anywhere }
 .story p { color: var(--faint-ink); font-size: 0.95rem; line-height: 1.35 }
 
 @media (max-width: 940px) {

@@ -47,7 +47,7 @@ view Playing() {
     <h2>{game.stage.title}</h2>
     <p>
       "{game.stage.story} "
-      if game.number == game.surprise_number {
+      if game.chosen == :numbered(game.surprise_number) {
         <button class="link" on.click={game.open_next()}>"Shuffle again"</button>
       }
     </p>

@@ -2,13 +2,16 @@
 import ./progress { Prize, Sketch }
 import ./rules/attempt { Attempt }
 import ./rules/cues
+import ./rules/design { Design }
 import ./rules/hint { Hint }
-import ./rules/level { Carrot }
+import ./rules/level { Carrot, Level }
 import ./rules/levels
+import ./rules/link
 import ./rules/playback
 import ./rules/route
 import ./rules/slate { Slate }
 import ./rules/surprise
+import ./shelf
 import ./sound
 
 const paces_per_ms = 0.7
@@ -24,25 +27,32 @@ pub type Remark =
   | enough
   | advice(toward: Carrot, step: Hint)
 
-// Each valley keeps its own route and erasure, so that a look at another one loses nothing. The
-// surprise valley joins this list when it's first opened.
-var slates = List.filled_by(
-  levels.all.size,
-  i => Slate(Attempt.through(levels.all[i], progress.sketch_in(i).stops)),
+// A story valley or the surprise one, or else one that was made in a workshop.
+pub type Choice = numbered(Int) | own(Design)
+
+// Each valley keeps its own route and erasure, so that a look at another one loses nothing. Those
+// that aren't in the story join these when they're first opened.
+var slates = Map.of(
+  List.filled_by(levels.all.size, i => Int(i)),
+  i => (Choice.numbered(i), Slate(Attempt.through(levels.all[i], progress.sketch_in(i).stops))),
 )
 
-pub var number = progress.first_unfinished()
+// The carrots that have been won in valleys that aren't on the shelf.
+var unsaved_prizes = Set<Prize>()
+
+pub var chosen = Choice.numbered(progress.first_unfinished())
 pub var is_in_workshop = false
 pub var remark: Remark? = none
 
 // How far he has walked. This is none until he sets off, and again once the route changes.
 var paces: Size? = none
 
-live traced = @slates[@number].traced
+pub live is_unsaved = @chosen is :own(made) and not shelf.designs.has(made)
+live traced = @slates[@chosen].traced
 pub live stage = @traced.stage
 pub live line = @traced.line
-pub live can_undo = @slates[@number].can_undo()
-pub live won = @stage.carrots().filter(it => has_won(@number, it))
+pub live can_undo = @slates[@chosen].can_undo()
+pub live won = @stage.carrots().filter(it => has_won(@chosen, it))
 pub live land = @stage.land
 pub live plan = @traced.preview()
 pub live is_solved = @plan.end().has_filled_orders(@land)
@@ -59,17 +69,50 @@ pub live has_delivered = @is_solved and @scene?.pose == :standing
 // The figures on the page follow his walk. Until he sets off, they're for the end of the line.
 pub live shown = @scene?.now else @plan.end()
 
-pub fn open(next: Int) {
+pub fn open(next: Choice) {
   leave_workshop()
-  if next == @number { return }
+  if next == @chosen { return }
+  is_new = not @slates.has(next)
+  if is_new {
+    match next {
+      :numbered(number) =>
+        begin(next, surprise.deal(progress.sketch_in(number).seed else new_seed()))
+      :own(made) => begin(next, made.level() else panic("only a valley that can be done is kept"))
+    }
+  }
+
+  switch_to(next)
+  if is_new { save_route() }
+}
+
+fn begin(valley: Choice, take fresh: Level) {
+  @slates[valley] =
+    Slate(Attempt.through(fresh, progress.sketch_in(valley.index(), valley.code()).stops))
+}
+
+fn switch_to(next: Choice) {
   send_home()
   @remark = none
-  @number = next
-  if next == @slates.size {
-    sketch = progress.sketch_in(surprise_number)
-    @slates.push(Slate(Attempt.through(surprise.deal(sketch.seed else new_seed()), sketch.stops)))
-    save_route()
-  }
+  @chosen = next
+}
+
+// Opens a valley, and puts it on the shelf if it can. Returns false, and changes nothing, if the
+// valley can't be done.
+pub fn keep(made: Design) -> Bool {
+  fresh = made.level() else return false
+  if shelf.add(made) { forget(made) }
+  if not @slates.has(:own(made)) { begin(:own(made), fresh) }
+
+  switch_to(:own(made))
+  leave_workshop()
+  true
+}
+
+fn forget(made: Design) {
+  code = link.code_of(made)
+  _ = @slates.swap_remove(:own(made))
+  @unsaved_prizes.retain(it => it.code != code)
+  progress.forget(code)
 }
 
 pub fn go_to_workshop() {
@@ -81,35 +124,62 @@ pub fn go_to_workshop() {
 pub fn leave_workshop() { @is_in_workshop = false }
 
 pub fn open_next() {
-  if @number == surprise_number { reshuffle() } else { open(@number + 1) }
+  match @chosen {
+    :numbered(number) if number == surprise_number => reshuffle()
+    :numbered(number) => open(:numbered(number + 1))
+    :own(made) if shelf.after(made) is some(next) => open(:own(next))
+    :own(_) => open(:numbered(surprise_number))
+  }
 }
 
 fn reshuffle() {
   has_carrot = not @won.is_empty()
   send_home()
-  @slates[@number].replace(surprise.deal(new_seed()), has_carrot)
+  @slates[@chosen].replace(surprise.deal(new_seed()), has_carrot)
   @remark = none
   save_route()
 }
 
 fn new_seed() -> Int { Random.below(1_000_000_000) }
 
-fn seed_of(valley: Int) -> Int? {
-  opened = @slates.get(valley) else return progress.sketch_in(valley).seed
+// A valley's route and carrots are saved under its index, its code and its seed.
+fn Choice.index(self) -> Int {
+  if self is :numbered(number) { number } else { progress.unnumbered }
+}
+
+fn Choice.code(self) -> Text? {
+  if self is :own(made) { link.code_of(made) } else { none }
+}
+
+fn seed_of(valley: Choice) -> Int? {
+  opened = @slates.get(valley) else return progress.sketch_in(valley.index()).seed
   opened.traced.stage.seed
 }
 
 fn save_route() {
+  if @is_unsaved { return }
   stops = @line.roads.map(it => it.to)
-  progress.keep(Sketch { valley: @number, seed: seed_of(@number), stops })
+  progress.keep(Sketch {
+    valley: @chosen.index(),
+    code: @chosen.code(),
+    seed: seed_of(@chosen),
+    stops,
+  })
 }
 
-fn prize(valley: Int, carrot: Carrot) -> Prize { Prize { valley, carrot, seed: seed_of(valley) } }
+fn prize(valley: Choice, carrot: Carrot) -> Prize {
+  Prize { valley: valley.index(), code: valley.code(), seed: seed_of(valley), carrot }
+}
 
-pub fn has_won(valley: Int, carrot: Carrot) -> Bool { progress.has_won(prize(valley, carrot)) }
+pub fn has_won(valley: Choice, carrot: Carrot) -> Bool {
+  wanted = prize(valley, carrot)
+  progress.has_won(wanted) or @unsaved_prizes.has(wanted)
+}
 
 fn award(carrots: [Carrot]) {
-  for carrot in carrots { progress.award(prize(@number, carrot)) }
+  for earned in carrots.map(it => prize(@chosen, it)) {
+    if @is_unsaved { @unsaved_prizes.add(earned) } else { progress.award(earned) }
+  }
 }
 
 pub fn can_go_to(place: Int) -> Bool { @is_tracing and @land.road(@line.end(), place) is not none }
@@ -123,7 +193,7 @@ pub fn go_to(place: Int) {
 
   send_home()
   @remark = none
-  @slates[@number].extend(place) catch snag {
+  @slates[@chosen].extend(place) catch snag {
     @remark = match snag {
       :no_road => :no_road(place)
       :too_long => :too_long
@@ -138,14 +208,14 @@ pub fn go_to(place: Int) {
 
 pub fn clear() {
   send_home()
-  @slates[@number].clear()
+  @slates[@chosen].clear()
   @remark = none
   save_route()
 }
 
 pub fn undo() {
   send_home()
-  @slates[@number].undo()
+  @slates[@chosen].undo()
   @remark = none
   save_route()
 }

@@ -51,3 +51,31 @@ pub fn turn_into(tab: BrowserTab, place: Str, site: Str) {
   tab.click("Place")
   tab.click(test_tabs.role(:option, site))
 }
+
+pub fn title(tab: BrowserTab) -> Text { tab.texts(css(".story h2")).join("") }
+
+pub fn keep_as(tab: BrowserTab, name: Str) {
+  tab.type("Name", name)
+  expect verdict_of(tab).starts_with("It can be done!")
+  tab.click("Keep it")
+}
+
+// Keeps the first valley, with a hill that he can climb without wetting the salt.
+pub fn keep_dry_feet(tab: BrowserTab, name: Str = "Dry feet") {
+  make_your_own(tab, 1)
+  set_figure(tab, "Road between Well and Baker", "Limit", 8)
+  expect verdict_of(tab).ends_with(" 3 roads, and my thriftiest has no salt dissolved.")
+  keep_as(tab, name)
+}
+
+pub fn open_kept(tab: BrowserTab, name: Str) {
+  tab.click("Our valleys")
+  tab.click(css(".kept", text: name))
+}
+
+pub fn names_on_shelf(tab: BrowserTab) -> List<Text> {
+  tab.click("Our valleys")
+  names = tab.texts(css(".kept"))
+  tab.click("Close")
+  names
+}

@@ -4,6 +4,7 @@ import storage
 import worker
 import extra/undo { History }
 import ./game
+import ./rules/design { Design }
 import ./rules/puzzle { Change, Puzzle }
 import ./rules/verdict { Verdict, judge }
 
@@ -29,6 +30,10 @@ var latest_check: Check? = none
 
 // This is none while he's thinking.
 pub live verdict = if @latest_check?.puzzle == @puzzle { @latest_check?.verdict } else { none }
+
+// This is none while the name won't do.
+pub live design = if @draft is some(draft) { Design.named(draft.name, draft.puzzle) } else { none }
+pub live can_keep = @design is not none and @verdict is some(:possible(_, _))
 
 task check_draft {
   run while game.is_in_workshop
@@ -73,6 +78,11 @@ fn save(changed: Puzzle) {
 
 pub fn rename(name: Str) {
   @bench.change(it => if edit it.draft is some(draft) { draft.name = name })
+}
+
+pub fn keep() {
+  made = @design else return
+  if game.keep(made) and not game.is_unsaved { throw_away() }
 }
 
 pub fn throw_away() {

@@ -1,4 +1,4 @@
-import test_tabs { css, open_tab, role }
+import test_tabs { BrowserTab, css, open_tab, role }
 import ../playing { make_your_own, pick_valley, set_figure, turn_into, verdict_of }
 
 with test_tabs
@@ -6,28 +6,35 @@ with test_tabs
 const ford = "Road between Salt pans and Olive tree"
 const no_route = "No route of 24 roads or fewer fills every order."
 
+fn objection(tab: BrowserTab) -> Text {
+  expect tab.is_disabled("Keep it")
+  said = verdict_of(tab)
+  expect tab.is_disabled("Keep it")
+  said
+}
+
 test "Milo checks each change, and the draft survives a look elsewhere and a reload" {
   tab = open_tab("/")
   make_your_own(tab, 1)
   set_figure(tab, "Baker", "Salt", 9)
   set_figure(tab, "Baker", "Sponges", 1)
-  expect verdict_of(tab) == "Too little salt is on offer. Buyers want 9, and sellers load 8."
+  expect objection(tab) == "Too little salt is on offer. Buyers want 9, and sellers load 8."
   set_figure(tab, "Baker", "Salt", 6)
-  expect verdict_of(tab) == "Too few sponges are on offer. Buyers want 1, and sellers load 0."
+  expect objection(tab) == "Too few sponges are on offer. Buyers want 1, and sellers load 0."
   set_figure(tab, "Baker", "Sponges", 0)
-  expect verdict_of(tab) == no_route
+  expect objection(tab) == no_route
   set_figure(tab, ford, "Salt that this ford dissolves", 2)
-  expect verdict_of(tab) == no_route
+  expect objection(tab) == no_route
   set_figure(tab, ford, "Salt that this ford dissolves", 1)
   expect verdict_of(tab).ends_with(" 5 roads, and my thriftiest has 2 salt dissolved.")
   tab.click("Undo")
-  expect tab.value("Salt that this ford dissolves") == "2" and verdict_of(tab) == no_route
+  expect tab.value("Salt that this ford dissolves") == "2" and objection(tab) == no_route
 
   pick_valley(tab, 3)
   tab.reload()
   expect tab.texts(css(".depth, .buyer .amount")) == ["−3", "5"]
   tab.click("Back to the workshop")
-  expect tab.texts(css(".depth, .buyer .amount")) == ["−2", "6"] and verdict_of(tab) == no_route
+  expect tab.texts(css(".depth, .buyer .amount")) == ["−2", "6"] and objection(tab) == no_route
 }
 
 test "the baker and the bathhouse swap, with their orders" {
@@ -44,7 +51,7 @@ test "with the baker gone, nobody is buying" {
   tab = open_tab("/")
   make_your_own(tab, 1)
   turn_into(tab, "Baker", "Temple")
-  expect verdict_of(tab) == "Nobody is buying, so I've nothing to deliver."
+  expect objection(tab) == "Nobody is buying, so I've nothing to deliver."
 }
 
 test "the last valley has no room for another seller or buyer" {

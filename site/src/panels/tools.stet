@@ -1,6 +1,7 @@
 // Milo's verdict on the draft, and the workshop's buttons.
 import icons { Icon }
 import widgets/dialog
+import ../rules/design { longest_name }
 import ../rules/pack { Pack }
 import ../words
 import ../workshop { Draft }
@@ -9,7 +10,12 @@ import ./editor { Editor }
 
 fn what_he_says(draft: Draft) -> Text {
   verdict = workshop.verdict else return "Let me think…"
-  words.verdict(verdict, draft.puzzle.land())
+  said = words.verdict(verdict, draft.puzzle.land())
+  if workshop.design is none {
+    "{said} Its name needs 1 to {longest_name} characters."
+  } else {
+    said
+  }
 }
 
 pub view Tools(draft: Draft) {
@@ -25,6 +31,9 @@ pub view Tools(draft: Draft) {
     <div class="buttons">
       <button disabled={not workshop.can_undo()} on.click={workshop.take_back()}>
         <Icon name={icons.undo_2}/>"Undo"
+      </button>
+      <button class="primary" disabled={not workshop.can_keep} on.click={workshop.keep()}>
+        <Icon name={icons.check}/>"Keep it"
       </button>
     </div>
   </section>

@@ -27,7 +27,11 @@ pub spec fn Level.offers(self, carrot: Carrot) -> Bool {
 pub fn Level.carrots(self) -> List<Carrot> {
   claim every carrot: Carrot { result.has(carrot) == @offers(carrot) }
 
-  if @has_salt() { [:delivered, :quick, :thrifty] } else { [:delivered, :quick] }
+  carrots_in(@land)
+}
+
+pub fn carrots_in(land: Valley) -> List<Carrot> {
+  if land.has_salt() { [:delivered, :quick, :thrifty] } else { [:delivered, :quick] }
 }
 
 pub fn Level.carrots_for(self, plan: Preview) -> List<Carrot> {

@@ -1,0 +1,133 @@
+import test_tabs { css, open_tab }
+import ./playing {
+  follow_hints, keep_as, keep_dry_feet, make_your_own, names_on_shelf, open_kept, pick_valley,
+  roads_traced, set_figure, speech, title, trace_through, verdict_of, walk,
+}
+
+with test_tabs
+
+test "a kept valley has its own route and carrots, and the original is as it was" {
+  set_time_limit(120s)
+  tab = open_tab("/")
+  trace_through(tab, ["Salt pans"])
+  keep_dry_feet(tab)
+  expect title(tab) == "Dry feet" and roads_traced(tab) == 0 and tab.count(css(".won")) == 0
+  expect tab.is_visible("Make your own")
+  trace_through(tab, ["Salt pans", "Olive tree", "Baker"])
+  walk(tab)
+  expect tab.count(css(".goals .won")) == 2
+  tab.click("Try another route")
+  trace_through(tab, ["Salt pans", "Well", "Baker"])
+  walk(tab)
+  expect tab.count(css(".goals .won")) == 3 and tab.texts(css(".tally b")) == ["8", "3", "5", "0"]
+
+  tab.reload()
+  expect tab.texts(css(".map .limit")) == ["6", "5"]
+  expect tab.count(css(".won")) == 0 and roads_traced(tab) == 1
+  tab.click("Our valleys")
+  expect tab.count(css(".kept .won")) == 3
+  tab.click("Dry feet")
+  expect tab.texts(css(".map .limit")) == ["8", "5"]
+  expect tab.texts(css(".diary b")) == ["Salt pans", "Well", "Baker"]
+}
+
+test "a kept valley with no salt offers two carrots" {
+  tab = open_tab("/")
+  make_your_own(tab, 2)
+  set_figure(tab, "Road between Well and Bathhouse", "Limit", 9)
+  expect verdict_of(tab) == "It can be done! My quickest way takes 3 roads."
+  tab.click("Keep it")
+  expect tab.texts(css(".goal")) == ["Fill every order", "Do it in just 3 roads"]
+  tab.click("Our valleys")
+  expect tab.count(css(".kept .carrot")) == 2
+}
+
+test "following the hints wins all three carrots in a valley that takes 24 roads" {
+  set_time_limit(120s)
+  tab = open_tab("/")
+  make_your_own(tab, 9)
+  set_figure(tab, "Diver", "Sponges", 6)
+  set_figure(tab, "Salt pans", "Salt", 11)
+  tab.click("Road between Windmill and Temple")
+  tab.click("Hill")
+  tab.type("Limit", "4")
+  expect verdict_of(tab).ends_with(" 24 roads, and my thriftiest has 8 salt dissolved.")
+  tab.click("Keep it")
+  follow_hints(tab)
+  walk(tab)
+  expect tab.count(css(".goals .won")) == 3
+}
+
+test "a name that's blank or too long can't be kept, and Milo says so" {
+  tab = open_tab("/")
+  make_your_own(tab, 2)
+  tab.type("Name", each("", "  ", "1234567890123456789012345678901"))
+  expect verdict_of(tab).ends_with("4 roads. Its name needs 1 to 30 characters.")
+  expect tab.is_disabled("Keep it")
+}
+
+test "the same name and puzzle open the kept valley, and another name or puzzle starts afresh" {
+  set_time_limit(120s)
+  tab = open_tab("/")
+  keep_dry_feet(tab)
+  trace_through(tab, ["Salt pans", "Well", "Baker"])
+  walk(tab)
+  tab.press("escape")
+  tab.click("Make your own")
+  keep_as(tab, "Dry feet")
+  expect roads_traced(tab) == 3 and tab.count(css(".won")) == 3
+
+  tab.click("Make your own")
+  keep_as(tab, "Dry hooves")
+  expect roads_traced(tab) == 0 and tab.count(css(".won")) == 0
+  make_your_own(tab, 1)
+  keep_as(tab, "Dry feet")
+  expect roads_traced(tab) == 0 and tab.count(css(".won")) == 0
+  expect names_on_shelf(tab) == ["Dry feet", "Dry hooves", "Dry feet"]
+}
+
+test "each kept valley has its own erasure, and Next valley goes along the shelf" {
+  set_time_limit(120s)
+  tab = open_tab("/")
+  for name in ["Z", "A"] {
+    make_your_own(tab, 1)
+    keep_as(tab, name)
+    expect tab.is_disabled("Undo")
+    follow_hints(tab)
+    tab.click("Clear")
+  }
+
+  open_kept(tab, "Z")
+  for next in ["A", "A surprise valley"] {
+    tab.click("Undo")
+    walk(tab)
+    tab.click("Next valley")
+    expect title(tab) == next and roads_traced(tab) == 0 and tab.count(css(".won")) == 0
+  }
+}
+
+test "valleys that are kept and traced in two tabs are both kept, each with its route" {
+  (one, other) = (open_tab("/"), open_tab("/"))
+  keep_dry_feet(one)
+  make_your_own(other, 2)
+  keep_as(other, "Soggy")
+  trace_through(one, ["Salt pans"])
+  trace_through(other, ["Diver", "Well"])
+  expect names_on_shelf(one) == ["Dry feet", "Soggy"]
+  one.reload()
+  for i, name in ["Dry feet", "Soggy"] {
+    open_kept(one, name)
+    expect roads_traced(one) == i + 1
+  }
+}
+
+test "a valley that the browser won't save opens unsaved, and its draft stays" {
+  tab = open_tab("/")
+  make_your_own(tab, 2)
+  _ = verdict_of(tab)
+  tab.set_storage_full(true)
+  tab.click("Keep it")
+  expect title(tab) == "My valley"
+    and speech(tab) == "This valley isn't saved, but we can still play it."
+  expect tab.is_visible("Back to the workshop") and names_on_shelf(tab) == []
+}
