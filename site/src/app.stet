@@ -12,8 +12,12 @@ import ./panels/help { Help, Scales }
 import ./panels/picker { Picker }
 import ./panels/tally { SaltTally }
 import ./panels/tools { ThrowAway, Tools }
+import ./shelf
 import ./sound { MuteButton }
 import ./workshop { Draft }
+
+// A removal is final, so nothing on the page may make one without asking.
+claim before shelf.remove(_) { dialog.confirm returned true }
 
 fn tally_title() -> Text {
   if game.scene is not none { return "The salt so far" }

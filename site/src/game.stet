@@ -108,6 +108,24 @@ pub fn keep(made: Design) -> Bool {
   true
 }
 
+// If that valley is open, the first unfinished one takes its place, even behind the workshop.
+pub fn remove(made: Design) {
+  if @chosen == :own(made) { switch_to(:numbered(progress.first_unfinished())) }
+
+  shelf.remove(made)
+  forget(made)
+}
+
+// A valley that isn't on the shelf, as when another tab has removed it, is forgotten once it's
+// left.
+task forget_unsaved {
+  restart on shelf.designs, @chosen
+
+  (kept, playing) = (shelf.designs, @chosen)
+  @unsaved_prizes.retain(it => it.code == playing.code())
+  @slates.retain((valley, _) => valley == playing or valley is not :own(made) or kept.has(made))
+}
+
 fn forget(made: Design) {
   code = link.code_of(made)
   _ = @slates.swap_remove(:own(made))

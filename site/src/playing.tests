@@ -79,3 +79,7 @@ pub fn names_on_shelf(tab: BrowserTab) -> List<Text> {
   tab.click("Close")
   names
 }
+
+pub fn remove_kept(tab: BrowserTab, name: Str) {
+  for button in ["Our valleys", "Remove {name}", "Remove", "Close"] { tab.click(button) }
+}

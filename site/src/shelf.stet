@@ -38,4 +38,9 @@ pub fn add(made: Design) -> Bool {
   is_saved
 }
 
+pub fn remove(made: Design) {
+  _ = Storage.set(:local, key_of(made), none)
+  read_again()
+}
+
 pub fn after(made: Design) -> Design? { @designs.get((try @designs.find(made)) + 1) }

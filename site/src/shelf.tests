@@ -1,7 +1,7 @@
 import test_tabs { css, open_tab }
 import ./playing {
   follow_hints, keep_as, keep_dry_feet, make_your_own, names_on_shelf, open_kept, pick_valley,
-  roads_traced, set_figure, speech, title, trace_through, verdict_of, walk,
+  remove_kept, roads_traced, set_figure, speech, title, trace_through, verdict_of, walk,
 }
 
 with test_tabs
@@ -130,4 +130,75 @@ test "a valley that the browser won't save opens unsaved, and its draft stays" {
   expect title(tab) == "My valley"
     and speech(tab) == "This valley isn't saved, but we can still play it."
   expect tab.is_visible("Back to the workshop") and names_on_shelf(tab) == []
+}
+
+test "removing asks first, and takes the route and carrots of that valley alone" {
+  set_time_limit(120s)
+  tab = open_tab("/")
+  for name in ["Other", "Dry feet"] {
+    keep_dry_feet(tab, name: name)
+    trace_through(tab, ["Salt pans", "Well", "Baker"])
+    walk(tab)
+    tab.press("escape")
+  }
+
+  for button in ["Our valleys", "Remove Dry feet", "Cancel", "Close"] { tab.click(button) }
+
+  expect title(tab) == "Dry feet" and tab.count(css(".won")) == 3
+  remove_kept(tab, "Dry feet")
+  expect title(tab) == "The lucky slip" and names_on_shelf(tab) == ["Other"]
+  if each(false, true) { tab.reload() }
+
+  keep_dry_feet(tab)
+  expect roads_traced(tab) == 0 and tab.count(css(".won")) == 0 and tab.is_disabled("Undo")
+  open_kept(tab, "Other")
+  expect roads_traced(tab) == 3 and tab.count(css(".won")) == 3
+}
+
+test "a tab that's still playing a removed valley saves nothing of it" {
+  set_time_limit(120s)
+  (one, other) = (open_tab("/"), open_tab("/"))
+  keep_dry_feet(one)
+  trace_through(one, ["Salt pans"])
+  remove_kept(other, "Dry feet")
+  trace_through(one, ["Well", "Baker"])
+  walk(one)
+  one.click("Next valley")
+  for slot in ["routes", "progress"] { expect one.stored(:local, slot)?.contains("code") != true }
+
+  keep_dry_feet(other)
+  open_kept(one, "Dry feet")
+  expect roads_traced(one) == 0 and one.count(css(".won")) == 0
+}
+
+test "a thirteenth valley waits in the workshop until one is removed" {
+  set_time_limit(120s)
+  tab = open_tab("/")
+  names: List<Text> = ["A", "B", "C", "D", "E", "F", "G", "H", "I", "J", "K", "L", "M"]
+  for name in names {
+    make_your_own(tab, 1)
+    keep_as(tab, name)
+  }
+
+  expect speech(tab) == "The shelf is full. Please remove one from Our valleys. This one will wait!"
+  expect names_on_shelf(tab) == names[..12]
+  open_kept(tab, "B")
+  follow_hints(tab)
+  walk(tab)
+  tab.press("escape")
+
+  remove_kept(tab, "A")
+  tab.click("Back to the workshop")
+  expect verdict_of(tab).starts_with("It can be done!")
+  tab.click("Keep it")
+  for _ in 0..2 {
+    expect names_on_shelf(tab) == names[1..]
+    for name in names[1..] {
+      open_kept(tab, name)
+      expect (roads_traced(tab), tab.count(css(".won")))
+        == (if name == "B" { (3, 3) } else { (0, 0) })
+    }
+
+    tab.reload()
+  }
 }

@@ -12,6 +12,7 @@ import ./rules/verdict { Verdict }
 import ./workshop { Part }
 
 const days_limit = "{route.longest} roads is all I'll walk in a day. Undo a few!"
+pub const no_room = "The shelf is full. Please remove one from Our valleys. This one will wait!"
 pub const unsaved = "This valley isn't saved, but we can still play it."
 
 pub fn goods(amount: Goods) -> Text {

@@ -7,6 +7,7 @@ import ./game
 import ./rules/design { Design }
 import ./rules/puzzle { Change, Puzzle }
 import ./rules/verdict { Verdict, judge }
+import ./shelf
 
 // The name is as it was typed, so it may not be one that can be kept.
 pub data Draft { name: Text, puzzle: Puzzle }
@@ -34,6 +35,12 @@ pub live verdict = if @latest_check?.puzzle == @puzzle { @latest_check?.verdict 
 // This is none while the name won't do.
 pub live design = if @draft is some(draft) { Design.named(draft.name, draft.puzzle) } else { none }
 pub live can_keep = @design is not none and @verdict is some(:possible(_, _))
+
+// The design that Keep it last found no room for.
+var turned_away: Design? = none
+
+pub live needs_room =
+  @turned_away is some(made) and @design == made and not shelf.has_room_for(made)
 
 task check_draft {
   run while game.is_in_workshop
@@ -82,7 +89,11 @@ pub fn rename(name: Str) {
 
 pub fn keep() {
   made = @design else return
-  if game.keep(made) and not game.is_unsaved { throw_away() }
+  if not shelf.has_room_for(made) {
+    @turned_away = made
+  } else if game.keep(made) and not game.is_unsaved {
+    throw_away()
+  }
 }
 
 pub fn throw_away() {
@@ -93,5 +104,6 @@ pub fn throw_away() {
 fn start_over() {
   @history.clear()
   @picked = none
+  @turned_away = none
   if @draft is none { game.leave_workshop() }
 }

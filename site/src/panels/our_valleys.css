@@ -3,7 +3,7 @@
 header { display: flex; align-items: center; gap: 10px }
 h2 { margin: 0; font-size: 1.5rem }
 small { margin-right: auto; color: var(--faint-ink); white-space: nowrap }
-button { min-height: 44px }
+button { min-width: 44px; min-height: 44px }
 
 ol { display: grid; grid-template-columns: repeat(auto-fill, minmax(min(16rem, 100%), 1fr)); gap: 6px 16px; padding: 0; outline: none }
 li { display: flex; align-items: center; margin: 0 }

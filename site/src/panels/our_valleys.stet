@@ -1,4 +1,5 @@
 // The shelf of valleys that have been kept, with the carrots that have been won in each.
+import icons { Icon }
 import widgets/dialog
 import ../art/carrots { CarrotPicture }
 import ../game
@@ -23,6 +24,7 @@ pub view OurValleys(on.close) {
       for made in shelf.designs key made {
         <Row
           made={made}
+          on.remove={ask_to_remove(made)}
           on.open={
             on.close()
             game.open(:own(made))
@@ -34,7 +36,19 @@ pub view OurValleys(on.close) {
   </dialog.Dialog>
 }
 
-view Row(made: Design, on.open) {
+action ask_to_remove(made: Design) {
+  skip if running
+
+  is_sure = await dialog.confirm(
+    "Remove “{made.name}”?",
+    detail: "Its route and carrots go too, and can't be brought back.",
+    accept: "Remove",
+    is_destructive: true,
+  )
+  if is_sure { game.remove(made) }
+}
+
+view Row(made: Design, on.open, on.remove) {
   live carrots = level.carrots_in(made.puzzle.land())
   live won = @carrots.filter(it => game.has_won(:own(made), it))
 
@@ -47,6 +61,9 @@ view Row(made: Design, on.open) {
     >
       <b>{made.name}</b>
       for carrot in @carrots { <CarrotPicture is_won={@won.has(carrot)}/> }
+    </button>
+    <button class="ghost icon" aria-label="Remove {made.name}" on.click={on.remove()}>
+      <Icon name={icons.trash_2}/>
     </button>
   </li>
 }

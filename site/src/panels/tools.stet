@@ -9,6 +9,7 @@ import ./controls { Talk }
 import ./editor { Editor }
 
 fn what_he_says(draft: Draft) -> Text {
+  if workshop.needs_room { return words.no_room }
   verdict = workshop.verdict else return "Let me think…"
   said = words.verdict(verdict, draft.puzzle.land())
   if workshop.design is none {
