@@ -12,6 +12,7 @@ import ./panels/help { Help, Scales }
 import ./panels/picker { Picker }
 import ./panels/tally { SaltTally }
 import ./panels/tools { ThrowAway, Tools }
+import ./sending { CopyLink }
 import ./shelf
 import ./sound { MuteButton }
 import ./workshop { Draft }
@@ -54,6 +55,8 @@ view Playing() {
       if game.chosen == :numbered(game.surprise_number) {
         <button class="link" on.click={game.open_next()}>"Shuffle again"</button>
       }
+      if game.is_unsaved { <strong>"It isn't saved. "</strong> }
+      if game.chosen is :own(made) { <CopyLink key={made} made={made}/> }
     </p>
   </hgroup>
   <div class="board"><Board/></div>

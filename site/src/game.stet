@@ -25,6 +25,7 @@ pub type Remark =
   | too_long
   | past_mark
   | enough
+  | bad_link
   | advice(toward: Carrot, step: Hint)
 
 // A story valley or the surprise one, or else one that was made in a workshop.
@@ -106,6 +107,12 @@ pub fn keep(made: Design) -> Bool {
   switch_to(:own(made))
   leave_workshop()
   true
+}
+
+pub fn refuse_link() {
+  switch_to(:numbered(progress.first_unfinished()))
+  leave_workshop()
+  @remark = :bad_link
 }
 
 // If that valley is open, the first unfinished one takes its place, even behind the workshop.

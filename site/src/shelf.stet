@@ -13,6 +13,7 @@ var entries = saved_entries()
 live other_tabs = storage.watch(prefix, on.outside_change: read_again())
 
 pub live designs = @entries.map(it => it.design)
+pub live is_full = @designs.size >= capacity
 
 fn key_of(made: Design) -> Text { "{prefix}{link.code_of(made)}" }
 
@@ -27,7 +28,7 @@ fn saved_entries() -> List<Entry> {
 
 fn read_again() { @entries = saved_entries() }
 
-pub fn has_room_for(made: Design) -> Bool { @designs.size < capacity or @designs.has(made) }
+pub fn has_room_for(made: Design) -> Bool { not @is_full or @designs.has(made) }
 
 // Puts a valley last. Returns false if it's there already, or there's no room, or it wasn't saved.
 pub fn add(made: Design) -> Bool {

@@ -13,7 +13,11 @@ import ./workshop { Part }
 
 const days_limit = "{route.longest} roads is all I'll walk in a day. Undo a few!"
 pub const no_room = "The shelf is full. Please remove one from Our valleys. This one will wait!"
-pub const unsaved = "This valley isn't saved, but we can still play it."
+
+pub table unsaved(is_shelf_full: Bool) -> Str {
+  true  => "The shelf is full, so this valley isn't saved. We can still play it."
+  false => "This valley isn't saved, but we can still play it."
+}
 
 pub fn goods(amount: Goods) -> Text {
   var parts = List<Text>()
@@ -65,6 +69,7 @@ pub fn remark(said: Remark, stage: Level, from: Int) -> Text {
     :past_mark =>
       "I'd sit down at the hill before {the(land, from)}. " + "Undo will let you find another way."
     :enough => "Every order is filled already, so I needn't go further. Let's set off!"
+    :bad_link => "I couldn't use that link. Could you ask for it again? Let's play here for now."
     :advice(carrot, step) => "To {goal(carrot, stage).lower_ascii()}, {advice(step, land)}."
   }
 }

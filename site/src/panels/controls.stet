@@ -4,12 +4,13 @@ import ../art/donkey { Donkey }
 import ../game
 import ../rules/pack { Pack }
 import ../rules/playback { Pose }
+import ../shelf
 import ../words
 
 fn what_he_says() -> Text {
   if game.remark is some(remark) { return words.remark(remark, game.stage, game.line.end()) }
   if game.scene is some(scene) { return words.commentary(game.plan, game.land, scene) }
-  if game.is_unsaved and game.line.roads.is_empty() { return words.unsaved }
+  if game.is_unsaved and game.line.roads.is_empty() { return words.unsaved(shelf.is_full) }
   words.outlook(game.plan, game.land)
 }
 

@@ -1,5 +1,5 @@
 import random
-import ./samples { dry_feet, random_puzzle }
+import ./samples { dry_feet, forged_code, random_puzzle }
 
 test "a code holds its design, in letters that a link leaves alone" (seed: Int, typed: Text) {
   var dice = random.new(seed)
@@ -16,17 +16,6 @@ test "a code that's cut short anywhere, or has any one character wrong, holds no
     slip = if code[at] == '1' { "2" } else { "1" }
     expect design_in("{code[..at]}{slip}{code[at + 1..]}") is none
   }
-}
-
-// The code of "Dry feet" with another limit on its hill of 8, and a checksum to match.
-pub fn forged_code(limit: u8) -> Text {
-  other = Design { ..dry_feet(), puzzle: samples.made_from(1, []) }
-  var encoded = bytes.encode(dry_feet())
-  for at, byte in bytes.encode(other) {
-    if encoded[at] != byte { encoded[at] = limit }
-  }
-
-  "{codec.base64_url(encoded)}.{crc.crc32(0, encoded)}"
 }
 
 test "a code that breaks a limit holds nothing, though its checksum is right" {

@@ -1,3 +1,6 @@
+import bytes
+import codec
+import crc
 import random { Rng }
 import ./design { Design }
 import ./levels
@@ -101,4 +104,15 @@ pub fn random_puzzle(edit dice: Rng) -> Puzzle {
 
 pub fn dry_feet() -> Design {
   Design { name: "Dry feet", puzzle: made_from(1, [:terrain(3, :hill(8))]) }
+}
+
+// The code of "Dry feet" with another limit on its hill of 8, and a checksum to match.
+pub fn forged_code(limit: u8) -> Text {
+  other = Design { ..dry_feet(), puzzle: made_from(1, []) }
+  var encoded = bytes.encode(dry_feet())
+  for at, byte in bytes.encode(other) {
+    if encoded[at] != byte { encoded[at] = limit }
+  }
+
+  "{codec.base64_url(encoded)}.{crc.crc32(0, encoded)}"
 }

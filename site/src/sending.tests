@@ -1,0 +1,104 @@
+import test_tabs { BrowserTab, css, open_tab }
+import ./playing {
+  keep_as, keep_dry_feet, make_your_own, names_on_shelf, remove_kept, roads_traced, speech, title,
+  trace_through, walk,
+}
+import ./rules/pack { Goods }
+import ./rules/samples { dry_feet, forged_code, made_from }
+
+with test_tabs
+
+// The link's path and fragment.
+fn copy_link(tab: BrowserTab) -> Text {
+  tab.click("Copy link")
+  shown = tab.value("This valley's link")
+  expect tab.copied() == shown and shown.starts_with("http")
+  tab.click("Close")
+  "/{shown.cut_last('/').1 else panic("it has no path")}"
+}
+
+fn link_to(made: Design) -> Text { "/#{link.code_of(made)}" }
+
+test "a link brings a valley to another browser once, and a reload doesn't bring it back" {
+  set_time_limit(120s)
+  name = "Zoë & Dad's #1? 100% 🐴"
+  sender = open_tab("/")
+  keep_dry_feet(sender, name: name)
+  map = sender.texts(css(".map text"))
+  trace_through(sender, ["Salt pans", "Well", "Baker"])
+  walk(sender)
+  sender.press("escape")
+  sent = copy_link(sender)
+
+  tab = open_tab(sent, browser: "another")
+  expect title(tab) == name and tab.texts(css(".map text")) == map
+  expect roads_traced(tab) == 0 and tab.count(css(".won")) == 0
+  trace_through(tab, ["Salt pans"])
+  tab.visit(sent)
+  expect names_on_shelf(tab) == [name] and roads_traced(tab) == 1
+  expect roads_traced(open_tab(sent, browser: "another")) == 1
+
+  remove_kept(tab, name)
+  tab.reload()
+  expect names_on_shelf(tab) == [] and tab.address() == "/"
+}
+
+test "a valley that was made from a surprise one arrives just as it was kept" {
+  sender = open_tab("/")
+  make_your_own(sender, 10)
+  keep_as(sender, "Shuffled")
+  tab = open_tab(copy_link(sender), browser: "another")
+  shown = css(".story h2, .map text, .sign, .goal")
+  expect tab.texts(shown) == sender.texts(shown)
+}
+
+test "a link that can't be used changes nothing, and the first unfinished valley opens" {
+  set_time_limit(120s)
+  whole = link_to(dry_feet())
+  bad_links = [
+    "{whole[..whole.size - 5]}",
+    "/#{forged_code(21)}",
+    link_to(Design { name: "Greedy", puzzle: made_from(1, [:goods(4, Goods { salt: 6 })]) }),
+    "/#%E0%A4%A",
+  ]
+  tab = open_tab(link_to(Design { ..dry_feet(), name: "Mine" }))
+  tab.store(:local, "progress", `{"prizes":[{"valley":0,"carrot":"delivered"}]}`)
+  make_your_own(tab, 3)
+  tab.type("Name", "Half made")
+  for bad in bad_links {
+    tab.visit(bad)
+    for it in [tab, open_tab(bad)] {
+      expect title(it) == "The same trick twice"
+      expect speech(it).starts_with("I couldn't use that link.") and names_on_shelf(it) == ["Mine"]
+      it.click("Back to the workshop")
+      expect it.value("Name") == "Half made" and it.texts(css(".limit")) == ["7", "8", "6"]
+    }
+  }
+}
+
+test "with a full shelf, a link can be played but isn't saved, unless it's there already" {
+  set_time_limit(120s)
+  names: List<Text> = ["A", "B", "C", "D", "E", "F", "G", "H", "I", "J", "K", "L"]
+  links = names.map(name => link_to(Design { name, puzzle: made_from(1, []) }))
+  tab = open_tab("/")
+  for it in links { tab.visit(it) }
+
+  tab.visit(link_to(dry_feet()))
+  expect title(tab) == "Dry feet"
+  expect speech(tab) == "The shelf is full, so this valley isn't saved. We can still play it."
+  trace_through(tab, ["Salt pans", "Well", "Baker"])
+  walk(tab)
+  expect tab.count(css(".goals .won")) == 3 and tab.count(css(".picker .won")) == 0
+
+  tab.visit(link_to(Design { ..dry_feet(), name: "Dry hooves" }))
+  expect title(tab) == "Dry hooves" and roads_traced(tab) == 0 and tab.count(css(".won")) == 0
+  tab.visit(links[1])
+  expect title(tab) == "B" and speech(tab).starts_with("I'm Milo!")
+  make_your_own(tab, 1)
+  keep_as(tab, "C")
+  expect title(tab) == "C" and tab.is_visible("Make your own")
+
+  tab.reload()
+  tab.click("Our valleys")
+  expect tab.texts(css(".kept")) == names and tab.count(css(".won")) == 0
+}
