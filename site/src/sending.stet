@@ -1,35 +1,43 @@
 // Copying a valley's link, and opening one. The code goes after the #, which no server is sent.
 import browser
-import router
 import widgets/dialog
 import ./game
+import ./map/layout
 import ./map/tracing
 import ./rules/design { Design }
 import ./rules/link
 
-task open_link {
-  restart on router.fragment()
+// This does without std's router, which would scroll a phone back down after a reload.
+task follow_links {
+  loop {
+    if Window.address().cut('#').1 is some(code) { open_link(code) }
+    await Window.wait_for(["hashchange"])
+  }
+}
 
-  code = router.fragment()
-  if code.is_empty() { return }
+fn open_link(code: Str) {
   is_open = link.design_in(code) is some(made) and game.keep(made)
   if not is_open { game.refuse_link() }
 
+  layout.show_map()
+
   // Otherwise a reload would bring the valley back after it had been removed.
-  router.replace("/")
+  window.history.replace_state(none, "", url: page_address())
 }
 
+fn page_address() -> Text { "{window.origin}{Window.address().cut('#').0.cut('?').0}" }
+
 pub view CopyLink(made: Design) {
-  var is_shown = false
+  var shown: Text? = none
   var notice = ""
-  live address = "{window.origin}/#{link.code_of(made)}"
 
   action copy_address() {
     restart if running
 
+    address = "{page_address()}#{link.code_of(made)}"
+    @shown = address
     @notice = ""
-    @is_shown = true
-    @notice = if await Clipboard.write(@address) {
+    @notice = if await Clipboard.write(address) {
       "It's copied, so you can paste it into a message."
     } else {
       "This browser wouldn't copy it, so please copy it from here."
@@ -37,12 +45,12 @@ pub view CopyLink(made: Design) {
   }
 
   <button class="link" on.click={copy_address()}>"Copy link"</button>
-  if @is_shown {
-    <dialog.Dialog class="sending" aria-label="Send this valley" on.close={@is_shown = false}>
-      <label>"This valley's link" <textarea readonly value={@address}></textarea></label>
+  if @shown is some(address) {
+    <dialog.Dialog class="sending" aria-label="Send this valley" on.close={@shown = none}>
+      <label>"This valley's link" <textarea readonly value={address}></textarea></label>
       <span role="status">{@notice}</span>
       // A dialog keeps its presses from the page.
-      <button autofocus on.pointerdown={tracing.note_press(event)} on.click={@is_shown = false}>
+      <button autofocus on.pointerdown={tracing.note_press(event)} on.click={@shown = none}>
         "Close"
       </button>
     </dialog.Dialog>
