@@ -23,8 +23,16 @@
 
 html, body { background: var(--paper); color: var(--ink) }
 h2, h3 { font-family: var(--font-heading) }
-button:not(.primary, .plain, .ghost, .link, [role=tab]) { background: #f1e3c0; color: var(--ink) }
-button:not(.primary, .plain, .ghost, .link, [role=tab], :disabled):hover { background: #e9d6a8 }
+button:not(.primary, .plain, .ghost, .link, .danger, .site, [role=option], [role=tab]) { background: #f1e3c0; color: var(--ink) }
+button:not(.primary, .plain, .ghost, .link, .danger, .site, [role=option], [role=tab], :disabled):hover { background: #e9d6a8 }
+
+dialog.confirm { border-radius: 22px; background: var(--sheet); color: var(--ink); overflow-wrap: anywhere }
+.confirm-buttons button { min-height: 44px }
+
+/* In the workshop, a field's name is inside its box, so that three controls fit across a phone. */
+.boxed { position: relative; min-width: 0; margin: 0 }
+.boxed > span { position: absolute; top: 3px; left: 11px; color: var(--faint-ink); font-size: 0.75rem; line-height: 1.2; pointer-events: none }
+.boxed > :is(input, select) { width: 100%; height: 44px; padding-block: 15px 0; padding-left: 10px; background-color: var(--sheet); font-size: 1rem; font-weight: 700 }
 
 /* These are defaults for all the drawings, which any class overrides. */
 :where(svg text) { fill: var(--ink); font-weight: 700; text-anchor: middle }

@@ -7,7 +7,7 @@
   color: var(--ink);
 }
 
-header { display: flex; flex-wrap: wrap; align-items: center; gap: 8px 20px; padding: 10px 0 }
+header { display: flex; flex-wrap: wrap; align-items: center; gap: 8px 10px; padding: 10px 0 }
 .extras { display: flex; margin-left: auto }
 h1 { margin: 0; font-size: 1.8rem }
 
@@ -47,6 +47,7 @@ h1 { margin: 0; font-size: 1.8rem }
 @media (max-width: 600px) and (orientation: portrait) {
   .valley { grid-template-areas: "board" "controls" "." "story" "goals" "diary" }
   .board { justify-self: center; width: clamp(248px, (100svh - 134px) * 0.62, 100%) }
+  .making .board { width: clamp(248px, (100svh - 184px) * 0.62, 100%) }
 }
 
 @media (min-width: 560px) and (max-width: 1000px) and (max-height: 500px) {
@@ -54,4 +55,6 @@ h1 { margin: 0; font-size: 1.8rem }
     grid-template-areas: "board controls" "board controls" ". ." "story story" "goals goals" "diary diary";
     grid-template-columns: clamp(400px, (100svh - 14px) / 0.62, 100% - 146px) minmax(0, 1fr);
   }
+
+  .making { grid-template-columns: clamp(400px, (100svh - 14px) / 0.62, 100% - 236px) minmax(0, 1fr) }
 }

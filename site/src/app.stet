@@ -34,7 +34,7 @@ view Page() {
       <div class="extras"><Help/><MuteButton/></div>
     </header>
     <main>
-      <tabs.Panel id="valleys" class="valley">
+      <tabs.Panel id="valleys" class="valley" class.making={game.is_in_workshop}>
         if game.is_in_workshop and workshop.draft is some(draft) {
           <Making draft={draft}/>
         } else {

@@ -107,6 +107,7 @@ test "each kept valley has its own erasure, and Next valley goes along the shelf
 }
 
 test "valleys that are kept and traced in two tabs are both kept, each with its route" {
+  set_time_limit(120s)
   (one, other) = (open_tab("/"), open_tab("/"))
   keep_dry_feet(one)
   make_your_own(other, 2)

@@ -1,5 +1,9 @@
 import test_tabs { BoundingBox, BrowserTab, css, open_tab, role }
-import ../playing { pick_valley, roads_traced, trace_through }
+import ../playing { make_your_own, pick_valley, roads_traced, trace_through, verdict_of }
+import ../rules/design { Design }
+import ../rules/levels
+import ../rules/link
+import ../rules/samples { made_from }
 
 with test_tabs
 
@@ -214,4 +218,87 @@ test "on a phone, an arrow leads down to the picker, the help, the story and the
 
   tab.resize(1280, 800)
   expect not tab.is_visible("Valleys, story and carrots")
+}
+
+fn expect_whole_workshop(tab: BrowserTab, phone: Phone, map: BoundingBox) {
+  _ = verdict_of(tab)
+  parts = tab.bounding_boxes(css(".map, .speech, .tools :is(button, select, input)"))
+  expect parts.size >= 6 and parts[0] == map
+  for i, part in parts {
+    expect phone.shows(part) and not parts[..i].any(it => it.overlaps(part))
+  }
+}
+
+test "on a phone, every road and place can be tapped and changed, with map and verdict in sight" {
+  set_time_limit(240s)
+  phone = phones[each(0..phones.size)]
+  tab = phone.open()
+  make_your_own(tab, 9)
+  map = tab.bounding_box(css(".map"))
+  expect_whole_workshop(tab, phone, map)
+  expect tab.bounding_boxes(css(".picking > button")).all(it => it.width >= 44.0)
+
+  ninth = levels.all[8].land
+  for road in ninth.roads {
+    tab.tap("Road between {ninth.title_of(road.from)} and {ninth.title_of(road.to)}")
+    if road.terrain is :lane | :sun { tab.tap("Hill") }
+
+    tab.type(css(".editor select"), "9")
+    expect_whole_workshop(tab, phone, map)
+  }
+
+  expect tab.texts(css(".limit, .depth")).count(it => it.ends_with("9")) == 14
+  for place in 1..ninth.places.size {
+    tab.tap(role(:button, ninth.title_of(place)))
+    tab.tap("Place")
+    tab.tap(role(:option, "Well"))
+    expect tab.texts(css(".map .name"))[place] == "Well"
+    expect_whole_workshop(tab, phone, map)
+  }
+
+  // This makes his speech longer.
+  tab.type("Name", "")
+  expect_whole_workshop(tab, phone, map)
+
+  // The smallest figure's type is 21 of the map's 1,000 units.
+  expect max(map.width, map.height) * 21.0 / 1000.0 >= 8.0
+  expect not tab.overflows_horizontally(css("html"))
+}
+
+test "a finger can pick a long road away from its middle, and a place by its tag" {
+  tab = open_tab("/")
+  make_your_own(tab, 6)
+  (x, y, part) = each((380.0, 104.0, "Road between Inn and Potter"), (200.0, 34.0, "Inn"))
+  tab.finger_down(css(".map"), x, y)
+  tab.finger_up()
+  expect tab.name_of(css(".picking > [aria-pressed=true]")) == part
+}
+
+test "on a phone, twelve long names fit the shelf, and a kept valley fits as the others do" {
+  set_time_limit(120s)
+  phone = phones[each(0..phones.size)]
+  tab = phone.open()
+  names = List.filled_by(12, i => "{i}".pad_start(30, fill: 'W'))
+  for name in names {
+    tab.visit("/#{link.code_of(Design { name, puzzle: made_from(9, []) })}")
+  }
+
+  tab.tap("Our valleys")
+  expect tab.texts(css(".kept")) == names
+  for button in ["Remove {names[0]}", "Cancel", names[0]] {
+    expect not tab.overflows_horizontally(css("html, dialog, .kept b"))
+    tab.tap(button)
+  }
+
+  expect_whole_puzzle(tab, phone)
+  expect_legible(tab)
+  tab.tap("Copy link")
+  expect phone.shows(tab.bounding_box(css("dialog")))
+  expect not tab.overflows_horizontally(css("html, dialog"))
+}
+
+test "the header stays on one line in a tablet's window" {
+  tab = open_tab("/")
+  tab.resize(1024, 768)
+  expect tab.bounding_box(css(".map")).y == 66.0
 }

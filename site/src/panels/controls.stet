@@ -48,15 +48,19 @@ pub view Controls() {
         <Icon name={icons.lightbulb}/>"Hint"
       </button>
     </div>
-    // The puzzle can fill a phone's screen exactly, with no other sign that there's more below.
-    <button
-      class="more ghost icon"
-      aria-label="Valleys, story and carrots"
-      on.click={Window.scroll_to("header")}
-    >
-      <Icon name={icons.chevrons_down}/>
-    </button>
+    <MoreArrow/>
   </section>
+}
+
+// The puzzle can fill a phone's screen exactly, with no other sign that there's more below.
+pub view MoreArrow() {
+  <button
+    class="more ghost icon"
+    aria-label="Valleys, story and carrots"
+    on.click={Window.scroll_to("header")}
+  >
+    <Icon name={icons.chevrons_down}/>
+  </button>
 }
 
 pub view Talk(speech: Str, is_worried: Bool, pose: Pose, load: Pack) {

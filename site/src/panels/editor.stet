@@ -90,7 +90,7 @@ view PlaceEditor(place: Int, made: Puzzle) {
 view SiteChooser(place: Int, made: Puzzle) {
   live current = made.spots[place].site
 
-  <menus.Select id={first_control} class="site" aria-label="Place" popup_class="sites">
+  <menus.Select id={first_control} class="site" aria-label="Place">
     view label() { <SiteLabel site={@current}/> }
     for site in Site.all if site != :stable {
       is_refused = made.after(:site(place, site)) is none
@@ -120,7 +120,7 @@ view SiteLabel(site: Site) {
 }
 
 view Figure(label: Str, count: Int, least: Int = 1, most: Int, on.choose: Int, ...select) {
-  <label>
+  <label class="boxed">
     <span>{label}</span>
     <select ... value={count} on.change={on.choose(value)}>
       for choice in least..=most { <option value="{choice}">"{choice}"</option> }

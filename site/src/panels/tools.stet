@@ -5,7 +5,7 @@ import ../rules/design { longest_name }
 import ../rules/pack { Pack }
 import ../words
 import ../workshop { Draft }
-import ./controls { Talk }
+import ./controls { MoreArrow, Talk }
 import ./editor { Editor }
 
 fn what_he_says(draft: Draft) -> Text {
@@ -25,8 +25,8 @@ pub view Tools(draft: Draft) {
   <section class="tools" aria-label="Workshop">
     <Talk speech={what_he_says(draft)} is_worried={@is_worried} pose={:standing} load={Pack {}}/>
     <Editor made={draft.puzzle}/>
-    <label class="naming">
-      "Name"
+    <label class="boxed">
+      <span>"Name"</span>
       <input autocomplete="off" value={draft.name} on.input={workshop.rename(value)}/>
     </label>
     <div class="buttons">
@@ -37,6 +37,7 @@ pub view Tools(draft: Draft) {
         <Icon name={icons.check}/>"Keep it"
       </button>
     </div>
+    <MoreArrow/>
   </section>
 }
 
