@@ -1,5 +1,8 @@
 // Steps and questions that the page tests share.
 import test_tabs { BrowserTab, css }
+import ./rules/design { Design }
+import ./rules/link
+import ./rules/puzzle { Puzzle }
 
 pub fn trace_through(tab: BrowserTab, places: [Str]) {
   for place in places { tab.click(test_tabs.role(:button, place)) }
@@ -82,4 +85,9 @@ pub fn names_on_shelf(tab: BrowserTab) -> List<Text> {
 
 pub fn remove_kept(tab: BrowserTab, name: Str) {
   for button in ["Our valleys", "Remove {name}", "Remove", "Close"] { tab.click(button) }
+}
+
+// Opens a new tab by a link to this puzzle.
+pub fn open_puzzle(puzzle: Puzzle) -> BrowserTab {
+  test_tabs.open_tab("/#{link.code_of(Design { name: "Ours", puzzle })}")
 }

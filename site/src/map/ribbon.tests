@@ -1,8 +1,9 @@
 import test_tabs { BrowserTab, css, open_tab }
-import ../playing { pick_valley, trace_through }
+import ../playing { open_puzzle, pick_valley, trace_through }
 import ../rules/levels
+import ../rules/pack { Goods }
 import ../rules/preview { Preview }
-import ../rules/samples { route_through }
+import ../rules/samples { made_from, route_through }
 import ./places
 import ./roads
 
@@ -47,4 +48,15 @@ test "numbers don't cover each other inside a sharp turn" {
   for i, label in labels {
     expect labels[..i].all(it => it.at.distance_to(label.at) > 25.0)
   }
+}
+
+test "the heaviest load that the workshop allows has its ribbon and numbers on the map" {
+  tab = open_puzzle(made_from(9, [
+    :site(6, :harbor), :goods(6, Goods { sponges: 6 }), :goods(3, Goods { sponges: 6 }),
+    :goods(7, Goods { salt: 12 }), :terrain(0, :lane),
+  ]))
+  trace_through(tab, ["Baker", "Harbor", "Diver", "Salt pans", "Diver", "Temple", "Windmill"])
+  expect tab.texts(css(".map .weight")).last() == "46"
+  top = tab.bounding_box(css(".map")).y
+  expect tab.bounding_boxes(css(".map :is(.band, .weight)")).all(it => it.y >= top)
 }

@@ -1,5 +1,7 @@
 import test_tabs { BrowserTab, css, open_tab, wait }
-import ../playing { pick_valley, trace_through }
+import ../playing { open_puzzle, pick_valley, trace_through }
+import ../rules/pack { Goods }
+import ../rules/samples { made_from }
 
 with test_tabs
 
@@ -29,4 +31,15 @@ test "the tally stops where he'll sit" {
   tab = open_tab("/")
   trace_through(tab, ["Salt pans", "Well", "Baker"])
   expect tab.is_visible("The salt when he sits down") and figures(tab) == [8, 8, 0, 0]
+}
+
+test "the most salt that the workshop allows has a whole block for each measure" {
+  tab = open_puzzle(made_from(1, [
+    :site(2, :salt_mine),
+    :goods(1, Goods { salt: 12 }),
+    :goods(2, Goods { salt: 12 }),
+    :terrain(3, :lane),
+  ]))
+  trace_through(tab, ["Salt pans", "Salt mine"])
+  expect tab.bounding_boxes(css(".loaded i")).map(it => it.height) == List.filled(24, 8.0)
 }
