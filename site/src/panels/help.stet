@@ -1,4 +1,4 @@
-// The fable, and a key to the map.
+// The fable, a key to the map, and a guide to the workshop.
 import icons { Icon }
 import widgets/dialog
 import ../art/buildings { Building }
@@ -24,9 +24,23 @@ pub view Help() {
         "Tap or drag from place to place to fill every order. Milo can use a road again, and "
         "needn't come home. The wider the ribbon beside your line, the heavier his load."
       </p>
+      <WorkshopGuide/>
       <button class="primary" on.click={@is_open = false}>"Let's play"</button>
     </dialog.Dialog>
   }
+}
+
+view WorkshopGuide() {
+  <h3>"A valley of your own"</h3>
+  <p>
+    <b>"Make your own"</b>" opens the workshop, with a copy of the valley that you're in. "
+    "Tap a road or a place to change it, or use Tab and Enter. There can be three sellers and "
+    "four buyers. After each change, Milo tells you whether it can be done."
+  </p>
+  <p>
+    "Give it a name, and "<b>"Keep it"</b>" puts it on the shelf, "<b>"Our valleys"</b>
+    ", which holds twelve. Then "<b>"Copy link"</b>" lets you send it to someone."
+  </p>
 }
 
 pub view Scales() {
