@@ -89,3 +89,14 @@ test "a route that was saved running past its mark opens cut there" with test_ta
   expect roads_traced(tab) == 3 and tab.texts(css(".sitting-mark")) == ["12 > 7"]
   expect tab.texts(css(".tally b")) == ["10", "8", "0", "2"]
 }
+
+test "a surprise valley that was saved with no code keeps its route and carrot" with test_tabs {
+  tab = open_tab("/")
+  tab.store(:local, "progress", `{"prizes":[{"valley":9,"carrot":"quick","seed":1}]}`)
+  tab.store(:local, "routes", `{"sketches":[{"valley":9,"stops":[1],"seed":1}]}`)
+  playing.keep_dry_feet(tab)
+  playing.remove_kept(tab, "Dry feet")
+  tab.reload()
+  pick_valley(tab, 10)
+  expect tab.texts(css(".diary b")) == ["Inn"] and tab.count(css(".goals .won")) == 1
+}

@@ -1,5 +1,9 @@
 import test_tabs { css, open_tab }
-import ./playing { make_your_own, pick_valley, roads_traced, trace_through, verdict_of }
+import ./playing {
+  make_your_own, open_puzzle, pick_valley, roads_traced, trace_through, verdict_of,
+}
+import ./rules/model { Records }
+import ./rules/samples { busiest }
 
 with test_tabs
 
@@ -49,7 +53,28 @@ test "going to the workshop stops his walk, which wins nothing" {
 test "the keyboard can get from the workshop to another valley" {
   tab = open_tab("/")
   tab.click("Make your own")
-  tab.press_in("Back to the workshop", "shift+tab")
+  tab.press_in("Our valleys", "shift+tab")
   tab.press("right")
   expect tab.is_visible("The same trick twice")
+}
+
+test "the busiest valley opens, gives a hint after a wasted day, and is checked" {
+  set_time_limit(120s)
+  expect model.records(busiest().land()) == Records { fewest_roads: 23, least_dissolved: 8 }
+  tab = open_puzzle(busiest())
+  for _ in 0..12 { trace_through(tab, ["Well", "Stable"]) }
+
+  tab.click("Hint")
+  expect playing.speech(tab).ends_with("undo 24 roads.")
+  tab.click("Make your own")
+  expect verdict_of(tab).ends_with(" 23 roads, and my thriftiest has 8 salt dissolved.")
+}
+
+test "a toddler can't break the workshop" {
+  set_time_limit(120s)
+  tab = open_tab("/")
+  playing.keep_dry_feet(tab)
+  make_your_own(tab, each(1, 4, 9))
+  tab.set_frame_rate(4)
+  tab.run_random_steps(60)
 }

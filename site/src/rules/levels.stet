@@ -1,4 +1,5 @@
 // The nine valleys, in the order that they're played. levels.tests checks each one's targets.
+// A link names one of these maps, so their spots and roads have to stay as they are.
 import ./level { Level }
 import ./pack { Goods }
 import ./point { Point }

@@ -6,7 +6,7 @@ import ./design { Design }
 import ./levels
 import ./pack { Goods }
 import ./point { Point }
-import ./puzzle { Change, Puzzle }
+import ./puzzle { Change, Puzzle, Spot }
 import ./route { Route }
 import ./valley { Place, Road, Site, Terrain, Valley }
 
@@ -115,4 +115,25 @@ pub fn forged_code(limit: u8) -> Text {
   }
 
   "{codec.base64_url(encoded)}.{crc.crc32(0, encoded)}"
+}
+
+// The slowest puzzle to check that a hunt for one could find.
+pub fn busiest() -> Puzzle {
+  spots: List<Spot> = [
+    Spot { site: :stable, goods: Goods {} },
+    Spot { site: :potter, goods: Goods { sponges: 1 } },
+    Spot { site: :inn, goods: Goods { salt: 3, sponges: 2 } },
+    Spot { site: :diver, goods: Goods { sponges: 6 } },
+    Spot { site: :baker, goods: Goods { salt: 6, sponges: 1 } },
+    Spot { site: :well, goods: Goods {} },
+    Spot { site: :temple, goods: Goods {} },
+    Spot { site: :fishmonger, goods: Goods { salt: 2, sponges: 1 } },
+    Spot { site: :salt_pans, goods: Goods { salt: 12 } },
+    Spot { site: :salt_mine, goods: Goods { salt: 12 } },
+  ]
+  terrains: List<Terrain> = [
+    :sun, :lane, :lane, :lane, :hill(8), :hill(7), :sun, :hill(3), :hill(6), :ford(2), :lane,
+    :ford(1), :ford(2), :lane,
+  ]
+  Puzzle.of(7, spots, terrains) else panic("it breaks a limit")
 }
