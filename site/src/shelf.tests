@@ -1,8 +1,9 @@
-import test_tabs { css, open_tab }
+import test_tabs { BrowserTab, css, open_tab }
 import ./playing {
   follow_hints, keep_as, keep_dry_feet, make_your_own, names_on_shelf, open_kept, pick_valley,
   remove_kept, roads_traced, set_figure, speech, title, trace_through, verdict_of, walk,
 }
+import ./rules/samples { sent_code }
 
 with test_tabs
 
@@ -202,4 +203,23 @@ test "a thirteenth valley waits in the workshop until one is removed" {
 
     tab.reload()
   }
+}
+
+// A browser in which "Dry feet" was kept, traced and won before valleys could be renamed.
+fn open_old_shelf() -> BrowserTab {
+  tab = test_tabs.open_blank_tab()
+  valley = `"valley":-1,"code":"` + sent_code + `"`
+  tab.store(:local, "kept/{sent_code}", "1")
+  tab.store(:local, "routes", `{"sketches":[{` + valley + `,"stops":[1,2]}]}`)
+  tab.store(:local, "progress", `{"prizes":[{` + valley + `,"carrot":"quick"}]}`)
+  tab.visit("/")
+  tab
+}
+
+test "a valley that was kept before there was renaming opens with its route and carrot" {
+  tab = open_old_shelf()
+  if each(false, true) { tab.visit("/#{sent_code}") } else { open_kept(tab, "Dry feet") }
+
+  expect tab.texts(css(".diary b")) == ["Salt pans", "Well"] and tab.count(css(".won")) == 1
+  expect title(tab) == "Dry feet" and names_on_shelf(tab) == ["Dry feet"]
 }

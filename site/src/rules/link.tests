@@ -1,5 +1,5 @@
 import random
-import ./samples { dry_feet, forged_code, random_puzzle }
+import ./samples { dry_feet, forged_code, random_puzzle, sent_code }
 
 test "a code holds its design, in letters that a link leaves alone" (seed: Int, typed: Text) {
   var dice = random.new(seed)
@@ -24,7 +24,5 @@ test "a code that breaks a limit holds nothing, though its checksum is right" {
 }
 
 test "a code that has been sent still holds its design" {
-  sent = "gt8wVbFIRHJ5IGZlZXSDEzBoaDvuAKUC39lf4MAKBILEhI-1AADA0mKCxISPtQAIwLyKgsSEj7UAAMCfKYLEhI-1"
-    + "AADAljqCxISPtQAFZcDFVsDFVsFEjgPBplAIwaZQBQ.204512289"
-  expect design_in(sent) == dry_feet()
+  expect design_in(sent_code) == dry_feet()
 }

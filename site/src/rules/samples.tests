@@ -106,6 +106,11 @@ pub fn dry_feet() -> Design {
   Design { name: "Dry feet", puzzle: made_from(1, [:terrain(3, :hill(8))]) }
 }
 
+// The code of "Dry feet", as the first version with links sent it.
+pub const sent_code =
+  "gt8wVbFIRHJ5IGZlZXSDEzBoaDvuAKUC39lf4MAKBILEhI-1AADA0mKCxISPtQAIwLyKgsSEj7UAAMCfKYLEhI-1"
+    + "AADAljqCxISPtQAFZcDFVsDFVsFEjgPBplAIwaZQBQ.204512289"
+
 // The code of "Dry feet" with another limit on its hill of 8, and a checksum to match.
 pub fn forged_code(limit: u8) -> Text {
   other = Design { ..dry_feet(), puzzle: made_from(1, []) }
