@@ -56,7 +56,7 @@ view Playing() {
         <button class="link" on.click={game.open_next()}>"Shuffle again"</button>
       }
       if game.is_unsaved { <strong>"It isn't saved. "</strong> }
-      if game.chosen is :own(made) { <CopyLink key={made} made={made}/> }
+      if game.design is some(made) { <CopyLink key={made} made={made}/> }
     </p>
   </hgroup>
   <div class="board"><Board/></div>

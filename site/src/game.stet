@@ -4,9 +4,9 @@ import ./rules/attempt { Attempt }
 import ./rules/cues
 import ./rules/design { Design }
 import ./rules/hint { Hint }
+import ./rules/kept { Id }
 import ./rules/level { Carrot, Level }
 import ./rules/levels
-import ./rules/link
 import ./rules/playback
 import ./rules/route
 import ./rules/slate { Slate }
@@ -29,7 +29,7 @@ pub type Remark =
   | advice(toward: Carrot, step: Hint)
 
 // A story valley or the surprise one, or else one that was made in a workshop.
-pub type Choice = numbered(Int) | own(Design)
+pub type Choice = numbered(Int) | own(Id)
 
 // Each valley keeps its own route and erasure, so that a look at another one loses nothing. Those
 // that aren't in the story join these when they're first opened.
@@ -48,7 +48,8 @@ pub var remark: Remark? = none
 // How far he has walked. This is none until he sets off, and again once the route changes.
 var paces: Size? = none
 
-pub live is_unsaved = @chosen is :own(made) and not shelf.designs.has(made)
+pub live is_unsaved = @chosen is :own(id) and not shelf.ids.has(id)
+pub live design = if @chosen is :own(id) { shelf.design_of(id) } else { none }
 live traced = @slates[@chosen].traced
 pub live stage = @traced.stage
 pub live line = @traced.line
@@ -78,7 +79,7 @@ pub fn open(next: Choice) {
     match next {
       :numbered(number) =>
         begin(next, surprise.deal(progress.sketch_in(number).seed else new_seed()))
-      :own(made) => begin(next, made.level() else panic("only a valley that can be done is kept"))
+      :own(id) => begin(next, id.first.level() else panic("only a valley that can be done is kept"))
     }
   }
 
@@ -101,10 +102,11 @@ fn switch_to(next: Choice) {
 // valley can't be done.
 pub fn keep(made: Design) -> Bool {
   fresh = made.level() else return false
-  if shelf.add(made) { forget(made) }
-  if not @slates.has(:own(made)) { begin(:own(made), fresh) }
+  id = shelf.id_for(made)
+  if shelf.add(id) { forget(id) }
+  if not @slates.has(:own(id)) { begin(:own(id), fresh) }
 
-  switch_to(:own(made))
+  switch_to(:own(id))
   leave_workshop()
   true
 }
@@ -116,26 +118,26 @@ pub fn refuse_link() {
 }
 
 // If that valley is open, the first unfinished one takes its place, even behind the workshop.
-pub fn remove(made: Design) {
-  if @chosen == :own(made) { switch_to(:numbered(progress.first_unfinished())) }
+pub fn remove(id: Id) {
+  if @chosen == :own(id) { switch_to(:numbered(progress.first_unfinished())) }
 
-  shelf.remove(made)
-  forget(made)
+  shelf.remove(id)
+  forget(id)
 }
 
 // A valley that isn't on the shelf, as when another tab has removed it, is forgotten once it's
 // left.
 task forget_unsaved {
-  restart on shelf.designs, @chosen
+  restart on shelf.ids, @chosen
 
-  (kept, playing) = (shelf.designs, @chosen)
+  (shelved, playing) = (shelf.ids, @chosen)
   @unsaved_prizes.retain(it => it.code == playing.code())
-  @slates.retain((valley, _) => valley == playing or valley is not :own(made) or kept.has(made))
+  @slates.retain((valley, _) => valley == playing or valley is not :own(id) or shelved.has(id))
 }
 
-fn forget(made: Design) {
-  code = link.code_of(made)
-  _ = @slates.swap_remove(:own(made))
+fn forget(id: Id) {
+  code = id.code()
+  _ = @slates.swap_remove(:own(id))
   @unsaved_prizes.retain(it => it.code != code)
   progress.forget(code)
 }
@@ -152,7 +154,7 @@ pub fn open_next() {
   match @chosen {
     :numbered(number) if number == surprise_number => reshuffle()
     :numbered(number) => open(:numbered(number + 1))
-    :own(made) if shelf.after(made) is some(next) => open(:own(next))
+    :own(id) if shelf.after(id) is some(next) => open(:own(next))
     :own(_) => open(:numbered(surprise_number))
   }
 }
@@ -173,7 +175,7 @@ fn Choice.index(self) -> Int {
 }
 
 fn Choice.code(self) -> Text? {
-  if self is :own(made) { link.code_of(made) } else { none }
+  if self is :own(id) { id.code() } else { none }
 }
 
 fn seed_of(valley: Choice) -> Int? {

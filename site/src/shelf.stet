@@ -2,24 +2,24 @@
 // its rank on the shelf. In one slot, two tabs that kept a valley at once could lose one of them.
 import storage
 import ./rules/design { Design }
-import ./rules/link
+import ./rules/kept { Entry, Id }
 
 pub const capacity = 12
 const prefix = "kept/"
 
-data Entry { rank: u32, design: Design }
-
 var entries = saved_entries()
 live other_tabs = storage.watch(prefix, on.outside_change: read_again())
 
-pub live designs = @entries.map(it => it.design)
-pub live is_full = @designs.size >= capacity
+pub live ids = @entries.map(it => it.id)
+pub live is_full = @ids.size >= capacity
 
-fn key_of(made: Design) -> Text { "{prefix}{link.code_of(made)}" }
+fn key_of(id: Id) -> Text { "{prefix}{id.code()}" }
+
+fn number_under(key: Str) -> u32? { u32.of(try Storage.get(:local, key)?.to_int()) }
 
 fn entry_under(key: Str) -> Entry? {
-  design = try link.design_in(try key.strip_prefix(prefix))
-  Entry { rank: try u32.of(try Storage.get(:local, key)?.to_int()), design }
+  id = try kept.id_in(try key.strip_prefix(prefix))
+  Entry { id, rank: try number_under(key), design: id.first }
 }
 
 fn saved_entries() -> List<Entry> {
@@ -28,20 +28,27 @@ fn saved_entries() -> List<Entry> {
 
 fn read_again() { @entries = saved_entries() }
 
-pub fn has_room_for(made: Design) -> Bool { not @is_full or @designs.has(made) }
+pub fn design_of(id: Id) -> Design { id.first }
+
+pub fn has_room_for(made: Design) -> Bool { not @is_full or @entries.any(it => it.design == made) }
+
+pub fn id_for(made: Design) -> Id {
+  read_again()
+  kept.id_for(made, @entries, 0)
+}
 
 // Puts a valley last. Returns false if it's there already, or there's no room, or it wasn't saved.
-pub fn add(made: Design) -> Bool {
+pub fn add(id: Id) -> Bool {
   read_again()
-  if @designs.has(made) or not has_room_for(made) { return false }
-  is_saved = Storage.set(:local, key_of(made), "{Int(@entries.last()?.rank else 0) + 1}")
+  if @ids.has(id) or @is_full { return false }
+  is_saved = Storage.set(:local, key_of(id), "{Int(@entries.last()?.rank else 0) + 1}")
   read_again()
   is_saved
 }
 
-pub fn remove(made: Design) {
-  _ = Storage.set(:local, key_of(made), none)
+pub fn remove(id: Id) {
+  _ = Storage.set(:local, key_of(id), none)
   read_again()
 }
 
-pub fn after(made: Design) -> Design? { @designs.get((try @designs.find(made)) + 1) }
+pub fn after(id: Id) -> Id? { @ids.get((try @ids.find(id)) + 1) }

@@ -1,5 +1,5 @@
 // A design as one word, its code, which a link has after its #. Links that have been sent must go
-// on working, and kept valleys are saved under their codes, so a design's code can never change.
+// on working, and kept valleys' keys are made from codes, so a design's code can never change.
 import bytes
 import codec
 import crc
