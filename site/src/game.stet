@@ -51,7 +51,9 @@ var paces: Size? = none
 pub live is_unsaved = @chosen is :own(id) and not shelf.ids.has(id)
 pub live design = if @chosen is :own(id) { shelf.design_of(id) } else { none }
 live traced = @slates[@chosen].traced
-pub live stage = @traced.stage
+
+// A kept valley's title comes from the shelf, so renaming has no need to touch its slate.
+pub live stage = Level { ..@traced.stage, title: @design?.name else @traced.stage.title }
 pub live line = @traced.line
 pub live can_undo = @slates[@chosen].can_undo()
 pub live won = @stage.carrots().filter(it => has_won(@chosen, it))

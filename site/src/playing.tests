@@ -87,6 +87,23 @@ pub fn remove_kept(tab: BrowserTab, name: Str) {
   for button in ["Our valleys", "Remove {name}", "Remove", "Close"] { tab.click(button) }
 }
 
+// Rows are numbered from 1.
+pub fn start_renaming(tab: BrowserTab, row: Int) {
+  tab.click("Our valleys")
+  tab.click(css("li:nth-child({row}) > .rename"))
+}
+
+pub fn rename_kept(tab: BrowserTab, row: Int, name: Str) {
+  start_renaming(tab, row)
+  tab.type("New name", name)
+  tab.click("Save")
+  tab.click("Close")
+}
+
+pub fn keep_by_link(tab: BrowserTab, name: Str, puzzle: Puzzle) {
+  tab.visit("/#{link.code_of(Design.named(name, puzzle) else panic("that name won't do"))}")
+}
+
 // Opens a new tab by a link to this puzzle.
 pub fn open_puzzle(puzzle: Puzzle) -> BrowserTab {
   test_tabs.open_tab("/#{link.code_of(Design { name: "Ours", puzzle })}")

@@ -1,25 +1,30 @@
 // Our valleys. Each is saved under a key of its own, which holds its code, and the key's value is
 // its rank on the shelf. In one slot, two tabs that kept a valley at once could lose one of them.
+// A new name has a second key, so that renaming is one write, which touches nothing else.
 import storage
-import ./rules/design { Design }
+import ./rules/design { Design, Name }
 import ./rules/kept { Entry, Id }
 
 pub const capacity = 12
 const prefix = "kept/"
+const name_prefix = "name/"
 
 var entries = saved_entries()
 live other_tabs = storage.watch(prefix, on.outside_change: read_again())
+live other_names = storage.watch(name_prefix, on.outside_change: read_again())
 
 pub live ids = @entries.map(it => it.id)
 pub live is_full = @ids.size >= capacity
 
 fn key_of(id: Id) -> Text { "{prefix}{id.code()}" }
+fn name_key_of(id: Id) -> Text { "{name_prefix}{id.code()}" }
 
 fn number_under(key: Str) -> u32? { u32.of(try Storage.get(:local, key)?.to_int()) }
 
 fn entry_under(key: Str) -> Entry? {
   id = try kept.id_in(try key.strip_prefix(prefix))
-  Entry { id, rank: try number_under(key), design: id.first }
+  name = Name.of(Storage.get(:local, name_key_of(id)) else "") else id.first.name
+  Entry { id, rank: try number_under(key), design: Design { ..id.first, name } }
 }
 
 fn saved_entries() -> List<Entry> {
@@ -28,7 +33,9 @@ fn saved_entries() -> List<Entry> {
 
 fn read_again() { @entries = saved_entries() }
 
-pub fn design_of(id: Id) -> Design { id.first }
+pub fn design_of(id: Id) -> Design {
+  @entries.first_where(it => it.id == id)?.design else id.first
+}
 
 pub fn has_room_for(made: Design) -> Bool { not @is_full or @entries.any(it => it.design == made) }
 
@@ -46,8 +53,18 @@ pub fn add(id: Id) -> Bool {
   is_saved
 }
 
+// Returns false if it has gone from the shelf, or the name wasn't saved.
+pub fn rename(id: Id, name: Name) -> Bool {
+  read_again()
+  if not @ids.has(id) { return false }
+  is_saved = name == design_of(id).name or Storage.set(:local, name_key_of(id), name)
+  read_again()
+  is_saved
+}
+
 pub fn remove(id: Id) {
   _ = Storage.set(:local, key_of(id), none)
+  _ = Storage.set(:local, name_key_of(id), none)
   read_again()
 }
 

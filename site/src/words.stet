@@ -1,5 +1,7 @@
 // The sentences that describe goods, roads and routes.
+import unicode
 import ./game { Remark }
+import ./rules/design { longest_name }
 import ./rules/hint { Hint }
 import ./rules/level { Carrot, Level }
 import ./rules/pack { Goods }
@@ -17,6 +19,17 @@ pub const no_room = "The shelf is full. Please remove one from Our valleys. This
 pub table unsaved(is_shelf_full: Bool) -> Str {
   true  => "The shelf is full, so this valley isn't saved. We can still play it."
   false => "This valley isn't saved, but we can still play it."
+}
+
+// Why a name was refused.
+pub fn name_fault(typed: Str) -> Text {
+  count = unicode.grapheme_count(unicode.trim(typed))
+  if count == 0 { return "It needs a name, of 1 to {longest_name} characters." }
+  if count > longest_name {
+    return "That's too long. A name has 1 to {longest_name} characters."
+  }
+
+  "That name is too big to save. Try plainer characters."
 }
 
 pub fn goods(amount: Goods) -> Text {

@@ -8,4 +8,5 @@ button { min-width: 44px; min-height: 44px }
 ol { display: grid; grid-template-columns: repeat(auto-fill, minmax(min(16rem, 100%), 1fr)); gap: 6px 16px; padding: 0; outline: none }
 li { display: flex; align-items: center; margin: 0 }
 .kept { flex: 1; gap: 0; min-width: 0; padding: 4px 10px }
+.rename { flex: none; flex-direction: column; gap: 1px; margin-left: 2px; padding: 2px 4px; font-size: 0.75rem }
 b { flex: 1; padding-right: 6px; overflow: hidden; overflow-wrap: anywhere; text-align: start; white-space: normal }

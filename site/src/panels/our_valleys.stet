@@ -8,6 +8,7 @@ import ../map/tracing
 import ../rules/kept { Id }
 import ../rules/level
 import ../shelf
+import ./renaming { Renaming }
 
 pub view OurValleys(on.close) {
   <dialog.Dialog class="shelf" aria-label="The shelf" on.close={on.close()}>
@@ -49,6 +50,7 @@ action ask_to_remove(id: Id) {
 }
 
 view Row(id: Id, on.open, on.remove) {
+  var is_renaming = false
   live made = shelf.design_of(id)
   live carrots = level.carrots_in(@made.puzzle.land())
   live won = @carrots.filter(it => game.has_won(:own(id), it))
@@ -63,8 +65,12 @@ view Row(id: Id, on.open, on.remove) {
       <b>{@made.name}</b>
       for carrot in @carrots { <CarrotPicture is_won={@won.has(carrot)}/> }
     </button>
+    <button class="ghost rename" aria-label="Rename {@made.name}" on.click={@is_renaming = true}>
+      <Icon name={icons.pencil}/>"Rename"
+    </button>
     <button class="ghost icon" aria-label="Remove {@made.name}" on.click={on.remove()}>
       <Icon name={icons.trash_2}/>
     </button>
+    if @is_renaming { <Renaming id={id} on.close={@is_renaming = false}/> }
   </li>
 }

@@ -15,11 +15,13 @@ fn is_name(text: Str) -> Bool {
   not unicode.trim(text).is_empty() and unicode.grapheme_count(text) <= longest_name
 }
 
+pub fn name_from(typed: Str) -> Name? { Name.of(unicode.trim(typed)) }
+
 pub data Design { name: Name, puzzle: Puzzle }
 Design is Bytes
 
 pub fn Design.named(typed: Str, take puzzle: Puzzle) -> Design? {
-  Design { name: try Name.of(unicode.trim(typed)), puzzle }
+  Design { name: try name_from(typed), puzzle }
 }
 
 // This is none if it can't be done.

@@ -1,16 +1,16 @@
 import ./samples { made_from }
 
-fn name_from(typed: Str) -> Text? { Design.named(typed, made_from(1, []))?.name }
+fn name_of(typed: Str) -> Text? { Design.named(typed, made_from(1, []))?.name }
 
 test "a name has 1 to 30 characters, however many bytes they take" {
   character = each("x", "ë", "e\u{308}", "🐴", "🇬🇷")
   count = each(0, 1, 30, 31)
-  expect (name_from(character.repeat(count)) is not none) == (1 <= count <= 30)
+  expect (name_of(character.repeat(count)) is not none) == (1 <= count <= 30)
 }
 
 test "the spaces round a name are dropped" {
-  expect name_from(" Dry feet ") == "Dry feet"
-  expect name_from(" \u{a0} ") is none
+  expect name_of(" Dry feet ") == "Dry feet"
+  expect name_of(" \u{a0} ") is none
 }
 
 test "only a design that can be done has a level" {

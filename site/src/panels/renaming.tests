@@ -1,0 +1,183 @@
+import test_tabs { BrowserTab, css, open_tab }
+import ../playing {
+  keep_as, keep_by_link, make_your_own, names_on_shelf, open_kept, pick_valley, rename_kept,
+  roads_traced, speech, start_renaming, title, trace_through, walk,
+}
+import ../rules/samples { made_from }
+
+with test_tabs
+
+fn notice(tab: BrowserTab) -> Text { tab.texts(css(".renaming [role=status]")).join("") }
+
+fn is_back_at_shelf(tab: BrowserTab) -> Bool {
+  tab.count(css("dialog")) == 1 and tab.is_visible(css(".shelf"))
+}
+
+fn win(tab: BrowserTab) {
+  trace_through(tab, ["Salt pans", "Olive tree", "Baker"])
+  walk(tab)
+  tab.press("escape")
+}
+
+test "a renamed valley keeps its place, its route and its carrots, and the open one stays open" {
+  set_time_limit(120s)
+  tab = open_tab("/")
+  for number in 1..=3 {
+    make_your_own(tab, number)
+    keep_as(tab, "My valley")
+  }
+
+  tab.click("Our valleys")
+  tab.click(css("li:first-child > .kept"))
+  win(tab)
+  pick_valley(tab, 2)
+  second_map = tab.texts(css(".map text"))
+  pick_valley(tab, 4)
+  rename_kept(tab, 1, "First try")
+  expect title(tab) == "A bit of both"
+  for _ in 0..2 {
+    tab.click("Our valleys")
+    expect tab.texts(css(".kept")) == ["First try", "My valley", "My valley"]
+    expect tab.count(css("li:first-child > .kept .won")) == 3 and tab.count(css(".kept .won")) == 3
+    tab.reload()
+  }
+
+  open_kept(tab, "First try")
+  expect title(tab) == "First try" and roads_traced(tab) == 3 and tab.count(css(".won")) == 3
+  walk(tab)
+  tab.click("Next valley")
+  expect title(tab) == "My valley" and tab.texts(css(".map text")) == second_map
+}
+
+test "the open valley takes its new title at once, and Undo still brings back what was erased" {
+  tab = open_tab("/")
+  keep_by_link(tab, "My valley", made_from(1, []))
+  trace_through(tab, ["Salt pans", "Olive tree"])
+  tab.click("Clear")
+  rename_kept(tab, 1, "Splash")
+  expect title(tab) == "Splash" and roads_traced(tab) == 0
+  tab.click("Undo")
+  expect title(tab) == "Splash" and roads_traced(tab) == 2
+  expect tab.texts(css(".tally b")) == ["8", "5", "0", "3"]
+}
+
+test "a name that won't do can't be saved, and the box says why" {
+  tab = open_tab("/")
+  keep_by_link(tab, "Splash", made_from(1, []))
+  start_renaming(tab, 1)
+  expect tab.value("New name") == "Splash" and notice(tab) == ""
+  faults: List<(Text, Text)> = [
+    ("", "It needs a name, of 1 to 30 characters."),
+    ("   ", "It needs a name, of 1 to 30 characters."),
+    ("x".repeat(31), "That's too long. A name has 1 to 30 characters."),
+    ("e" + "\u{308}".repeat(1000), "That name is too big to save. Try plainer characters."),
+  ]
+  for (typed, why) in faults {
+    tab.type("New name", "")
+    if not typed.is_empty() { tab.paste("New name", typed) }
+
+    tab.press("enter")
+    expect tab.is_disabled("Save") and notice(tab) == why
+  }
+
+  tab.type("New name", "Other")
+  expect tab.is_enabled("Save") and notice(tab) == ""
+  if each(false, true) { tab.click("Cancel") } else { tab.press("escape") }
+
+  expect is_back_at_shelf(tab) and tab.texts(css(".kept")) == ["Splash"]
+  tab.click("Rename Splash")
+  expect tab.value("New name") == "Splash"
+}
+
+test "the same name, a long one and an unusual one are all taken, and cost the valley nothing" {
+  set_time_limit(120s)
+  tab = open_tab("/")
+  keep_by_link(tab, "Splash", made_from(1, []))
+  win(tab)
+  names: List<(Text, Text)> = [
+    ("Splash", "Splash"),
+    ("x".repeat(30), "x".repeat(30)),
+    ("  Zoë's #1 🐴  ", "Zoë's #1 🐴"),
+    ("Splash", "Splash"),
+  ]
+  for (typed, name) in names {
+    rename_kept(tab, 1, typed)
+    expect title(tab) == name
+    tab.reload()
+    tab.click("Our valleys")
+    expect tab.attribute(css(".kept"), "aria-label") == name
+    tab.click(css(".kept"))
+    expect roads_traced(tab) == 3 and tab.count(css(".won")) == 3
+  }
+}
+
+test "the keyboard alone types over the name, and comes back to the same Rename button" {
+  tab = open_tab("/")
+  keep_by_link(tab, "Splash", made_from(1, []))
+  tab.press_in("Our valleys", "enter")
+  for key in ["tab", "tab", "enter", "o", "k"] { tab.press(key) }
+
+  expect tab.value("New name") == "ok"
+  (key, name) = each(("enter", "ok"), ("escape", "Splash"))
+  tab.press(key)
+  expect is_back_at_shelf(tab) and tab.is_focused("Rename {name}") and title(tab) == name
+}
+
+test "a full shelf can be renamed, even to a name that's there, and the draft is left alone" {
+  set_time_limit(120s)
+  tab = open_tab("/")
+  var names: List<Text> = ["A", "B", "C", "D", "E", "F", "G", "H", "I", "J", "K", "L"]
+  for i, name in names {
+    keep_by_link(tab, name, made_from(1, [:terrain(3, :hill(i + 1))]))
+  }
+
+  make_your_own(tab, 1)
+  tab.type("Name", "M")
+  rename_kept(tab, 3, "B")
+  names[2] = "B"
+  expect names_on_shelf(tab) == names and title(tab) == "The workshop" and tab.value("Name") == "M"
+  for row in [2, 3] {
+    tab.click("Our valleys")
+    tab.click(css("li:nth-child({row}) > .kept"))
+    expect title(tab) == "B" and tab.texts(css(".map .limit")) == ["{row}", "5"]
+  }
+
+  tab.click("Back to the workshop")
+  expect tab.value("Name") == "M"
+}
+
+test "another tab takes the new name, and goes on saving its play" {
+  set_time_limit(120s)
+  (one, other) = (open_tab("/"), open_tab("/"))
+  keep_by_link(one, "My valley", made_from(1, []))
+  open_kept(other, "My valley")
+  trace_through(other, ["Salt pans"])
+  rename_kept(one, 1, "Ours")
+  expect title(other) == "Ours" and roads_traced(other) == 1
+  expect not other.has_text(css("body"), "isn't saved")
+  trace_through(other, ["Olive tree", "Baker"])
+  walk(other)
+  for tab in [one, other] {
+    tab.reload()
+    expect names_on_shelf(tab) == ["Ours"]
+    open_kept(tab, "Ours")
+    expect roads_traced(tab) == 3 and tab.count(css(".won")) == 3
+  }
+}
+
+test "if the browser won't save the name, the valley stays as it was, and the box says so" {
+  tab = open_tab("/")
+  keep_by_link(tab, "Splash", made_from(1, []))
+  trace_through(tab, ["Salt pans"])
+  start_renaming(tab, 1)
+  tab.type("New name", "Other")
+  tab.set_storage_full(true)
+  tab.click("Save")
+  expect notice(tab) == "This browser wouldn't save the new name, so the valley keeps its old one."
+  expect title(tab) == "Splash" and tab.texts(css(".kept")) == ["Splash"] and roads_traced(tab) == 1
+  expect names_on_shelf(open_tab("/")) == ["Splash"]
+
+  tab.set_storage_full(false)
+  tab.click("Save")
+  expect is_back_at_shelf(tab) and title(tab) == "Other"
+}
