@@ -1,7 +1,7 @@
 import test_tabs { BrowserTab, css, open_tab }
 import ./playing {
-  keep_as, keep_dry_feet, make_your_own, names_on_shelf, remove_kept, roads_traced, speech, title,
-  trace_through, walk,
+  rename_kept, keep_as, keep_dry_feet, make_your_own, names_on_shelf, remove_kept, roads_traced,
+  speech, title, trace_through, walk,
 }
 import ./rules/pack { Goods }
 import ./rules/samples { dry_feet, forged_code, made_from }
@@ -101,4 +101,46 @@ test "with a full shelf, a link can be played but isn't saved, unless it's there
   tab.reload()
   tab.click("Our valleys")
   expect tab.texts(css(".kept")) == names and tab.count(css(".won")) == 0
+}
+
+test "a link has the name that its valley had when it was copied, and can be renamed on arrival" {
+  set_time_limit(120s)
+  sender = open_tab("/")
+  make_your_own(sender, 4)
+  shown = css(".map text, .sign, .goal")
+  keep_as(sender, "My valley")
+  map = sender.texts(shown)
+  earlier = copy_link(sender)
+  rename_kept(sender, 1, "Rainy day")
+  trace_through(sender, [sender.texts(css(".map .name"))[1]])
+  expect roads_traced(sender) == 1
+  for (sent, name) in [(earlier, "My valley"), (copy_link(sender), "Rainy day")] {
+    tab = open_tab(sent, browser: name)
+    expect title(tab) == name and tab.texts(shown) == map
+    expect roads_traced(tab) == 0 and tab.count(css(".won")) == 0
+    rename_kept(tab, 1, "Mine")
+    expect title(tab) == "Mine" and names_on_shelf(tab) == ["Mine"]
+  }
+}
+
+test "on a full shelf, a renamed valley's old link plays unsaved, and takes nothing from it" {
+  set_time_limit(120s)
+  tab = open_tab(link_to(dry_feet()))
+  trace_through(tab, ["Salt pans"])
+  for i in 1..12 {
+    tab.visit(link_to(Design { name: "{i}", puzzle: made_from(1, []) }))
+  }
+
+  rename_kept(tab, 1, "Dry hooves")
+  tab.visit(link_to(dry_feet()))
+  expect title(tab) == "Dry feet" and roads_traced(tab) == 0
+  expect speech(tab).starts_with("The shelf is full")
+  trace_through(tab, ["Salt pans", "Well", "Baker"])
+  walk(tab)
+  tab.press("escape")
+
+  // Its new name needs no room, since that's the valley on the shelf.
+  tab.click("Make your own")
+  keep_as(tab, "Dry hooves")
+  expect title(tab) == "Dry hooves" and roads_traced(tab) == 1 and tab.count(css(".won")) == 0
 }

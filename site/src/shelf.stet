@@ -9,7 +9,14 @@ pub const capacity = 12
 const prefix = "kept/"
 const name_prefix = "name/"
 
+// Another tab may still be playing a renamed valley that was removed, so its id isn't used again.
+const lowest_serial_key = "lowest-serial"
+
 var entries = saved_entries()
+
+// This remembers the valleys that other tabs have removed, too.
+var latest_designs = Map.of(@entries, it => (it.id, it.design))
+
 live other_tabs = storage.watch(prefix, on.outside_change: read_again())
 live other_names = storage.watch(name_prefix, on.outside_change: read_again())
 
@@ -31,23 +38,29 @@ fn saved_entries() -> List<Entry> {
   Storage.keys(:local).filter_map(it => entry_under(it)).sorted_by(it => it.rank)
 }
 
-fn read_again() { @entries = saved_entries() }
-
-pub fn design_of(id: Id) -> Design {
-  @entries.first_where(it => it.id == id)?.design else id.first
+fn read_again() {
+  @entries = saved_entries()
+  for entry in @entries { @latest_designs[entry.id] = entry.design }
 }
+
+fn lowest_serial() -> Int { Int(number_under(lowest_serial_key) else 0) }
+
+pub fn design_of(id: Id) -> Design { @latest_designs.get(id) else id.first }
 
 pub fn has_room_for(made: Design) -> Bool { not @is_full or @entries.any(it => it.design == made) }
 
 pub fn id_for(made: Design) -> Id {
   read_again()
-  kept.id_for(made, @entries, 0)
+  kept.id_for(made, @entries, lowest_serial())
 }
 
 // Puts a valley last. Returns false if it's there already, or there's no room, or it wasn't saved.
 pub fn add(id: Id) -> Bool {
   read_again()
   if @ids.has(id) or @is_full { return false }
+
+  // A name is left behind if one tab saves it just as another removes its valley.
+  _ = Storage.set(:local, name_key_of(id), none)
   is_saved = Storage.set(:local, key_of(id), "{Int(@entries.last()?.rank else 0) + 1}")
   read_again()
   is_saved
@@ -64,7 +77,12 @@ pub fn rename(id: Id, name: Name) -> Bool {
 
 pub fn remove(id: Id) {
   _ = Storage.set(:local, key_of(id), none)
-  _ = Storage.set(:local, name_key_of(id), none)
+  if Storage.get(:local, name_key_of(id)) is not none {
+    _ = Storage.set(:local, name_key_of(id), none)
+    _ = Storage.set(:local, lowest_serial_key, "{max(lowest_serial(), id.serial + 1)}")
+  }
+
+  _ = @latest_designs.swap_remove(id)
   read_again()
 }
 

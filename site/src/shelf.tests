@@ -1,9 +1,10 @@
 import test_tabs { BrowserTab, css, open_tab }
 import ./playing {
-  follow_hints, keep_as, keep_dry_feet, make_your_own, names_on_shelf, open_kept, pick_valley,
-  remove_kept, roads_traced, set_figure, speech, title, trace_through, verdict_of, walk,
+  follow_hints, keep_as, keep_by_link, rename_kept, start_renaming, keep_dry_feet, make_your_own,
+  names_on_shelf, open_kept, pick_valley, remove_kept, roads_traced, set_figure, speech, title,
+  trace_through, verdict_of, walk,
 }
-import ./rules/samples { sent_code }
+import ./rules/samples { made_from, sent_code }
 
 with test_tabs
 
@@ -222,4 +223,97 @@ test "a valley that was kept before there was renaming opens with its route and 
 
   expect tab.texts(css(".diary b")) == ["Salt pans", "Well"] and tab.count(css(".won")) == 1
   expect title(tab) == "Dry feet" and names_on_shelf(tab) == ["Dry feet"]
+}
+
+test "it keeps them when it's renamed, which leaves all else that's saved as it was" {
+  tab = open_old_shelf()
+  make_your_own(tab, 2)
+  before = tab.stored_keys(:local).map(key => (key, tab.stored(:local, key)))
+  rename_kept(tab, 1, "Dry hooves")
+  expect before.size == 4 and before.all(((key, text)) => tab.stored(:local, key) == text)
+  tab.reload()
+  open_kept(tab, "Dry hooves")
+  expect tab.texts(css(".diary b")) == ["Salt pans", "Well"] and tab.count(css(".won")) == 1
+}
+
+test "a renamed valley is found by its new name, and its old name makes another valley" {
+  set_time_limit(120s)
+  tab = open_old_shelf()
+  rename_kept(tab, 1, "Dry hooves")
+  keep_dry_feet(tab)
+  expect title(tab) == "Dry feet" and roads_traced(tab) == 0 and tab.count(css(".won")) == 0
+  trace_through(tab, ["Salt pans"])
+  keep_dry_feet(tab, name: "Dry hooves")
+  expect roads_traced(tab) == 2 and tab.count(css(".won")) == 1
+  tab.reload()
+  expect names_on_shelf(tab) == ["Dry hooves", "Dry feet"]
+  open_kept(tab, "Dry feet")
+  expect roads_traced(tab) == 1 and tab.count(css(".won")) == 0
+}
+
+test "two valleys with the same name and puzzle each keep their own route and carrots" {
+  set_time_limit(120s)
+  tab = open_old_shelf()
+  keep_dry_feet(tab, name: "Twin")
+  trace_through(tab, ["Salt pans"])
+  rename_kept(tab, 2, "Dry feet")
+  tab.reload()
+  tab.visit("/#{sent_code}")
+  expect names_on_shelf(tab) == ["Dry feet", "Dry feet"]
+  expect roads_traced(tab) == 2 and tab.count(css(".won")) == 1
+
+  for button in ["Our valleys", css("li:first-child > .icon"), "Remove", css(".kept")] {
+    tab.click(button)
+  }
+
+  expect title(tab) == "Dry feet" and roads_traced(tab) == 1 and tab.count(css(".won")) == 0
+}
+
+test "a renamed valley that's removed in another tab keeps its name, and its route to itself" {
+  set_time_limit(120s)
+  (one, other) = (open_old_shelf(), open_tab("/"))
+  open_kept(one, "Dry feet")
+  rename_kept(other, 1, "Gone")
+  start_renaming(one, 1)
+  remove_kept(other, "Gone")
+  expect one.count(css(".renaming")) == 0
+  one.click("Close")
+  expect not other.stored_keys(:local).any(it => it.contains(sent_code))
+
+  other.reload()
+  keep_dry_feet(other)
+  trace_through(one, ["Baker"])
+  expect title(one) == "Gone" and one.is_visible("It isn't saved.") and roads_traced(one) == 3
+  open_kept(one, "Dry feet")
+  expect title(one) == "Dry feet" and roads_traced(one) == 0
+}
+
+test "a rename doesn't bring back a valley whose removal this tab missed" {
+  tab = open_old_shelf()
+  start_renaming(tab, 1)
+  tab.type("New name", "Ghost")
+  tab.store(:local, "kept/{sent_code}", none, is_heard: false)
+  tab.click("Save")
+  expect tab.texts(css(".shelf small")) == ["0 of 12"] and tab.count(css(".renaming")) == 0
+  expect not tab.stored_keys(:local).any(it => it.contains(sent_code))
+}
+
+test "a name that was saved in the instant of a removal isn't given to a new valley" {
+  tab = open_tab("/")
+  tab.store(:local, "name/{sent_code}", "Ghost")
+  tab.visit("/#{sent_code}")
+  expect title(tab) == "Dry feet" and names_on_shelf(tab) == ["Dry feet"]
+}
+
+test "tabs that rename at once keep each other's names, and the later name of one valley stands" {
+  tabs = [open_tab("/"), open_tab("/"), open_tab("/")]
+  for name in ["A", "B"] { keep_by_link(tabs[0], name, made_from(1, [])) }
+
+  for i, tab in tabs {
+    start_renaming(tab, 1 + i % 2)
+    tab.type("New name", "By {i}")
+  }
+
+  for tab in tabs { tab.click("Save") }
+  for tab in tabs { expect tab.texts(css(".kept")) == ["By 2", "By 1"] }
 }
