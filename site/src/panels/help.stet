@@ -39,7 +39,9 @@ view WorkshopGuide() {
   </p>
   <p>
     "Give it a name, and "<b>"Keep it"</b>" puts it on the shelf, "<b>"Our valleys"</b>
-    ", which holds twelve. Then "<b>"Copy link"</b>" lets you send it to someone."
+    ", which holds twelve. Then "<b>"Copy link"</b>" lets you send it to someone. "
+    "To give it another name, press "<b>"Rename"</b>" beside it on the shelf. "
+    "It keeps its route and its carrots."
   </p>
 }
 

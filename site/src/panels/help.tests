@@ -16,5 +16,6 @@ test "the help gives each weight, and closes again" with test_tabs {
 test "the help explains the workshop by the names of its buttons" with test_tabs {
   tab = open_tab("/")
   tab.click("How to play")
-  expect tab.texts(css(".help p b")) == ["Make your own", "Keep it", "Our valleys", "Copy link"]
+  expect tab.texts(css(".help p b"))
+    == ["Make your own", "Keep it", "Our valleys", "Copy link", "Rename"]
 }
