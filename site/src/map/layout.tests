@@ -297,6 +297,50 @@ test "on a phone, twelve long names fit the shelf, and a kept valley fits as the
   expect not tab.overflows_horizontally(css("html, dialog"))
 }
 
+test "on a phone, the last of twelve long names is renamed by taps, with the whole box in sight" {
+  set_time_limit(120s)
+  phone = phones[each(0..phones.size)]
+  tab = phone.open()
+  names = List.filled_by(12, i => "{i}".pad_start(30, fill: 'W'))
+  for name in names { playing.keep_by_link(tab, name, made_from(1, [])) }
+
+  tab.tap("Our valleys")
+  expect tab.bounding_boxes(css(".rename")).all(it => min(it.width, it.height) >= 44.0)
+  tab.tap("Rename {names[11]}")
+  controls = css(".renaming :is(input, button)")
+  parts = tab.bounding_boxes(controls)
+  expect parts.size == 3
+  for i, part in parts {
+    // The keyboard takes the bottom half of the screen.
+    expect phone.shows(part) and part.y + part.height <= F64(phone.height) / 2.0
+    expect part.height >= 44.0 and not parts[..i].any(it => it.overlaps(part))
+  }
+
+  tab.type("New name", "M".repeat(31))
+  expect tab.bounding_boxes(controls) == parts and phone.shows(tab.bounding_box(css(".renaming p")))
+  expect not tab.overflows_horizontally(css("html, dialog"))
+  tab.type("New name", "M".repeat(30))
+  tab.tap("Save")
+  expect tab.texts(css(".kept")) == names[..11] + ["M".repeat(30)]
+  expect not tab.overflows_horizontally(css("html, dialog, .kept b"))
+}
+
+test "a double tap on Rename leaves its box open, and one on Save or Cancel leaves the shelf open" {
+  set_time_limit(120s)
+  tab = phones[each(0..phones.size)].open()
+  for name in ["A", "B", "C", "D"] { playing.keep_by_link(tab, name, made_from(1, [])) }
+
+  tab.tap("Our valleys")
+  for (name, answer) in [("A", "Save"), ("D", "Cancel")] {
+    test_tabs.wait(1s)
+    tab.double_click("Rename {name}")
+    expect tab.value("New name") == name
+    test_tabs.wait(1s)
+    tab.double_click(answer)
+    expect tab.count(css("dialog")) == 1 and tab.is_visible(css(".shelf"))
+  }
+}
+
 test "the header stays on one line in a tablet's window" {
   tab = open_tab("/")
   tab.resize(1024, 768)
