@@ -68,6 +68,13 @@ pub fn add(id: Id) -> Bool {
 
 // Returns false if it has gone from the shelf, or the name wasn't saved.
 pub fn rename(id: Id, name: Name) -> Bool {
+  claim before Storage.set(_, key, text) { key == name_key_of(id) and text == name }
+
+  // It can't harm the shelf's order, a route, a carrot or the draft.
+  claim before Storage.set(_, key, _) {
+    not key.starts_with("kept/") and key != "routes" and key != "progress" and key != "draft"
+  }
+
   read_again()
   if not @ids.has(id) { return false }
   is_saved = name == design_of(id).name or Storage.set(:local, name_key_of(id), name)

@@ -25,6 +25,15 @@ pub fn id_in(code: Str) -> Id? {
   if id.code() == code { id } else { none }
 }
 
+// So two valleys are never saved under the same code.
+pub proof fn a_code_holds_its_id(id: Id) {
+  claim id_in(id.code()) == id
+
+  link.a_code_holds_its_design(id.first)
+  prove not link.code_of(id.first).has('~')
+  prove id.code().cut('~').0 == link.code_of(id.first)
+}
+
 // The valley that Keep it or a link opens. That's the first with this name and puzzle, or else a
 // new one.
 pub fn id_for(made: Design, shelf: [Entry], lowest_serial: Int) -> Id {
@@ -42,7 +51,10 @@ pub fn id_for(made: Design, shelf: [Entry], lowest_serial: Int) -> Id {
   if shelf.first_where(it => it.design == made) is some(entry) { return entry.id }
 
   var serial = lowest_serial
-  for entry in shelf {
+  for at, entry in shelf {
+    invariant serial >= lowest_serial
+    invariant every seen in shelf[..at] { seen.id.first != made or seen.id.serial < serial }
+
     if entry.id.first == made { serial = max(serial, entry.id.serial + 1) }
   }
 
