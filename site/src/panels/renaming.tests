@@ -3,6 +3,8 @@ import ../playing {
   keep_as, keep_by_link, make_your_own, names_on_shelf, open_kept, pick_valley, rename_kept,
   roads_traced, speech, start_renaming, title, trace_through, walk,
 }
+import ../rules/design { Design }
+import ../rules/link
 import ../rules/samples { made_from }
 
 with test_tabs
@@ -180,4 +182,22 @@ test "if the browser won't save the name, the valley stays as it was, and the bo
   tab.set_storage_full(false)
   tab.click("Save")
   expect is_back_at_shelf(tab) and title(tab) == "Other"
+}
+
+test "the busiest valley takes the largest name, on a shelf that's full of such names" {
+  set_time_limit(120s)
+  largest = List.filled_by(13, i => "{i.zero_pad(2)}" + "\u{308}".repeat(999))
+  tab = test_tabs.open_blank_tab()
+  for i, name in largest[..12] {
+    made = Design.named(name, samples.busiest()) else panic("that name won't do")
+    tab.store(:local, "kept/{link.code_of(made)}", "{i + 1}")
+  }
+
+  tab.visit("/")
+  start_renaming(tab, 12)
+  tab.type("New name", "")
+  tab.paste("New name", largest[12])
+  tab.press("enter")
+  tab.reload()
+  expect largest[12].size == 2000 and names_on_shelf(tab) == largest[..11] + [largest[12]]
 }
