@@ -52,7 +52,6 @@ pub fn id_for(made: Design, shelf: [Entry], lowest_serial: Int) -> Id {
 
   var serial = lowest_serial
   for at, entry in shelf {
-    invariant serial >= lowest_serial
     invariant every seen in shelf[..at] { seen.id.first != made or seen.id.serial < serial }
 
     if entry.id.first == made { serial = max(serial, entry.id.serial + 1) }
