@@ -41,3 +41,42 @@ I saw each of these. README.md allows them, but they could hurt a player.
       #gt8wVbFEU2xvd4MTMGhoO-4HqgLf2V_gwAoEgsSEj7UAAMDatYLEhI-1BgDA-6yCxISPtQEBwNJigsSEj7UADMA5HILEhI-1AQfAvIqCxISPtQAAwO9pgsSEj7UADMCWOoLEhI-1AQHAM1uCxISPtQAAwCxBgsSEj7UBAW7AL9_AxVbAxVbBplAFwMVWwMVWwC_fwMVWwaZQBsFEjgHAxVbBRI4CwUSOAcDFVg.1943431799
 
 - **Should a name that can't be seen be refused?** Rename takes a lone zero-width space (U+200B) or Hangul filler (U+3164), which leaves the valley with no name that shows.
+
+## 2027-01-08, a second look (3b7fd9d)
+
+I played the released site in Chromium, and looked where the review above didn't. I found two more bugs, and neither is in the puzzle's rules. No code has changed since that review, so its two are still open.
+
+What else I tried, and found right:
+
+- 1,500 random steps in the workshop, on all nine maps and a surprise one. The controls always matched the draft, and Undo took the changes back in order. Twelve quick changes to the slow valley above didn't hold up Milo's verdict.
+- The workshop with storage full, with a worker that's missing or won't load, and with a name typed mid-word or by a Japanese input method.
+- Hints followed to a full delivery in 300 surprise valleys, most of them after a random start. No shuffle took over 0.1 s.
+- About 12,000 random roads, on the wide map and the tall one. No ribbon number or mark covered a word or figure.
+- Routes, carrots and surprise valleys saved by builds of 91aaa88, d7b5163 and b3bf6a5. They all opened, and an old build's tab that went on playing did no harm to a newly kept valley.
+- A link opened during a walk, over "All delivered!" and from the workshop, and then Back and Forward.
+- Double taps on Next valley over Undo, on the Place menu, and on Throw it away under its own question. Turning the phone during a walk, dark mode, and eight more window sizes, from 320x568 up.
+
+The touches were Chromium's emulated ones. I didn't try another browser, a real phone or a screen reader.
+
+### Bugs
+
+**1. A question that's left open in one tab destroys work that was made later in another.**
+
+- Input: in valley 1, press Make your own and Throw it away, and leave the question open. In a second tab, press Back to the workshop and Keep it. There, open valley 6, press Make your own, change a road, and name the draft "For Gran". Go back to the first tab, and press Throw away.
+- Right answer: "For Gran" is still there. The question was about a draft that has since been kept, so it should close or do nothing. README.md says that a draft is thrown away only after asking, and nobody was asked about this one.
+- What it did: the first tab went on asking "Throw away this draft?" over valley 1, with no draft in sight. Throw away deleted "For Gran" for good, and the second tab dropped out of the workshop.
+- The shelf's question does the same. Keep a copy of valley 1 as "My valley", press its bin, and leave the question open. In a second tab, remove it, and keep a new copy of valley 1 as "My valley". Win its three carrots, and rename it "Best one". The first tab still asks "Remove “My valley”?", and Remove deletes "Best one" with its route and carrots.
+
+**2. Two fingers on neighboring places fill the route with 24 roads.**
+
+- Input: at 390x800 by touch, open valley 4, and trace Salt pans, Baker. Put one finger on the Baker and one on the Well, and spread them by 15 pixels each, as if to zoom in.
+- Right answer: at most one new road, to the Well. README.md says that a route is traced by tapping places or dragging through them, and neither finger left the place that it came down on.
+- What it did: in half a second the line went back and forth between the Well and the Baker 22 times, and Milo said, "24 roads is all I'll walk in a day. Undo a few!" That route was saved. Getting the first two roads back takes 22 presses of Undo, or Clear and tracing them again.
+- Two resting fingers that tremble by one pixel do it too, as when a child and a parent both point. I saw that on the Stable and the Diver at 390x800, 667x375 and 1024x768. Just after Clear, it also loses the cleared route for good. The same pinch on the grass zooms the page and traces nothing.
+
+### For the owner to decide
+
+I saw both of these. README.md allows them, but they could hurt a player.
+
+- **Should a tab show the saved route of a valley that it has never opened?** Open two tabs. In the second, trace Salt pans, Baker, Well in valley 4. Then open valley 4 in the first, for the first time. It shows no route, and one road traced there replaces the saved three without warning.
+- **Should a link forgive a full stop or a space after it?** A whole link with `.` or `%20` on its end, as it might be copied from a sentence, is refused. Milo says to ask for it again, though nothing in it is missing.
