@@ -1,4 +1,4 @@
-import test_tabs { css, open_tab, role }
+import test_tabs { BrowserTab, css, open_tab, role }
 import ../playing { pick_valley, roads_traced, speech, trace_through }
 
 with test_tabs
@@ -227,4 +227,45 @@ test "a drag stops at the mark too" {
   tab.finger_move(css(".map"), 890.0, 300.0)
   tab.finger_move(css(".map"), 630.0, 480.0)
   expect roads_traced(tab) == 3 and tab.count(css(".loose-end")) == 0
+}
+
+fn stops(tab: BrowserTab) -> List<Text> { tab.texts(css(".diary b")) }
+
+fn rest_on(tab: BrowserTab, place: Str, finger: Int) {
+  tab.finger_down(role(:button, place), 30.0, 30.0, finger: finger)
+}
+
+test "two fingers that pinch or tremble on neighboring places add one road" {
+  set_time_limit(120s)
+  tab = open_tab("/")
+  tab.resize(390, 800)
+  pick_valley(tab, 4)
+  (first, second) = each(("Baker", "Well"), ("Stable", "Diver"))
+  if first == "Baker" { trace_through(tab, ["Salt pans", "Baker"]) }
+
+  before = stops(tab)
+  rest_on(tab, first, 1)
+  rest_on(tab, second, 2)
+  is_pinch = each(false, true)
+  for step in 1..=3 {
+    spread = if is_pinch { 5.0 * F64(step) } else { F64(step % 2) }
+    tab.finger_move(role(:button, first), 30.0 - spread, 30.0)
+    tab.finger_move(role(:button, second), 30.0 + spread, 30.0, finger: 2)
+  }
+
+  expect stops(tab) == before + [second]
+}
+
+test "a drag goes on past a finger that trembles on the stable" {
+  set_time_limit(120s)
+  tab = open_tab("/")
+  rest_on(tab, "Stable", 1)
+  rest_on(tab, "Salt pans", 2)
+  for place in ["Salt pans", "Olive tree", "Baker"] {
+    tab.finger_move(role(:button, place), 30.0, 30.0, finger: 2)
+    for x in [31.0, 30.0] { tab.finger_move(role(:button, "Stable"), x, 30.0) }
+  }
+
+  expect stops(tab) == ["Salt pans", "Olive tree", "Baker"]
+  expect tab.texts(css(".tally b")) == ["8", "0", "5", "3"]
 }
