@@ -1,5 +1,8 @@
+import random
 import test_tabs { BrowserTab, css, open_tab, role }
 import ../playing { pick_valley, roads_traced, speech, trace_through }
+import ../rules/levels
+import ../rules/valley { Place }
 
 with test_tabs
 
@@ -268,4 +271,67 @@ test "a drag goes on past a finger that trembles on the stable" {
 
   expect stops(tab) == ["Salt pans", "Olive tree", "Baker"]
   expect tab.texts(css(".tally b")) == ["8", "0", "5", "3"]
+}
+
+// In a window of the usual size, the map's 1,000 units take 860 pixels.
+fn touch(tab: BrowserTab, place: Place, finger: Int) {
+  tab.finger_down(css(".tracing"), place.at.x * 0.86, place.at.y * 0.86, finger: finger)
+}
+
+fn tremble(tab: BrowserTab, place: Place, finger: Int) {
+  for dx in [1.0, 0.0] {
+    tab.finger_move(css(".map"), place.at.x + dx, place.at.y, finger: finger)
+  }
+}
+
+// The twin has no fingers. It presses Enter on a place whenever one comes down there or reaches it.
+test "whatever three fingers do, each adds a road just when it arrives at a place" {
+  set_time_limit(120s)
+  (tab, twin) = (open_tab("/"), open_tab("/", browser: "twin"))
+  land = levels.all[3].land
+  for it in [tab, twin] { pick_valley(it, 4) }
+
+  var dice = random.new(each(0..4)), fingers = Map<Int, Int>(), longest = 0
+  for _ in 0..20 {
+    (finger, place) = (1 + dice.below(3), dice.below(5))
+    Place { at, site, .. } = land.places[place]
+    if dice.below(5) == 0 {
+      button = ["Undo", "Clear"][dice.below(2)]
+      if twin.is_enabled(button) {
+        for it in [tab, twin] { it.press_in(button, "enter") }
+      }
+    } else if fingers.get(finger) is none {
+      touch(tab, land.places[place], finger)
+      twin.press_in(role(:button, site.title), "enter")
+      fingers[finger] = place
+    } else if land.road(fingers[finger], place) is not none {
+      tab.finger_move(css(".map"), at.x, at.y, finger: finger)
+      twin.press_in(role(:button, site.title), "enter")
+      fingers[finger] = place
+    } else if dice.below(2) == 0 {
+      tab.finger_up(finger: finger)
+      _ = fingers.swap_remove(finger)
+    }
+
+    for resting, under in fingers { tremble(tab, land.places[under], resting) }
+
+    expect stops(tab) == stops(twin)
+    longest = max(longest, roads_traced(tab))
+  }
+
+  expect longest >= 2
+}
+
+test "a finger that stays still adds no road in a valley that opens under it" {
+  set_time_limit(120s)
+  number = each(2, 4, 6)
+  tab = open_tab("/")
+  for place in levels.all[number - 1].land.places {
+    pick_valley(tab, number)
+    touch(tab, place, 1)
+    tab.press_in(css("[role=tab][aria-selected=true]"), "right")
+    tremble(tab, place, 1)
+    tab.finger_up()
+    expect roads_traced(tab) == 0
+  }
 }
