@@ -11,8 +11,9 @@ import ./layout
 // A dragged line catches on a place from this far away.
 const reach = 58.0
 
-// The ids of the pointers that went down on a place, and are still down.
-var dragging = Set<Int>()
+// The pointers that went down on a place and are still down, by id, with the place that each was
+// last on.
+var dragging = Map<Int, Int>()
 
 // Where on the map one of them last moved to.
 var loose_end: Point? = none
@@ -39,7 +40,7 @@ fn is_stray(now: Press) -> Bool {
 
 fn press(place: Int, event: PointerEvent) {
   if event.button != 0 or is_stray(Press(event)) { return }
-  @dragging.add(event.id)
+  @dragging[event.id] = place
   game.go_to(place)
 }
 
@@ -50,6 +51,10 @@ fn follow(event: PointerEvent) {
   tip = Point(event.x, event.y) * (layout.size.x / event.width)
   @loose_end = tip
   place = layout.land.places.find_where(it => it.at.distance_to(tip) < reach) else return
+
+  // A resting finger trembles, and the line may have moved on since it arrived.
+  if place == @dragging[event.id] { return }
+  @dragging[event.id] = place
   if game.can_go_to(place) { game.go_to(place) }
 }
 
@@ -58,7 +63,15 @@ fn is_down(event: PointerEvent) -> Bool {
 }
 
 fn let_go(event: PointerEvent) {
-  if @dragging.swap_remove(event.id) { @loose_end = none }
+  if @dragging.swap_remove(event.id) is not none { @loose_end = none }
+}
+
+// Another map can put a different place under a finger that hasn't moved.
+task end_drags {
+  restart on layout.land
+
+  @dragging.clear()
+  @loose_end = none
 }
 
 // A screen reader gets from this what other people get from the tags and the signs.

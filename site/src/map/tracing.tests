@@ -293,24 +293,28 @@ test "whatever three fingers do, each adds a road just when it arrives at a plac
 
   var dice = random.new(each(0..4)), fingers = Map<Int, Int>(), longest = 0
   for _ in 0..20 {
-    (finger, place) = (1 + dice.below(3), dice.below(5))
-    Place { at, site, .. } = land.places[place]
-    if dice.below(5) == 0 {
-      button = ["Undo", "Clear"][dice.below(2)]
+    (finger, step) = (1 + dice.below(3), dice.below(8))
+    if step < 2 {
+      button = ["Undo", "Clear"][step]
       if twin.is_enabled(button) {
         for it in [tab, twin] { it.press_in(button, "enter") }
       }
-    } else if fingers.get(finger) is none {
-      touch(tab, land.places[place], finger)
-      twin.press_in(role(:button, site.title), "enter")
-      fingers[finger] = place
-    } else if land.road(fingers[finger], place) is not none {
-      tab.finger_move(css(".map"), at.x, at.y, finger: finger)
-      twin.press_in(role(:button, site.title), "enter")
-      fingers[finger] = place
-    } else if dice.below(2) == 0 {
+    } else if step == 2 and fingers.has(finger) {
       tab.finger_up(finger: finger)
       _ = fingers.swap_remove(finger)
+    } else {
+      from = fingers.get(finger) else dice.below(3)
+      near = [0, 1, 2, 3, 4].filter(it => land.road(from, it) is not none)
+      to = near[dice.below(near.size)]
+      place = land.places[to]
+      if fingers.has(finger) {
+        tab.finger_move(css(".map"), place.at.x, place.at.y, finger: finger)
+      } else {
+        touch(tab, place, finger)
+      }
+
+      twin.press_in(role(:button, place.site.title), "enter")
+      fingers[finger] = to
     }
 
     for resting, under in fingers { tremble(tab, land.places[under], resting) }
