@@ -2,8 +2,10 @@
 // while work goes on in another.
 import test_tabs { BrowserTab, css, open_tab }
 import ./playing {
-  keep_as, make_your_own, remove_kept, rename_kept, set_figure, trace_through, walk,
+  Hearing, all_stored, in_another_tab, keep_as, keep_by_link, make_your_own, names_on_shelf,
+  open_kept, remove_kept, rename_kept, set_figure, trace_through, walk,
 }
+import ./rules/samples { made_from }
 
 with test_tabs
 
@@ -56,5 +58,97 @@ test "a forgotten question doesn't remove a newer valley that began with the sam
     tab.reload()
     tab.click("Our valleys")
     expect tab.texts(css(".kept")) == ["Best one"] and tab.count(css(".kept .won")) == 3
+  }
+}
+
+// A question that's out of date has closed, unless its tab hasn't heard, and then a yes does
+// nothing.
+fn expect_withdrawn(tab: BrowserTab, hearing: Hearing, yes: Str) {
+  before = all_stored(tab)
+  if hearing == :not_at_all and is_asking(tab) { tab.click(yes) }
+
+  expect not is_asking(tab) and all_stored(tab) == before
+}
+
+type DraftWork = look | change | rename | keep | throw_away | replace_with_twin
+
+fn do_to_draft(tab: BrowserTab, work: DraftWork) {
+  tab.click("Back to the workshop")
+  match work {
+    :look => keep_by_link(tab, "Other", made_from(2, []))
+    :change => set_figure(tab, "Salt pans", "Salt", 9)
+    :rename => tab.type("Name", "Newer")
+    :keep => keep_as(tab, "My valley")
+    :throw_away => for button in ["Throw it away", "Throw away"] { tab.click(button) }
+    :replace_with_twin => for button in ["Throw it away", "Throw away", "Make your own"] {
+      tab.click(button)
+    }
+  }
+}
+
+test "whatever another tab does, a yes throws away only the draft that was asked about" {
+  set_time_limit(120s)
+  (work, hearing) = (each(DraftWork.all), each(Hearing.all))
+  tab = open_tab("/")
+  tab.click("Make your own")
+  tab.click("Throw it away")
+  in_another_tab(tab, hearing, other => do_to_draft(other, work))
+  if work == :look {
+    tab.click("Throw away")
+    tab.reload()
+    expect tab.is_visible("Make your own") and names_on_shelf(tab) == ["Other"]
+  } else {
+    expect_withdrawn(tab, hearing, "Throw away")
+  }
+}
+
+test "Keep it doesn't take away a newer draft that its tab hasn't heard of" {
+  set_time_limit(120s)
+  tab = open_tab("/")
+  tab.click("Make your own")
+  _ = playing.verdict_of(tab)
+  in_another_tab(tab, :not_at_all, other => do_to_draft(other, :rename))
+  tab.click("Keep it")
+  tab.reload()
+  tab.click("Back to the workshop")
+  expect tab.value("Name") == "Newer"
+}
+
+type ShelfWork = play | change_others | rename | remove | replace_with_twin
+
+fn do_to_shelf(tab: BrowserTab, work: ShelfWork) {
+  match work {
+    :play => {
+      open_kept(tab, "A")
+      trace_through(tab, ["Salt pans"])
+    }
+    :change_others => {
+      rename_kept(tab, 2, "C")
+      remove_kept(tab, "C")
+      keep_by_link(tab, "B", made_from(1, []))
+    }
+    :rename => rename_kept(tab, 1, "Newer")
+    :remove => remove_kept(tab, "A")
+    :replace_with_twin => {
+      for name in ["A", "B"] { remove_kept(tab, name) }
+      for name in ["A", "B"] { keep_by_link(tab, name, made_from(1, [])) }
+    }
+  }
+}
+
+test "whatever another tab does, a yes removes only the valley that was asked about" {
+  set_time_limit(120s)
+  (work, hearing) = (each(ShelfWork.all), each(Hearing.all))
+  tab = open_tab("/")
+  for name in ["A", "B"] { keep_by_link(tab, name, made_from(1, [])) }
+
+  tab.click("Our valleys")
+  tab.click("Remove A")
+  in_another_tab(tab, hearing, other => do_to_shelf(other, work))
+  if work is :play | :change_others {
+    tab.click("Remove")
+    expect tab.texts(css(".kept")) == ["B"]
+  } else {
+    expect_withdrawn(tab, hearing, "Remove")
   }
 }
