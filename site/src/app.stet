@@ -20,6 +20,10 @@ import ./workshop { Draft }
 // A removal is final, so nothing on the page may make one without asking.
 claim before shelf.remove(_) { dialog.confirm returned true }
 
+// Nor may it go by this tab's copy of the shelf, which can be out of date by the time of the
+// answer.
+claim before shelf.remove(removed) { shelf.still_holds(id: removed) returned true }
+
 fn tally_title() -> Text {
   if game.scene is not none { return "The salt so far" }
   if game.has_mark { return "The salt when he sits down" }
@@ -79,5 +83,5 @@ view Making(draft: Draft) {
   </hgroup>
   <div class="board"><DrawingBoard wide={draft.puzzle.land()}/></div>
   <Tools draft={draft}/>
-  <div class="goals"><ThrowAway/><Scales/></div>
+  <div class="goals"><ThrowAway draft={draft}/><Scales/></div>
 }

@@ -116,7 +116,6 @@ pub fn all_stored(tab: BrowserTab) -> List<(Text, Text?)> {
 // How a tab learns of another's work. One that was frozen hears of it all at once, or not at all.
 pub type Hearing = at_once | late | not_at_all
 
-
 pub fn in_another_tab(tab: BrowserTab, hearing: Hearing, work: fn(BrowserTab)) {
   if hearing == :at_once {
     work(test_tabs.open_tab("/"))

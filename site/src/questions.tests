@@ -152,3 +152,25 @@ test "whatever another tab does, a yes removes only the valley that was asked ab
     expect_withdrawn(tab, hearing, "Remove")
   }
 }
+
+test "a draft can be thrown away when storage is full, even with a change that wasn't saved" {
+  tab = open_tab("/")
+  tab.click("Make your own")
+  tab.set_storage_full(true)
+  tab.type("Name", "Unsaved")
+  tab.click("Throw it away")
+  tab.click("Throw away")
+  expect tab.is_visible("The lucky slip") and tab.is_visible("Make your own")
+}
+
+test "a draft that was saved before drafts had ids opens, and can be thrown away" {
+  tab = open_tab("/")
+  tab.click("Make your own")
+  saved = tab.stored(:local, "draft") else panic("no draft was saved")
+  expect saved.contains(`,"id":`)
+  tab.store(:local, "draft", saved.cut_text(`,"id":`).0 + "}}")
+  tab.reload()
+  for button in ["Back to the workshop", "Throw it away", "Throw away"] { tab.click(button) }
+
+  expect tab.is_visible("Make your own")
+}

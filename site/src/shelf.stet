@@ -9,7 +9,8 @@ pub const capacity = 12
 const prefix = "kept/"
 const name_prefix = "name/"
 
-// Another tab may still be playing a renamed valley that was removed, so its id isn't used again.
+// Another tab may still be playing a removed valley, or asking about it, so its id isn't used
+// again.
 const lowest_serial_key = "lowest-serial"
 
 var entries = saved_entries()
@@ -49,6 +50,16 @@ pub fn design_of(id: Id) -> Design { @latest_designs.get(id) else id.first }
 
 pub fn has_room_for(made: Design) -> Bool { not @is_full or @entries.any(it => it.design == made) }
 
+pub fn holds(id: Id, name: Name) -> Bool {
+  @entries.any(it => it.id == id and it.design.name == name)
+}
+
+// A tab that was frozen may have missed a change, so this goes by what's saved.
+pub fn still_holds(id: Id, name: Name) -> Bool {
+  read_again()
+  holds(id, name)
+}
+
 pub fn id_for(made: Design) -> Id {
   read_again()
   kept.id_for(made, @entries, lowest_serial())
@@ -84,11 +95,8 @@ pub fn rename(id: Id, name: Name) -> Bool {
 
 pub fn remove(id: Id) {
   _ = Storage.set(:local, key_of(id), none)
-  if Storage.get(:local, name_key_of(id)) is not none {
-    _ = Storage.set(:local, name_key_of(id), none)
-    _ = Storage.set(:local, lowest_serial_key, "{max(lowest_serial(), id.serial + 1)}")
-  }
-
+  _ = Storage.set(:local, name_key_of(id), none)
+  _ = Storage.set(:local, lowest_serial_key, "{max(lowest_serial(), id.serial + 1)}")
   _ = @latest_designs.swap_remove(id)
   read_again()
 }

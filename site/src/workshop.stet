@@ -9,8 +9,9 @@ import ./rules/puzzle { Change, Puzzle }
 import ./rules/verdict { Verdict, judge }
 import ./shelf
 
-// The name is as it was typed, so it may not be one that can be kept.
-pub data Draft { name: Text, puzzle: Puzzle }
+// The name is as it was typed, so it may not be one that can be kept. The id tells a draft from a
+// later one that looks the same.
+pub data Draft { name: Text, puzzle: Puzzle, id: Int = 0 }
 data Bench { draft: Draft? = none }
 Bench is Json
 
@@ -55,8 +56,9 @@ task check_draft {
 
 pub fn enter() {
   copied = Puzzle.copy_of(game.land) else panic("every valley is within the workshop's limits")
+  id = Random.below(1_000_000_000)
   @bench.change(it => if it.draft is none {
-    it.draft = Draft { name: "My valley", puzzle: copied }
+    it.draft = Draft { name: "My valley", puzzle: copied, id }
   })
 
   game.go_to_workshop()
@@ -88,16 +90,17 @@ pub fn rename(name: Str) {
 }
 
 pub fn keep() {
-  made = @design else return
+  (some(shown), some(made)) = (@draft, @design) else return
   if not shelf.has_room_for(made) {
     @turned_away = made
   } else if game.keep(made) and not game.is_unsaved {
-    throw_away()
+    throw_away(shown)
   }
 }
 
-pub fn throw_away() {
-  @bench.set(Bench {})
+// Another tab may have saved a different draft by now, and that one stays.
+pub fn throw_away(unwanted: Draft) {
+  @bench.change(it => if it.draft == unwanted { it.draft = none })
   start_over()
 }
 

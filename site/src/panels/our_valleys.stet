@@ -5,6 +5,7 @@ import ../art/carrots { CarrotPicture }
 import ../game
 import ../map/layout
 import ../map/tracing
+import ../rules/design { Name }
 import ../rules/kept { Id }
 import ../rules/level
 import ../shelf
@@ -25,7 +26,7 @@ pub view OurValleys(on.close) {
       for id in shelf.ids key id {
         <Row
           id={id}
-          on.remove={ask_to_remove(id)}
+          on.remove={ask_to_remove(id, shelf.design_of(id).name)}
           on.open={
             on.close()
             game.open(:own(id))
@@ -37,16 +38,21 @@ pub view OurValleys(on.close) {
   </dialog.Dialog>
 }
 
-action ask_to_remove(id: Id) {
+action ask_to_remove(id: Id, name: Name) {
   skip if running
 
+  // The question closes if another tab renames the valley or removes it.
+  await race(() => await remove_if_sure(id, name), () => { await until not shelf.holds(id, name) })
+}
+
+fn remove_if_sure(id: Id, name: Name) {
   is_sure = await dialog.confirm(
-    "Remove “{shelf.design_of(id).name}”?",
+    "Remove “{name}”?",
     detail: "Its route and carrots go too, and can't be brought back.",
     accept: "Remove",
     is_destructive: true,
   )
-  if is_sure { game.remove(id) }
+  if is_sure and shelf.still_holds(id, name) { game.remove(id) }
 }
 
 view Row(id: Id, on.open, on.remove) {

@@ -41,18 +41,23 @@ pub view Tools(draft: Draft) {
   </section>
 }
 
-action ask_to_throw_away() {
+action ask_to_throw_away(draft: Draft) {
   skip if running
 
+  // The question closes if another tab changes the draft, keeps it or throws it away.
+  await race(() => await throw_away_if_sure(draft), () => { await until workshop.draft != draft })
+}
+
+fn throw_away_if_sure(draft: Draft) {
   is_sure = await dialog.confirm(
     "Throw away this draft?",
     detail: "It can't be brought back.",
     accept: "Throw away",
     is_destructive: true,
   )
-  if is_sure { workshop.throw_away() }
+  if is_sure { workshop.throw_away(draft) }
 }
 
-pub view ThrowAway() {
-  <button on.click={ask_to_throw_away()}><Icon name={icons.trash_2}/>"Throw it away"</button>
+pub view ThrowAway(draft: Draft) {
+  <button on.click={ask_to_throw_away(draft)}><Icon name={icons.trash_2}/>"Throw it away"</button>
 }

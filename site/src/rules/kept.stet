@@ -3,7 +3,7 @@ import ./design { Design }
 import ./link
 
 // A valley is known for life by the design that it was first kept as. The serial tells it from any
-// other that began the same way, and has been renamed since.
+// other that began the same way, and has been renamed or removed since.
 pub data Id { first: Design, serial: Int }
 
 // A valley as it stands on the shelf today.
