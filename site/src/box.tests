@@ -1,7 +1,8 @@
 // What holds for every box: the help, the shelf, a link, "All delivered!" and the questions.
 import test_tabs { BrowserTab, css, open_tab, role, wait }
-import ./playing { pick_valley, roads_traced, trace_through }
+import ./playing { keep_by_link, open_kept, pick_valley, roads_traced, speech, trace_through, walk }
 import ./rules/point { Point }
+import ./rules/samples { made_from }
 
 with test_tabs
 
@@ -64,4 +65,76 @@ test "a double tap on the shelf's Close traces no road to the harbor, and a late
   wait(1s)
   press_at(tab, close, true)
   expect tab.texts(css(".diary b")) == ["Salt mine", "Harbor"]
+}
+
+// Every tap that leads from a box back to the map. One with no button is outside the box.
+table Exit            | opener: Str     | button: Str? {
+  outside_help        | "How to play"   | none
+  lets_play           | "How to play"   | "Let's play"
+  outside_shelf       | "Our valleys"   | none
+  close_shelf         | "Our valleys"   | "Close"
+  kept_valley         | "Our valleys"   | "A"
+  outside_link        | "Copy link"     | none
+  close_link          | "Copy link"     | "Close"
+  outside_celebration | "Set off"       | none
+  try_another_route   | "Set off"       | "Try another route"
+  next_valley         | "Set off"       | "Next valley"
+  throw_away          | "Make your own" | "Throw away"
+}
+
+// Resizes the window until one of the places has this exit over it, and gives that point. The twin
+// shows the map, which the workshop doesn't.
+fn over_a_place(tab: BrowserTab, twin: BrowserTab, exit: Exit) -> Point {
+  for height in [1000, 800, 1200, 900, 1400] {
+    for width in [1280, 940, 800, 640, 1600] {
+      for it in [tab, twin] { it.resize(width, height) }
+
+      target = tab.bounding_box(exit.button else css("dialog"))
+      for place in twin.bounding_boxes(css(".tracing > button:not(.home)")) {
+        for (right, down) in [(0.2, 0.2), (0.8, 0.2), (0.5, 0.5), (0.2, 0.8), (0.8, 0.8)] {
+          at = Point(place.x + right * place.width, place.y + down * place.height)
+          is_on_target = target.x + 8.0 < at.x < target.x + target.width - 8.0
+            and target.y + 8.0 < at.y < target.y + target.height - 8.0
+          is_outside = at.x < target.x - 8.0
+          if (if exit.button is none { is_outside } else { is_on_target }) { return at }
+        }
+      }
+    }
+  }
+
+  panic("no window has a place under {exit.name}")
+}
+
+test "no place hears the second half of any tap that closes a box, however slow the first is" {
+  set_time_limit(120s)
+  exit = each(Exit.all)
+  (by_touch, held) = each((true, 50ms), (false, 600ms))
+  (tab, twin) = (open_tab("/"), open_tab("/"))
+  for name in ["A", "B"] { keep_by_link(tab, name, made_from(1, [])) }
+  for it in [tab, twin] { open_kept(it, "A") }
+
+  if exit.opener == "Set off" {
+    for place in ["Salt pans", "Olive tree", "Baker"] {
+      tab.press_in(role(:button, place), "enter")
+    }
+
+    walk(tab)
+  } else {
+    tab.click(exit.opener)
+  }
+
+  if exit == :throw_away { tab.click("Throw it away") }
+
+  wait(1s)
+  at = over_a_place(tab, twin, exit)
+  press_at(tab, at, by_touch, held: held)
+  expect tab.count(css("dialog")) == 0
+
+  // A place that hears a tap either takes the road, or has Milo say why it can't.
+  before = (roads_traced(tab), speech(tab))
+  press_at(tab, at + Point(2, 2), by_touch)
+  expect (roads_traced(tab), speech(tab)) == before
+  wait(1s)
+  press_at(tab, at, by_touch)
+  expect (roads_traced(tab), speech(tab)) != before
 }
