@@ -31,7 +31,7 @@ fn tally_title() -> Text {
 }
 
 view Page() {
-  <div class="page light" on.pointerdown={tracing.note_press(event)}>
+  <div class="page light" on.mount={tracing.listen_for_taps()}>
     <header id="header">
       <h1>"Salt and Sponges"</h1>
       <Picker/>

@@ -67,42 +67,37 @@ test "a double tap on the shelf's Close traces no road to the harbor, and a late
   expect tab.texts(css(".diary b")) == ["Salt mine", "Harbor"]
 }
 
-// Every tap that leads from a box back to the map. One with no button is outside the box.
-table Exit            | opener: Str     | button: Str? {
-  outside_help        | "How to play"   | none
-  lets_play           | "How to play"   | "Let's play"
-  outside_shelf       | "Our valleys"   | none
-  close_shelf         | "Our valleys"   | "Close"
-  kept_valley         | "Our valleys"   | "A"
-  outside_link        | "Copy link"     | none
-  close_link          | "Copy link"     | "Close"
-  outside_celebration | "Set off"       | none
-  try_another_route   | "Set off"       | "Try another route"
-  next_valley         | "Set off"       | "Next valley"
-  throw_away          | "Make your own" | "Throw away"
+// Every tap that leads from a box back to the map, and a window in which it lies over a place. One
+// with no button is outside the box.
+table Exit            | opener: Str     | button: Str?        | width: Int | height: Int {
+  outside_help        | "How to play"   | none                | 1280       | 800
+  lets_play           | "How to play"   | "Let's play"        | 1280       | 400
+  outside_shelf       | "Our valleys"   | none                | 1600       | 1000
+  close_shelf         | "Our valleys"   | "Close"             | 800        | 900
+  kept_valley         | "Our valleys"   | "A"                 | 940        | 800
+  outside_link        | "Copy link"     | none                | 1280       | 800
+  close_link          | "Copy link"     | "Close"             | 1280       | 800
+  outside_celebration | "Set off"       | none                | 1280       | 800
+  try_another_route   | "Set off"       | "Try another route" | 590        | 1200
+  next_valley         | "Set off"       | "Next valley"       | 940        | 800
+  throw_away          | "Make your own" | "Throw away"        | 800        | 900
 }
 
-// Resizes the window until one of the places has this exit over it, and gives that point. The twin
-// shows the map, which the workshop doesn't.
-fn over_a_place(tab: BrowserTab, twin: BrowserTab, exit: Exit) -> Point {
-  for height in [1000, 800, 1200, 900, 1400] {
-    for width in [1280, 940, 800, 640, 1600] {
-      for it in [tab, twin] { it.resize(width, height) }
+// A point where the exit lies over a place. The twin shows the map, which the workshop doesn't.
+fn over_a_place(tab: BrowserTab, twin: BrowserTab, exit: Exit) -> Point? {
+  var target = tab.bounding_box(exit.button else css("dialog"))
+  if exit.button is none { target.x -= target.width }
 
-      target = tab.bounding_box(exit.button else css("dialog"))
-      for place in twin.bounding_boxes(css(".tracing > button:not(.home)")) {
-        for (right, down) in [(0.2, 0.2), (0.8, 0.2), (0.5, 0.5), (0.2, 0.8), (0.8, 0.8)] {
-          at = Point(place.x + right * place.width, place.y + down * place.height)
-          is_on_target = target.x + 8.0 < at.x < target.x + target.width - 8.0
-            and target.y + 8.0 < at.y < target.y + target.height - 8.0
-          is_outside = at.x < target.x - 8.0
-          if (if exit.button is none { is_outside } else { is_on_target }) { return at }
-        }
-      }
-    }
+  for place in twin.bounding_boxes(css(".tracing > button:not(.home)")) {
+    middle = Point(place.x + place.width / 2.0, place.y + place.height / 2.0)
+    nearest = Point(
+      middle.x.clamp(target.x + 8.0, target.x + target.width - 8.0),
+      middle.y.clamp(target.y + 8.0, target.y + target.height - 8.0),
+    )
+    if nearest.distance_to(middle) < place.width / 2.0 - 8.0 { return nearest }
   }
 
-  panic("no window has a place under {exit.name}")
+  none
 }
 
 test "no place hears the second half of any tap that closes a box, however slow the first is" {
@@ -125,8 +120,11 @@ test "no place hears the second half of any tap that closes a box, however slow 
 
   if exit == :throw_away { tab.click("Throw it away") }
 
+  for it in [tab, twin] { it.resize(exit.width, exit.height) }
+  if exit.button is some(button) { tab.focus(button) }
+
   wait(1s)
-  at = over_a_place(tab, twin, exit)
+  at = over_a_place(tab, twin, exit) else panic("this window has no place under the exit")
   press_at(tab, at, by_touch, held: held)
   expect tab.count(css("dialog")) == 0
 

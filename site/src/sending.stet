@@ -3,7 +3,6 @@ import browser
 import widgets/dialog
 import ./game
 import ./map/layout
-import ./map/tracing
 import ./rules/design { Design }
 import ./rules/link
 
@@ -49,10 +48,7 @@ pub view CopyLink(made: Design) {
     <dialog.Dialog class="sending" aria-label="Send this valley" on.close={@shown = none}>
       <label>"This valley's link" <textarea readonly value={address}></textarea></label>
       <span role="status">{@notice}</span>
-      // A dialog keeps its presses from the page.
-      <button autofocus on.pointerdown={tracing.note_press(event)} on.click={@shown = none}>
-        "Close"
-      </button>
+      <button autofocus on.click={@shown = none}>"Close"</button>
     </dialog.Dialog>
   }
 }

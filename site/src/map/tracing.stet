@@ -18,35 +18,36 @@ var dragging = Map<Int, Int>()
 // Where on the map one of them last moved to.
 var loose_end: Point? = none
 
-// Where in the window the latest press was, and when, unless it was on a place.
-data Press { at: Point, ms: F64 }
-var press_elsewhere: Press? = none
+// Where in the window the latest tap ended, and when that was heard, unless it was on a place.
+data Tap { at: Point, ms: F64 }
+var tap_elsewhere: Tap? = none
 
-fn Press.new(event: PointerEvent) -> Press {
-  Press { at: Point(event.client_x, event.client_y), ms: event.time_stamp }
-}
-
-// The page calls this for every press, after any place has heard it.
-pub fn note_press(event: PointerEvent) {
-  @press_elsewhere = if @dragging.has(event.id) { none } else { Press(event) }
+// A dialog keeps its taps from the page's handlers, so this listens ahead of them all.
+pub fn listen_for_taps() {
+  document.on_pointerup(event => {
+    ended = Tap { at: Point(event.client_x, event.client_y), ms: window.performance.now() }
+    @tap_elsewhere = if @dragging.has(event.pointer_id) { none } else { ended }
+    let_go(event.pointer_id)
+  }, capture: true)
 }
 
 // Half of a double tap can close a box or scroll the page, and leave a place under the finger. A
 // road from the other half would make Undo forget what had just been erased.
-fn is_stray(now: Press) -> Bool {
-  first = @press_elsewhere else return false
-  now.ms - first.ms < 500.0 and now.at.distance_to(first.at) < 24.0
+fn is_stray(event: PointerEvent) -> Bool {
+  first = @tap_elsewhere else return false
+  event.time_stamp - first.ms < 500.0
+    and Point(event.client_x, event.client_y).distance_to(first.at) < 24.0
 }
 
 fn press(place: Int, event: PointerEvent) {
-  if event.button != 0 or is_stray(Press(event)) { return }
+  if event.button != 0 or is_stray(event) { return }
   @dragging[event.id] = place
   game.go_to(place)
 }
 
 fn follow(event: PointerEvent) {
-  // The map doesn't hear every release, as when a menu has opened over it.
-  if not is_down(event) { let_go(event) }
+  // The page doesn't hear every release, as when a menu has opened over it.
+  if not is_down(event) { let_go(event.id) }
   if not @dragging.has(event.id) { return }
   tip = Point(event.x, event.y) * (layout.size.x / event.width)
   @loose_end = tip
@@ -62,8 +63,8 @@ fn is_down(event: PointerEvent) -> Bool {
   browser.event_of(event.handle)?.as<MouseEvent>()?.buttons != 0
 }
 
-fn let_go(event: PointerEvent) {
-  if @dragging.swap_remove(event.id) is not none { @loose_end = none }
+fn let_go(pointer: Int) {
+  if @dragging.swap_remove(pointer) is not none { @loose_end = none }
 }
 
 // Another map can put a different place under a finger that hasn't moved.
@@ -83,12 +84,7 @@ fn describe(place: Int) -> Text {
 }
 
 pub view Tracing(children: view()) {
-  <div
-    class="tracing"
-    on.pointermove={follow(event)}
-    on.pointerup={let_go(event)}
-    on.pointercancel={let_go(event)}
-  >
+  <div class="tracing" on.pointermove={follow(event)} on.pointercancel={let_go(event.id)}>
     children()
     for i, place in layout.land.places key i {
       <button

@@ -3,7 +3,6 @@ import widgets/dialog
 import ../art/carrots { CarrotPicture }
 import ../art/donkey { Donkey }
 import ../game
-import ../map/tracing
 import ../rules/level { Carrot }
 import ../words
 
@@ -43,8 +42,7 @@ pub view Celebration() {
     <p class="moral">"Moral: {game.stage.moral}"</p>
     <Goals won={game.stage.carrots_for(game.plan)}/>
     if @has_more_to_win { <p>"A different route would win another carrot."</p> }
-    // A dialog keeps its presses from the page.
-    <footer on.pointerdown={tracing.note_press(event)}>
+    <footer>
       <button on.click={game.clear()}>"Try another route"</button>
       <button class="primary" autofocus on.click={game.open_next()}>"Next valley"</button>
     </footer>

@@ -4,7 +4,6 @@ import widgets/dialog
 import ../art/carrots { CarrotPicture }
 import ../game
 import ../map/layout
-import ../map/tracing
 import ../rules/design { Name }
 import ../rules/kept { Id }
 import ../rules/level
@@ -21,8 +20,7 @@ pub view OurValleys(on.close) {
     if shelf.ids.is_empty() {
       <p>"The shelf is empty. A valley that you make, or that someone sends you, is kept here."</p>
     }
-    // A dialog keeps its presses from the page.
-    <ol tabindex="-1" on.pointerdown={tracing.note_press(event)}>
+    <ol tabindex="-1">
       for id in shelf.ids key id {
         <Row
           id={id}
