@@ -1,0 +1,80 @@
+// Play in a valley that isn't on the shelf, and what happens when one just like it is put there.
+import test_tabs { BrowserTab, css, open_tab }
+import ./playing { keep_by_link, open_kept, remove_kept, roads_traced, trace_through, walk }
+import ./rules/design { Design }
+import ./rules/link
+import ./rules/samples { dry_feet, made_from }
+
+with test_tabs
+
+fn follow_gift(tab: BrowserTab) { keep_by_link(tab, "Gift", dry_feet().puzzle) }
+
+// The valleys are called 1 to 12.
+fn fill_shelf(tab: BrowserTab) {
+  for i in 1..=12 {
+    tab.store(
+      :local,
+      "kept/{link.code_of(Design { name: "{i}", puzzle: made_from(1, []) })}",
+      "{i}",
+    )
+  }
+}
+
+fn win(tab: BrowserTab) {
+  trace_through(tab, ["Salt pans", "Well", "Baker"])
+  walk(tab)
+  tab.press("escape")
+}
+
+// The open valley's roads and carrots, and whether it says that it isn't saved.
+fn play_in(tab: BrowserTab) -> (Int, Int, Bool) {
+  (roads_traced(tab), tab.count(css(".goals .won")), tab.has_text(css(".story"), "It isn't saved."))
+}
+
+fn carrots_on_shelf(tab: BrowserTab) -> Text? {
+  tab.click("Our valleys")
+  listed = tab.attribute(css(".kept", text: "Gift"), "aria-description")
+  tab.click("Close")
+  listed
+}
+
+test "carrots that were won unsaved don't show on the shelf when another tab puts the valley there" {
+  set_time_limit(120s)
+  (one, other) = (open_tab("/"), open_tab("/"))
+  if each(false, true) {
+    keep_by_link(one, "Long gone", made_from(1, []))
+    remove_kept(one, "Long gone")
+  }
+
+  fill_shelf(one)
+  follow_gift(one)
+  win(one)
+  remove_kept(one, "1")
+  follow_gift(other)
+  expect play_in(one) == (3, 3, true)
+  for tab in [one, other] { expect carrots_on_shelf(tab) == "0 of 3 carrots" }
+
+  open_kept(one, "Gift")
+  expect play_in(one) == (0, 0, false)
+  win(one)
+  one.reload()
+  open_kept(one, "Gift")
+  expect play_in(one) == (3, 3, false)
+}
+
+test "a removed route isn't saved into the valley when another tab keeps it again" {
+  set_time_limit(120s)
+  (one, other) = (open_tab("/"), open_tab("/"))
+  follow_gift(one)
+  trace_through(one, ["Salt pans", "Well", "Baker"])
+  remove_kept(other, "Gift")
+  follow_gift(other)
+  expect play_in(one) == (3, 0, true)
+  one.click("Undo")
+  expect play_in(one) == (2, 0, true)
+  for tab in [other, one] {
+    tab.reload()
+    open_kept(tab, "Gift")
+    expect play_in(tab) == (0, 0, false)
+  }
+}
