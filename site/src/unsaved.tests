@@ -1,6 +1,9 @@
 // Play in a valley that isn't on the shelf, and what happens when one just like it is put there.
 import test_tabs { BrowserTab, css, open_tab }
-import ./playing { keep_by_link, open_kept, remove_kept, roads_traced, trace_through, walk }
+import ./playing {
+  Hearing, all_stored, in_another_tab, keep_by_link, open_kept, remove_kept, roads_traced,
+  trace_through, walk,
+}
 import ./rules/design { Design }
 import ./rules/link
 import ./rules/samples { dry_feet, made_from }
@@ -77,4 +80,73 @@ test "a removed route isn't saved into the valley when another tab keeps it agai
     open_kept(tab, "Gift")
     expect play_in(tab) == (0, 0, false)
   }
+}
+
+// Every way that a valley comes to be played off the shelf.
+type Cause = full_shelf | full_storage | removed | removed_with_storage_full | site_data_cleared
+
+test "however play came to be unsaved, none of it passes to the shelf's valley" {
+  set_time_limit(120s)
+  (cause, hearing): (Cause, Hearing) = each(
+    (:full_shelf, :at_once),
+    (:full_shelf, :late),
+    (:full_storage, :at_once),
+    (:removed, :at_once),
+    (:removed, :late),
+    (:removed, :not_at_all),
+    (:removed_with_storage_full, :at_once),
+    (:site_data_cleared, :at_once),
+  )
+  tab = open_tab("/")
+  if cause == :full_shelf { fill_shelf(tab) }
+
+  tab.set_storage_full(cause == :full_storage)
+  follow_gift(tab)
+  tab.set_storage_full(false)
+  trace_through(tab, ["Salt pans"])
+  in_another_tab(tab, hearing, other => {
+    other.set_storage_full(cause == :removed_with_storage_full)
+    match cause {
+      :full_shelf => remove_kept(other, "1")
+      :full_storage => {}
+      :removed | :removed_with_storage_full => remove_kept(other, "Gift")
+      :site_data_cleared => for key in tab.stored_keys(:local) { tab.store(:local, key, none) }
+    }
+
+    other.set_storage_full(false)
+    follow_gift(other)
+  })
+
+  before = all_stored(tab)
+  trace_through(tab, ["Well", "Baker"])
+  walk(tab)
+  tab.press("escape")
+  if hearing != :not_at_all {
+    expect play_in(tab) == (3, 3, true) and all_stored(tab) == before
+    expect carrots_on_shelf(tab) == "0 of 3 carrots"
+    if each(false, true) { open_kept(tab, "Gift") } else { follow_gift(tab) }
+
+    expect play_in(tab) == (0, 0, false) and tab.is_disabled("Undo")
+  }
+
+  tab.reload()
+  open_kept(tab, "Gift")
+  expect play_in(tab) == (0, 0, false)
+}
+
+test "the tab that's playing unsaved opens the shelf's valley with what another tab saved there" {
+  set_time_limit(120s)
+  (one, other) = (open_tab("/"), open_tab("/"))
+  one.set_storage_full(true)
+  follow_gift(one)
+  one.set_storage_full(false)
+  win(one)
+  follow_gift(other)
+  trace_through(other, ["Salt pans", "Olive tree", "Baker"])
+  walk(other)
+  other.press("escape")
+  other.click("Undo")
+  expect play_in(one) == (3, 3, true) and carrots_on_shelf(one) == "2 of 3 carrots"
+  open_kept(one, "Gift")
+  expect play_in(one) == (2, 2, false)
 }
