@@ -28,8 +28,9 @@ pub type Remark =
   | bad_link
   | advice(toward: Carrot, step: Hint)
 
-// A story valley or the surprise one, or else one that was made in a workshop.
-pub type Choice = numbered(Int) | own(Id)
+// A story valley or the surprise one, or else one that was made in a workshop. If that isn't on the
+// shelf it has no id, so it can't be taken for a valley that's put there later.
+pub type Choice = numbered(Int) | own(Id) | unsaved(Design)
 
 // Each valley keeps its own route and erasure, so that a look at another one loses nothing. Those
 // that aren't in the story join these when they're first opened.
@@ -38,18 +39,25 @@ var slates = Map.of(
   i => (Choice.numbered(i), Slate(Attempt.through(levels.all[i], progress.sketch_in(i).stops))),
 )
 
-// The carrots that have been won in valleys that aren't on the shelf.
-var unsaved_prizes = Set<Prize>()
+// The carrots that have been won in the open valley, if it's unsaved.
+var unsaved_carrots = Set<Carrot>()
 
 pub var chosen = Choice.numbered(progress.first_unfinished())
+pub var times_opened = 0
 pub var is_in_workshop = false
 pub var remark: Remark? = none
 
 // How far he has walked. This is none until he sets off, and again once the route changes.
 var paces: Size? = none
 
-pub live is_unsaved = @chosen is :own(id) and not shelf.ids.has(id)
-pub live design = if @chosen is :own(id) { shelf.design_of(id) } else { none }
+pub live is_unsaved = @chosen is :unsaved(_)
+
+pub live design: Design? = match @chosen {
+  :numbered(_) => none
+  :own(id) => shelf.design_of(id)
+  :unsaved(made) => made
+}
+
 live traced = @slates[@chosen].traced
 
 // A kept valley's title comes from the shelf, so renaming has no need to touch its slate.
@@ -82,6 +90,7 @@ pub fn open(next: Choice) {
       :numbered(number) =>
         begin(next, surprise.deal(progress.sketch_in(number).seed else new_seed()))
       :own(id) => begin(next, id.first.level() else panic("only a valley that can be done is kept"))
+      :unsaved(_) => panic("an unsaved valley is only opened by keep")
     }
   }
 
@@ -97,7 +106,10 @@ fn begin(valley: Choice, take fresh: Level) {
 fn switch_to(next: Choice) {
   send_home()
   @remark = none
+  if next != @chosen { @unsaved_carrots.clear() }
+
   @chosen = next
+  @times_opened += 1
 }
 
 // Opens a valley, and puts it on the shelf if it can. Returns false, and changes nothing, if the
@@ -106,9 +118,10 @@ pub fn keep(made: Design) -> Bool {
   fresh = made.level() else return false
   id = shelf.id_for(made)
   if shelf.add(id) { forget(id) }
-  if not @slates.has(:own(id)) { begin(:own(id), fresh) }
+  valley: Choice = if shelf.ids.has(id) { :own(id) } else { :unsaved(made) }
+  if not @slates.has(valley) { begin(valley, fresh) }
 
-  switch_to(:own(id))
+  switch_to(valley)
   leave_workshop()
   true
 }
@@ -127,21 +140,23 @@ pub fn remove(id: Id) {
   forget(id)
 }
 
-// A valley that isn't on the shelf, as when another tab has removed it, is forgotten once it's
-// left.
-task forget_unsaved {
+// A valley that another tab has removed is played on unsaved, and is forgotten once it's left.
+task follow_shelf {
   restart on shelf.ids, @chosen
 
-  (shelved, playing) = (shelf.ids, @chosen)
-  @unsaved_prizes.retain(it => it.code == playing.code())
-  @slates.retain((valley, _) => valley == playing or valley is not :own(id) or shelved.has(id))
+  if @chosen is :own(id) and not shelf.ids.has(id) {
+    removed = Choice.unsaved(shelf.design_of(id))
+    @slates[removed] = @slates[@chosen]
+    @chosen = removed
+  }
+
+  (shelved, playing) = (shelf.ids.map(it => Choice.own(it)), @chosen)
+  @slates.retain((valley, _) => valley == playing or valley is :numbered(_) or shelved.has(valley))
 }
 
 fn forget(id: Id) {
-  code = id.code()
   _ = @slates.swap_remove(:own(id))
-  @unsaved_prizes.retain(it => it.code != code)
-  progress.forget(code)
+  progress.forget(id.code())
 }
 
 pub fn go_to_workshop() {
@@ -157,7 +172,7 @@ pub fn open_next() {
     :numbered(number) if number == surprise_number => reshuffle()
     :numbered(number) => open(:numbered(number + 1))
     :own(id) if shelf.after(id) is some(next) => open(:own(next))
-    :own(_) => open(:numbered(surprise_number))
+    :own(_) | :unsaved(_) => open(:numbered(surprise_number))
   }
 }
 
@@ -201,13 +216,13 @@ fn prize(valley: Choice, carrot: Carrot) -> Prize {
 }
 
 pub fn has_won(valley: Choice, carrot: Carrot) -> Bool {
-  wanted = prize(valley, carrot)
-  progress.has_won(wanted) or @unsaved_prizes.has(wanted)
+  if valley is :unsaved(_) { return @unsaved_carrots.has(carrot) }
+  progress.has_won(prize(valley, carrot))
 }
 
 fn award(carrots: [Carrot]) {
-  for earned in carrots.map(it => prize(@chosen, it)) {
-    if @is_unsaved { @unsaved_prizes.add(earned) } else { progress.award(earned) }
+  for carrot in carrots {
+    if @is_unsaved { @unsaved_carrots.add(carrot) } else { progress.award(prize(@chosen, carrot)) }
   }
 }
 

@@ -150,3 +150,14 @@ test "the tab that's playing unsaved opens the shelf's valley with what another 
   open_kept(one, "Gift")
   expect play_in(one) == (2, 2, false)
 }
+
+test "a phone stays where it was scrolled to when another tab removes its valley" {
+  set_time_limit(120s)
+  (one, other) = (open_tab("/"), open_tab("/"))
+  one.resize(390, 800)
+  follow_gift(one)
+  one.click("Valleys, story and carrots")
+  top = one.bounding_box(css(".map")).y
+  remove_kept(other, "Gift")
+  expect play_in(one) == (0, 0, true) and top < 0.0 and one.bounding_box(css(".map")).y == top
+}

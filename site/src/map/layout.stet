@@ -38,7 +38,7 @@ pub fn show_map() {
 }
 
 task show_each_valley {
-  restart on game.chosen, game.stage.seed, game.is_in_workshop
+  restart on game.times_opened, game.stage.seed, game.is_in_workshop
 
   show_map()
 }
