@@ -1,6 +1,9 @@
 // What holds for every box: the help, the shelf, a link, "All delivered!" and the questions.
 import test_tabs { BrowserTab, css, open_tab, role, wait }
-import ./playing { keep_by_link, open_kept, pick_valley, roads_traced, speech, trace_through, walk }
+import ./playing {
+  keep_by_link, open_kept, pick_valley, roads_traced, speech, start_renaming, title, trace_through,
+  walk,
+}
 import ./rules/point { Point }
 import ./rules/samples { made_from }
 
@@ -135,4 +138,40 @@ test "no place hears the second half of any tap that closes a box, however slow 
   wait(1s)
   press_at(tab, at, by_touch)
   expect (roads_traced(tab), speech(tab)) != before
+}
+
+// Keeps A and B, and sets off on a route that wins A's three carrots.
+fn set_off_in_a() -> BrowserTab {
+  tab = open_tab("/")
+  for name in ["A", "B"] { keep_by_link(tab, name, made_from(1, [])) }
+
+  open_kept(tab, "A")
+  trace_through(tab, ["Salt pans", "Olive tree", "Baker"])
+  tab.set_frame_rate(10)
+  tab.click("Set off")
+  tab
+}
+
+fn wait_for_arrival(tab: BrowserTab) {
+  expect tab.count(css(".goals .won")) == 0
+  expect test_tabs.becomes_true(1m, () => tab.count(css(".goals .won")) == 3)
+}
+
+fn is_celebrating(tab: BrowserTab) -> Bool { tab.count(css(".celebration")) == 1 }
+
+test "All delivered! doesn't take the keyboard from Rename" {
+  set_time_limit(120s)
+  tab = set_off_in_a()
+  start_renaming(tab, 1)
+  tab.type("New name", "Big")
+  wait_for_arrival(tab)
+  for key in ["space", "s", "p", "l", "a", "s", "h", "enter"] { tab.press(key) }
+
+  expect tab.texts(css(".kept")) == ["Big splash", "B"] and not is_celebrating(tab)
+  expect tab.count(css("li:first-child > .kept .won")) == 3
+  tab.click("Close")
+  expect is_celebrating(tab) and title(tab) == "Big splash" and tab.is_focused("Next valley")
+  wait(1s)
+  tab.click("Next valley")
+  expect title(tab) == "B"
 }
