@@ -175,3 +175,58 @@ test "All delivered! doesn't take the keyboard from Rename" {
   tab.click("Next valley")
   expect title(tab) == "B"
 }
+
+test "All delivered! waits for any box, which keeps the keyboard, and shows when the last closes" {
+  set_time_limit(120s)
+  openers: List<Str> = each(
+    ["How to play"],
+    ["Copy link"],
+    ["Our valleys"],
+    ["Our valleys", "Rename B"],
+    ["Our valleys", "Remove A"],
+  )
+  tab = set_off_in_a()
+  for button in openers { tab.click(button) }
+
+  focus = tab.name_of(css(":focus"))
+  wait_for_arrival(tab)
+  expect tab.name_of(css(":focus")) == focus
+  for _ in openers {
+    expect not is_celebrating(tab)
+    tab.press("escape")
+  }
+
+  expect is_celebrating(tab) and tab.is_focused("Next valley")
+  tab.press("escape")
+  for button in ["How to play", "Let's play"] { tab.click(button) }
+
+  expect tab.count(css("dialog")) == 0
+}
+
+test "an All delivered! that's waiting is dropped only if the valley changes" {
+  set_time_limit(120s)
+  (buttons, open): (List<Str>, Str) = each(
+    (["A"], "A"),
+    (["Remove B", "Remove", "Close"], "A"),
+    (["B"], "B"),
+    (["Remove A", "Remove", "Close"], "The lucky slip"),
+  )
+  tab = set_off_in_a()
+  tab.click("Our valleys")
+  wait_for_arrival(tab)
+  for button in buttons { tab.click(button) }
+
+  expect title(tab) == open and is_celebrating(tab) == (open == "A")
+}
+
+test "a double tap that closes the last box doesn't answer the All delivered! that follows" {
+  set_time_limit(120s)
+  tab = set_off_in_a()
+  tab.click("Copy link")
+  wait_for_arrival(tab)
+  at = if each(false, true) { middle_of(tab, "Close") } else { Point(100, 100) }
+  by_touch = each(false, true)
+  for _ in 0..2 { press_at(tab, at, by_touch) }
+
+  expect is_celebrating(tab) and title(tab) == "A" and roads_traced(tab) == 3
+}
