@@ -1,6 +1,7 @@
 // Salt and Sponges: plan a donkey's delivery round, and watch him walk it.
 import widgets/dialog
 import widgets/tabs
+import ./box
 import ./game
 import ./map/board { Board }
 import ./map/drawing_board { DrawingBoard }
@@ -46,7 +47,7 @@ view Page() {
         }
       </tabs.Panel>
     </main>
-    if game.has_delivered { <Celebration/> }
+    if game.has_delivered and not box.is_any_open { <Celebration/> }
     <dialog.ConfirmDialog/>
   </div>
 }

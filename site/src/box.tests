@@ -224,9 +224,14 @@ test "a double tap that closes the last box doesn't answer the All delivered! th
   tab = set_off_in_a()
   tab.click("Copy link")
   wait_for_arrival(tab)
-  at = if each(false, true) { middle_of(tab, "Close") } else { Point(100, 100) }
+
+  // The second half lands inside All delivered!, outside it, or on one of its buttons.
+  at = each(middle_of(tab, "Close"), Point(100, 100), Point(550, 590), Point(730, 590))
   by_touch = each(false, true)
   for _ in 0..2 { press_at(tab, at, by_touch) }
 
   expect is_celebrating(tab) and title(tab) == "A" and roads_traced(tab) == 3
+  wait(1s)
+  press_at(tab, Point(100, 100), by_touch)
+  expect not is_celebrating(tab)
 }

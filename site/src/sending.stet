@@ -1,6 +1,6 @@
 // Copying a valley's link, and opening one. The code goes after the #, which no server is sent.
 import browser
-import widgets/dialog
+import ./box
 import ./game
 import ./map/layout
 import ./rules/design { Design }
@@ -45,10 +45,10 @@ pub view CopyLink(made: Design) {
 
   <button class="link" on.click={copy_address()}>"Copy link"</button>
   if @shown is some(address) {
-    <dialog.Dialog class="sending" aria-label="Send this valley" on.close={@shown = none}>
+    <box.Dialog class="sending" aria-label="Send this valley" on.close={@shown = none}>
       <label>"This valley's link" <textarea readonly value={address}></textarea></label>
       <span role="status">{@notice}</span>
       <button autofocus on.click={@shown = none}>"Close"</button>
-    </dialog.Dialog>
+    </box.Dialog>
   }
 }

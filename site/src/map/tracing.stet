@@ -33,7 +33,7 @@ pub fn listen_for_taps() {
 
 // Half of a double tap can close a box or scroll the page, and leave a place under the finger. A
 // road from the other half would make Undo forget what had just been erased.
-fn is_stray(event: PointerEvent) -> Bool {
+pub fn is_stray(event: PointerEvent) -> Bool {
   first = @tap_elsewhere else return false
   event.time_stamp - first.ms < 500.0
     and Point(event.client_x, event.client_y).distance_to(first.at) < 24.0

@@ -3,6 +3,7 @@ import widgets/dialog
 import ../art/carrots { CarrotPicture }
 import ../art/donkey { Donkey }
 import ../game
+import ../map/tracing
 import ../rules/level { Carrot }
 import ../words
 
@@ -34,7 +35,19 @@ pub view Goals(won: [Carrot]) {
 pub view Celebration() {
   live has_more_to_win = game.won.size < game.stage.carrots().size
 
-  <dialog.Dialog class="celebration" aria-label="All delivered" on.close={game.send_home()}>
+  // If half of a double tap closed the box that this was waiting for, the rest mustn't answer this.
+  action ignore_tap() {
+    restart if running
+
+    await sleep(500ms)
+  }
+
+  <dialog.Dialog
+    class="celebration"
+    aria-label="All delivered"
+    on.pointerdown={if tracing.is_stray(event) { ignore_tap() } else { ignore_tap.stop() }}
+    on.close={if not ignore_tap.running { game.send_home() }}
+  >
     <svg viewBox="-45 -92 105 100" aria-hidden="true">
       <Donkey pose={:standing} load={game.shown.load}/>
     </svg>
@@ -43,8 +56,12 @@ pub view Celebration() {
     <Goals won={game.stage.carrots_for(game.plan)}/>
     if @has_more_to_win { <p>"A different route would win another carrot."</p> }
     <footer>
-      <button on.click={game.clear()}>"Try another route"</button>
-      <button class="primary" autofocus on.click={game.open_next()}>"Next valley"</button>
+      <button on.click={if not ignore_tap.running { game.clear() }}>
+        "Try another route"
+      </button>
+      <button class="primary" autofocus on.click={if not ignore_tap.running { game.open_next() }}>
+        "Next valley"
+      </button>
     </footer>
   </dialog.Dialog>
 }

@@ -1,8 +1,8 @@
 // The fable, a key to the map, and a guide to the workshop.
 import icons { Icon }
-import widgets/dialog
 import ../art/buildings { Building }
 import ../art/symbols { Salt, Sign, Sponge, Wetness }
+import ../box
 
 pub view Help() {
   var is_open = false
@@ -12,7 +12,7 @@ pub view Help() {
     <span class="wide-only">"How to play"</span>
   </button>
   if @is_open {
-    <dialog.Dialog class="help" aria-label="The fable and the rules" on.close={@is_open = false}>
+    <box.Dialog class="help" aria-label="The fable and the rules" on.close={@is_open = false}>
       <h2 tabindex="-1" autofocus>"The donkey and the river"</h2>
       <p class="fable">
         "A donkey carrying salt slipped in a river, and got up with a lighter load. "
@@ -26,7 +26,7 @@ pub view Help() {
       </p>
       <WorkshopGuide/>
       <button class="primary" on.click={@is_open = false}>"Let's play"</button>
-    </dialog.Dialog>
+    </box.Dialog>
   }
 }
 

@@ -2,6 +2,7 @@
 import icons { Icon }
 import widgets/dialog
 import ../art/carrots { CarrotPicture }
+import ../box
 import ../game
 import ../map/layout
 import ../rules/design { Name }
@@ -11,7 +12,7 @@ import ../shelf
 import ./renaming { Renaming }
 
 pub view OurValleys(on.close) {
-  <dialog.Dialog class="shelf" aria-label="The shelf" on.close={on.close()}>
+  <box.Dialog class="shelf" aria-label="The shelf" on.close={on.close()}>
     <header>
       <h2>"Our valleys"</h2>
       <small>"{shelf.ids.size} of {shelf.capacity}"</small>
@@ -33,7 +34,7 @@ pub view OurValleys(on.close) {
         />
       }
     </ol>
-  </dialog.Dialog>
+  </box.Dialog>
 }
 
 action ask_to_remove(id: Id, name: Name) {

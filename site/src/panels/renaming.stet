@@ -1,6 +1,6 @@
 // The box in which a valley on the shelf is given another name.
 import browser
-import widgets/dialog
+import ../box
 import ../rules/design { Name }
 import ../rules/kept { Id }
 import ../shelf
@@ -24,7 +24,7 @@ pub view Renaming(id: Id, on.close) {
     if shelf.rename(id, chosen) { on.close() } else { @has_failed = true }
   }
 
-  <dialog.Dialog class="renaming" aria-label="Rename this valley" on.close={on.close()}>
+  <box.Dialog class="renaming" aria-label="Rename this valley" on.close={on.close()}>
     <form on.submit={save()}>
       <label class="boxed">
         <span>"New name"</span>
@@ -42,5 +42,5 @@ pub view Renaming(id: Id, on.close) {
       <button type="button" on.click={on.close()}>"Cancel"</button>
       <p id="renaming-notice" role="status">{@notice}</p>
     </form>
-  </dialog.Dialog>
+  </box.Dialog>
 }
