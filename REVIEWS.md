@@ -1,5 +1,7 @@
 # Reviews
 
+The four bugs below are fixed, and the owner has answered every question. README.md has the rules that hold now.
+
 ## 2027-01-08, after Rename (6c8cba0)
 
 I played the released site in Chromium, by mouse, touch and keyboard, at desktop, tablet and the four phone sizes. I found two bugs, and neither is in the puzzle's rules.
