@@ -1,4 +1,5 @@
 import test_tabs { css, open_tab }
+import ./steps/reading { place_names }
 
 with test_tabs
 
@@ -10,7 +11,7 @@ test "the map posts each hill's limit and each ford's depth" {
 
 test "each place is named, and says what it loads or wants" {
   tab = open_tab("/")
-  expect tab.texts(css(".map .name")) == ["Stable", "Salt pans", "Well", "Olive tree", "Baker"]
+  expect place_names(tab) == ["Stable", "Salt pans", "Well", "Olive tree", "Baker"]
   expect tab.texts(css(".seller text")) == ["loads", "8"]
   expect tab.texts(css(".buyer text")) == ["wants", "5"]
 }

@@ -1,17 +1,15 @@
 // What holds for every box: the help, the shelf, a link, "All delivered!" and the questions.
 import test_tabs { BrowserTab, css, open_tab, role, wait }
-import ./playing {
-  keep_by_link, open_kept, pick_valley, roads_traced, speech, start_renaming, title, trace_through,
-  walk,
-}
+import ./playing { keep_by_link, open_kept, pick_valley, start_renaming, trace_through, walk }
 import ./rules/point { Point }
 import ./rules/samples { made_from }
+import ./steps/reading { boxes_open, carrots_won, roads_traced, speech, stops_of, tally, title }
 
 with test_tabs
 
 // Presses a point of the window, whatever is there.
 fn press_at(tab: BrowserTab, at: Point, by_touch: Bool, held: Duration = 50ms) {
-  front = css(if tab.count(css("dialog")) == 0 { "html" } else { "dialog" })
+  front = css(if boxes_open(tab) == 0 { "html" } else { "dialog" })
   corner = tab.bounding_box(front)
   if by_touch {
     tab.finger_down(front, at.x - corner.x, at.y - corner.y)
@@ -45,9 +43,9 @@ test "a double tap outside How to play traces no road, so Undo brings back a cle
   tab.click("How to play")
   for _ in 0..2 { press_at(tab, diver, by_touch) }
 
-  expect tab.count(css("dialog")) == 0 and roads_traced(tab) == 0
+  expect boxes_open(tab) == 0 and roads_traced(tab) == 0
   tab.click("Undo")
-  expect roads_traced(tab) == 3 and tab.texts(css(".tally b")) == ["8", "1", "5", "2"]
+  expect roads_traced(tab) == 3 and tally(tab) == [8, 1, 5, 2]
 }
 
 test "a double tap on the shelf's Close traces no road to the harbor, and a later tap does" {
@@ -64,10 +62,10 @@ test "a double tap on the shelf's Close traces no road to the harbor, and a late
   close = middle_of(tab, "Close")
   for _ in 0..2 { press_at(tab, close, true) }
 
-  expect tab.count(css("dialog")) == 0 and roads_traced(tab) == 1
+  expect boxes_open(tab) == 0 and roads_traced(tab) == 1
   wait(1s)
   press_at(tab, close, true)
-  expect tab.texts(css(".diary b")) == ["Salt mine", "Harbor"]
+  expect stops_of(tab) == ["Salt mine", "Harbor"]
 }
 
 // Every tap that leads from a box back to the map, and a window in which it lies over a place. One
@@ -129,7 +127,7 @@ test "no place hears the second half of any tap that closes a box, however slow 
   wait(1s)
   at = over_a_place(tab, twin, exit) else panic("this window has no place under the exit")
   press_at(tab, at, by_touch, held: held)
-  expect tab.count(css("dialog")) == 0
+  expect boxes_open(tab) == 0
 
   // A place that hears a tap either takes the road, or has Milo say why it can't.
   before = (roads_traced(tab), speech(tab))
@@ -153,8 +151,8 @@ fn set_off_in_a() -> BrowserTab {
 }
 
 fn wait_for_arrival(tab: BrowserTab) {
-  expect tab.count(css(".goals .won")) == 0
-  expect test_tabs.becomes_true(1m, () => tab.count(css(".goals .won")) == 3)
+  expect carrots_won(tab, within: ".goals") == 0
+  expect test_tabs.becomes_true(1m, () => carrots_won(tab, within: ".goals") == 3)
 }
 
 fn is_celebrating(tab: BrowserTab) -> Bool { tab.count(css(".celebration")) == 1 }
@@ -168,7 +166,7 @@ test "All delivered! doesn't take the keyboard from Rename" {
   for key in ["space", "s", "p", "l", "a", "s", "h", "enter"] { tab.press(key) }
 
   expect tab.texts(css(".kept")) == ["Big splash", "B"] and not is_celebrating(tab)
-  expect tab.count(css("li:first-child > .kept .won")) == 3
+  expect carrots_won(tab, within: "li:first-child > .kept") == 3
   tab.click("Close")
   expect is_celebrating(tab) and title(tab) == "Big splash" and tab.is_focused("Next valley")
   wait(1s)
@@ -200,7 +198,7 @@ test "All delivered! waits for any box, which keeps the keyboard, and shows when
   tab.press("escape")
   for button in ["How to play", "Let's play"] { tab.click(button) }
 
-  expect tab.count(css("dialog")) == 0
+  expect boxes_open(tab) == 0
 }
 
 test "an All delivered! that's waiting is dropped only if the valley changes" {

@@ -1,9 +1,10 @@
 // Plays random sessions on the page, and compares all of its figures with the plain model's.
 import random { Rng }
 import test_tabs { BrowserTab, css, open_tab, role }
-import ./playing { pick_valley, roads_traced, trace_through }
+import ./playing { pick_valley, trace_through, walk }
 import ./rules/model { Model }
 import ./rules/valley { Road, Valley }
+import ./steps/reading { marks_on, place_names, roads_traced, tally, where_milo_is }
 
 with test_tabs
 
@@ -39,21 +40,21 @@ fn buyers_tags(land: Valley, end: Model) -> List<Text> {
   texts
 }
 
-fn tally_figures(land: Valley, end: Model) -> List<Text> {
+fn tally_figures(land: Valley, end: Model) -> List<Int> {
   offered = land.places.sum(it => it.offers.salt)
   if offered == 0 { return [] }
   loaded = offered - end.offers.sum(it => it.salt)
   sold = land.places.sum(it => it.wants.salt) - end.wants.sum(it => it.salt)
-  ["{loaded}", "{end.salt}", "{sold}", "{end.dissolved}"]
+  [loaded, end.salt, sold, end.dissolved]
 }
 
 fn expect_shown(tab: BrowserTab, land: Valley, roads: [Road]) {
   Outcome { end, marks } = outcome_of(land, roads)
   expect roads_traced(tab) == roads.size
-  expect tab.texts(css(".sitting-mark")) == marks
+  expect marks_on(tab) == marks
   expect marks.is_empty() or tab.count(css(".invitation")) == 0
   expect tab.texts(css(".buyer text")) == buyers_tags(land, end)
-  expect tab.texts(css(".tally b")) == tally_figures(land, end)
+  expect tally(tab) == tally_figures(land, end)
 
   // A screen reader is told each buyer's order, and then what they get of it.
   for i, place in land.places {
@@ -126,9 +127,9 @@ test "in each valley, he sits on the mark with what the plain model has" {
   trace_through(tab, [valley.title_of(onward(valley, roads, edit dice).to)])
 
   mark = tab.attribute(css(".sitting-mark"), "transform")
-  playing.walk(tab)
+  walk(tab)
   expect_shown(tab, valley, roads)
-  expect tab.attribute(css(".milo"), "transform") == mark
+  expect where_milo_is(tab) == mark
   expect tab.attribute(css(".sitting-ring"), "transform") == mark
   expect tab.count(css(".milo .donkey-sitting")) == 1
 }
@@ -150,7 +151,7 @@ test "whatever was done last, every valley looks the same after a reload" {
   var dice = random.new(round)
   for current in 0..=surprise_number {
     pick_valley(tab, current + 1)
-    names = tab.texts(css(".map .name"))
+    names = place_names(tab)
     for _ in 0..12 {
       tab.press_in(role(:button, names[dice.below(names.size)]), "enter")
     }

@@ -1,16 +1,13 @@
-// Steps and questions that the page tests share.
+// Steps that the page tests share.
 import test_tabs { BrowserTab, css }
 import ./rules/design { Design }
 import ./rules/link
 import ./rules/puzzle { Puzzle }
+import ./steps/reading { place_names, speech }
 
 pub fn trace_through(tab: BrowserTab, places: [Str]) {
   for place in places { tab.click(test_tabs.role(:button, place)) }
 }
-
-pub fn speech(tab: BrowserTab) -> Text { tab.texts(css(".speech")).join("") }
-
-pub fn roads_traced(tab: BrowserTab) -> Int { tab.count(css(".traced")) }
 
 pub fn walk(tab: BrowserTab) {
   tab.set_frame_rate(10)
@@ -25,7 +22,7 @@ pub fn pick_valley(tab: BrowserTab, number: Int) {
 }
 
 pub fn follow_hints(tab: BrowserTab) {
-  names = tab.texts(css(".map .name"))
+  names = place_names(tab)
   loop {
     tab.click("Hint")
     advice = speech(tab)
@@ -54,8 +51,6 @@ pub fn turn_into(tab: BrowserTab, place: Str, site: Str) {
   tab.click("Place")
   tab.click(test_tabs.role(:option, site))
 }
-
-pub fn title(tab: BrowserTab) -> Text { tab.texts(css(".story h2")).join("") }
 
 pub fn keep_as(tab: BrowserTab, name: Str) {
   tab.type("Name", name)
@@ -107,10 +102,6 @@ pub fn keep_by_link(tab: BrowserTab, name: Str, puzzle: Puzzle) {
 // Opens a new tab by a link to this puzzle.
 pub fn open_puzzle(puzzle: Puzzle) -> BrowserTab {
   test_tabs.open_tab("/#{link.code_of(Design { name: "Ours", puzzle })}")
-}
-
-pub fn all_stored(tab: BrowserTab) -> List<(Text, Text?)> {
-  tab.stored_keys(:local).map(key => (key, tab.stored(:local, key)))
 }
 
 // How a tab learns of another's work. One that was frozen hears of it all at once, or not at all.

@@ -1,5 +1,6 @@
 import test_tabs { css, open_tab, wait }
-import ./playing { pick_valley, roads_traced, trace_through }
+import ./playing { keep_dry_feet, pick_valley, remove_kept, trace_through }
+import ./steps/reading { carrots_won, map_words, marks_on, roads_traced, stops_of, tally }
 
 // Saved carrots go by a valley's index, so a new valley has to go at the end.
 test "the valleys are in the order that saved carrots expect" {
@@ -24,7 +25,7 @@ test "three tabs that walk at once keep each other's carrots" with test_tabs {
   }
 
   wait(10s)
-  for tab in tabs { expect tab.count(css(".picker .won")) == 5 }
+  for tab in tabs { expect carrots_won(tab, within: ".picker") == 5 }
 
   tabs[0].reload()
   expect tabs[0].texts(css(".picker .sr-only"))[..3]
@@ -35,7 +36,7 @@ test "a route is still there after a reload" with test_tabs {
   tab = open_tab("/")
   trace_through(tab, ["Salt pans", "Olive tree"])
   tab.reload()
-  expect tab.texts(css(".diary b")) == ["Salt pans", "Olive tree"]
+  expect stops_of(tab) == ["Salt pans", "Olive tree"]
 }
 
 test "tabs that trace different valleys keep each other's routes" with test_tabs {
@@ -45,9 +46,9 @@ test "tabs that trace different valleys keep each other's routes" with test_tabs
   trace_through(other, ["Diver"])
   trace_through(one, ["Well"])
   other.reload()
-  expect other.texts(css(".diary b")) == ["Salt pans", "Well"]
+  expect stops_of(other) == ["Salt pans", "Well"]
   pick_valley(other, 2)
-  expect other.texts(css(".diary b")) == ["Diver"]
+  expect stops_of(other) == ["Diver"]
 }
 
 test "a look at the surprise valley doesn't replace another tab's" with test_tabs {
@@ -55,7 +56,7 @@ test "a look at the surprise valley doesn't replace another tab's" with test_tab
   pick_valley(one, 10)
   one.click("Shuffle again")
   pick_valley(other, 10)
-  expect other.texts(css(".map text")) == one.texts(css(".map text"))
+  expect map_words(other) == map_words(one)
 }
 
 test "a saved route is kept as far as it has roads" with test_tabs {
@@ -63,21 +64,21 @@ test "a saved route is kept as far as it has roads" with test_tabs {
   stray = each(-1, 2, 3, 99)
   tab.store(:local, "routes", `{"sketches":[{"valley":0,"stops":[1,2,` + "{stray},4" + `]}]}`)
   tab.reload()
-  expect tab.texts(css(".diary b")) == ["Salt pans", "Well"]
+  expect stops_of(tab) == ["Salt pans", "Well"]
 }
 
 test "a carrot that was saved with no seed still counts" with test_tabs {
   tab = open_tab("/")
   tab.store(:local, "progress", `{"prizes":[{"valley":0,"carrot":"delivered"}]}`)
   tab.reload()
-  expect tab.is_visible("The same trick twice") and tab.count(css(".picker .won")) == 1
+  expect tab.is_visible("The same trick twice") and carrots_won(tab, within: ".picker") == 1
 }
 
 test "a route can be traced when nothing can be saved" with test_tabs {
   tab = open_tab("/")
   tab.set_storage_full(true)
   trace_through(tab, ["Salt pans", "Well"])
-  expect tab.texts(css(".diary b")) == ["Salt pans", "Well"]
+  expect stops_of(tab) == ["Salt pans", "Well"]
   expect tab.has_text(css("body"), "couldn't be saved")
 }
 
@@ -86,17 +87,17 @@ test "a route that was saved running past its mark opens cut there" with test_ta
   tab.store(:local, "routes", `{"sketches":[{"valley":5,"stops":[2,5,7,6,3]}]}`)
   tab.reload()
   pick_valley(tab, 6)
-  expect roads_traced(tab) == 3 and tab.texts(css(".sitting-mark")) == ["12 > 7"]
-  expect tab.texts(css(".tally b")) == ["10", "8", "0", "2"]
+  expect roads_traced(tab) == 3 and marks_on(tab) == ["12 > 7"]
+  expect tally(tab) == [10, 8, 0, 2]
 }
 
 test "a surprise valley that was saved with no code keeps its route and carrot" with test_tabs {
   tab = open_tab("/")
   tab.store(:local, "progress", `{"prizes":[{"valley":9,"carrot":"quick","seed":1}]}`)
   tab.store(:local, "routes", `{"sketches":[{"valley":9,"stops":[1],"seed":1}]}`)
-  playing.keep_dry_feet(tab)
-  playing.remove_kept(tab, "Dry feet")
+  keep_dry_feet(tab)
+  remove_kept(tab, "Dry feet")
   tab.reload()
   pick_valley(tab, 10)
-  expect tab.texts(css(".diary b")) == ["Inn"] and tab.count(css(".goals .won")) == 1
+  expect stops_of(tab) == ["Inn"] and carrots_won(tab, within: ".goals") == 1
 }

@@ -2,10 +2,11 @@
 // while work goes on in another.
 import test_tabs { BrowserTab, css, open_tab }
 import ./playing {
-  Hearing, all_stored, in_another_tab, keep_as, keep_by_link, make_your_own, names_on_shelf,
-  open_kept, remove_kept, rename_kept, set_figure, trace_through, walk,
+  Hearing, in_another_tab, keep_as, keep_by_link, make_your_own, names_on_shelf, open_kept,
+  remove_kept, rename_kept, set_figure, trace_through, verdict_of, walk,
 }
 import ./rules/samples { made_from }
+import ./steps/reading { all_stored, carrots_won }
 
 with test_tabs
 
@@ -57,7 +58,7 @@ test "a forgotten question doesn't remove a newer valley that began with the sam
   for tab in [one, other] {
     tab.reload()
     tab.click("Our valleys")
-    expect tab.texts(css(".kept")) == ["Best one"] and tab.count(css(".kept .won")) == 3
+    expect tab.texts(css(".kept")) == ["Best one"] and carrots_won(tab, within: ".kept") == 3
   }
 }
 
@@ -106,7 +107,7 @@ test "Keep it doesn't take away a newer draft that its tab hasn't heard of" {
   set_time_limit(120s)
   tab = open_tab("/")
   tab.click("Make your own")
-  _ = playing.verdict_of(tab)
+  _ = verdict_of(tab)
   in_another_tab(tab, :not_at_all, other => do_to_draft(other, :rename))
   tab.click("Keep it")
   tab.reload()

@@ -1,10 +1,13 @@
 import test_tabs { BrowserTab, css, open_tab }
 import ./playing {
-  rename_kept, keep_as, keep_dry_feet, make_your_own, names_on_shelf, remove_kept, roads_traced,
-  speech, title, trace_through, walk,
+  keep_as, keep_dry_feet, make_your_own, names_on_shelf, remove_kept, rename_kept, trace_through,
+  walk,
 }
 import ./rules/pack { Goods }
 import ./rules/samples { dry_feet, forged_code, made_from }
+import ./steps/reading {
+  carrots_won, map_words, place_names, roads_and_carrots, roads_traced, speech, title,
+}
 
 with test_tabs
 
@@ -24,15 +27,15 @@ test "a link brings a valley to another browser once, and a reload doesn't bring
   name = "Zoë & Dad's #1? 100% 🐴"
   sender = open_tab("/")
   keep_dry_feet(sender, name: name)
-  map = sender.texts(css(".map text"))
+  map = map_words(sender)
   trace_through(sender, ["Salt pans", "Well", "Baker"])
   walk(sender)
   sender.press("escape")
   sent = copy_link(sender)
 
   tab = open_tab(sent, browser: "another")
-  expect title(tab) == name and tab.texts(css(".map text")) == map
-  expect roads_traced(tab) == 0 and tab.count(css(".won")) == 0
+  expect title(tab) == name and map_words(tab) == map
+  expect roads_and_carrots(tab) == (0, 0)
   trace_through(tab, ["Salt pans"])
   tab.visit(sent)
   expect names_on_shelf(tab) == [name] and roads_traced(tab) == 1
@@ -88,10 +91,10 @@ test "with a full shelf, a link can be played but isn't saved, unless it's there
   expect speech(tab) == "The shelf is full, so this valley isn't saved. We can still play it."
   trace_through(tab, ["Salt pans", "Well", "Baker"])
   walk(tab)
-  expect tab.count(css(".goals .won")) == 3 and tab.count(css(".picker .won")) == 0
+  expect carrots_won(tab, within: ".goals") == 3 and carrots_won(tab, within: ".picker") == 0
 
   tab.visit(link_to(Design { ..dry_feet(), name: "Dry hooves" }))
-  expect title(tab) == "Dry hooves" and roads_traced(tab) == 0 and tab.count(css(".won")) == 0
+  expect title(tab) == "Dry hooves" and roads_and_carrots(tab) == (0, 0)
   tab.visit(links[1])
   expect title(tab) == "B" and speech(tab).starts_with("I'm Milo!")
   make_your_own(tab, 1)
@@ -100,7 +103,7 @@ test "with a full shelf, a link can be played but isn't saved, unless it's there
 
   tab.reload()
   tab.click("Our valleys")
-  expect tab.texts(css(".kept")) == names and tab.count(css(".won")) == 0
+  expect tab.texts(css(".kept")) == names and carrots_won(tab) == 0
 }
 
 test "a link has the name that its valley had when it was copied, and can be renamed on arrival" {
@@ -112,12 +115,12 @@ test "a link has the name that its valley had when it was copied, and can be ren
   map = sender.texts(shown)
   earlier = copy_link(sender)
   rename_kept(sender, 1, "Rainy day")
-  trace_through(sender, [sender.texts(css(".map .name"))[1]])
+  trace_through(sender, [place_names(sender)[1]])
   expect roads_traced(sender) == 1
   for (sent, name) in [(earlier, "My valley"), (copy_link(sender), "Rainy day")] {
     tab = open_tab(sent, browser: name)
     expect title(tab) == name and tab.texts(shown) == map
-    expect roads_traced(tab) == 0 and tab.count(css(".won")) == 0
+    expect roads_and_carrots(tab) == (0, 0)
     rename_kept(tab, 1, "Mine")
     expect title(tab) == "Mine" and names_on_shelf(tab) == ["Mine"]
   }
@@ -142,5 +145,5 @@ test "on a full shelf, a renamed valley's old link plays unsaved, and takes noth
   // Its new name needs no room, since that's the valley on the shelf.
   tab.click("Make your own")
   keep_as(tab, "Dry hooves")
-  expect title(tab) == "Dry hooves" and roads_traced(tab) == 1 and tab.count(css(".won")) == 0
+  expect title(tab) == "Dry hooves" and roads_and_carrots(tab) == (1, 0)
 }

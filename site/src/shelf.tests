@@ -1,10 +1,12 @@
 import test_tabs { BrowserTab, css, open_tab }
 import ./playing {
-  follow_hints, keep_as, keep_by_link, rename_kept, start_renaming, keep_dry_feet, make_your_own,
-  names_on_shelf, open_kept, pick_valley, remove_kept, roads_traced, set_figure, speech, title,
-  trace_through, verdict_of, walk,
+  follow_hints, keep_as, keep_by_link, keep_dry_feet, make_your_own, names_on_shelf, open_kept,
+  remove_kept, rename_kept, set_figure, start_renaming, trace_through, verdict_of, walk,
 }
 import ./rules/samples { made_from, sent_code }
+import ./steps/reading {
+  all_stored, carrots_won, roads_and_carrots, roads_traced, speech, stops_of, tally, title,
+}
 
 with test_tabs
 
@@ -13,24 +15,24 @@ test "a kept valley has its own route and carrots, and the original is as it was
   tab = open_tab("/")
   trace_through(tab, ["Salt pans"])
   keep_dry_feet(tab)
-  expect title(tab) == "Dry feet" and roads_traced(tab) == 0 and tab.count(css(".won")) == 0
+  expect title(tab) == "Dry feet" and roads_and_carrots(tab) == (0, 0)
   expect tab.is_visible("Make your own")
   trace_through(tab, ["Salt pans", "Olive tree", "Baker"])
   walk(tab)
-  expect tab.count(css(".goals .won")) == 2
+  expect carrots_won(tab, within: ".goals") == 2
   tab.click("Try another route")
   trace_through(tab, ["Salt pans", "Well", "Baker"])
   walk(tab)
-  expect tab.count(css(".goals .won")) == 3 and tab.texts(css(".tally b")) == ["8", "3", "5", "0"]
+  expect carrots_won(tab, within: ".goals") == 3 and tally(tab) == [8, 3, 5, 0]
 
   tab.reload()
   expect tab.texts(css(".map .limit")) == ["6", "5"]
-  expect tab.count(css(".won")) == 0 and roads_traced(tab) == 1
+  expect roads_and_carrots(tab) == (1, 0)
   tab.click("Our valleys")
-  expect tab.count(css(".kept .won")) == 3
+  expect carrots_won(tab, within: ".kept") == 3
   tab.click("Dry feet")
   expect tab.texts(css(".map .limit")) == ["8", "5"]
-  expect tab.texts(css(".diary b")) == ["Salt pans", "Well", "Baker"]
+  expect stops_of(tab) == ["Salt pans", "Well", "Baker"]
 }
 
 test "a kept valley with no salt offers two carrots" {
@@ -57,7 +59,7 @@ test "following the hints wins all three carrots in a valley that takes 24 roads
   tab.click("Keep it")
   follow_hints(tab)
   walk(tab)
-  expect tab.count(css(".goals .won")) == 3
+  expect carrots_won(tab, within: ".goals") == 3
 }
 
 test "a name that's blank or too long can't be kept, and Milo says so" {
@@ -77,14 +79,14 @@ test "the same name and puzzle open the kept valley, and another name or puzzle 
   tab.press("escape")
   tab.click("Make your own")
   keep_as(tab, "Dry feet")
-  expect roads_traced(tab) == 3 and tab.count(css(".won")) == 3
+  expect roads_and_carrots(tab) == (3, 3)
 
   tab.click("Make your own")
   keep_as(tab, "Dry hooves")
-  expect roads_traced(tab) == 0 and tab.count(css(".won")) == 0
+  expect roads_and_carrots(tab) == (0, 0)
   make_your_own(tab, 1)
   keep_as(tab, "Dry feet")
-  expect roads_traced(tab) == 0 and tab.count(css(".won")) == 0
+  expect roads_and_carrots(tab) == (0, 0)
   expect names_on_shelf(tab) == ["Dry feet", "Dry hooves", "Dry feet"]
 }
 
@@ -104,7 +106,7 @@ test "each kept valley has its own erasure, and Next valley goes along the shelf
     tab.click("Undo")
     walk(tab)
     tab.click("Next valley")
-    expect title(tab) == next and roads_traced(tab) == 0 and tab.count(css(".won")) == 0
+    expect title(tab) == next and roads_and_carrots(tab) == (0, 0)
   }
 }
 
@@ -147,15 +149,15 @@ test "removing asks first, and takes the route and carrots of that valley alone"
 
   for button in ["Our valleys", "Remove Dry feet", "Cancel", "Close"] { tab.click(button) }
 
-  expect title(tab) == "Dry feet" and tab.count(css(".won")) == 3
+  expect title(tab) == "Dry feet" and carrots_won(tab) == 3
   remove_kept(tab, "Dry feet")
   expect title(tab) == "The lucky slip" and names_on_shelf(tab) == ["Other"]
   if each(false, true) { tab.reload() }
 
   keep_dry_feet(tab)
-  expect roads_traced(tab) == 0 and tab.count(css(".won")) == 0 and tab.is_disabled("Undo")
+  expect roads_and_carrots(tab) == (0, 0) and tab.is_disabled("Undo")
   open_kept(tab, "Other")
-  expect roads_traced(tab) == 3 and tab.count(css(".won")) == 3
+  expect roads_and_carrots(tab) == (3, 3)
 }
 
 test "a tab that's still playing a removed valley saves nothing of it" {
@@ -171,7 +173,7 @@ test "a tab that's still playing a removed valley saves nothing of it" {
 
   keep_dry_feet(other)
   open_kept(one, "Dry feet")
-  expect roads_traced(one) == 0 and one.count(css(".won")) == 0
+  expect roads_and_carrots(one) == (0, 0)
 }
 
 test "a thirteenth valley waits in the workshop until one is removed" {
@@ -198,8 +200,7 @@ test "a thirteenth valley waits in the workshop until one is removed" {
     expect names_on_shelf(tab) == names[1..]
     for name in names[1..] {
       open_kept(tab, name)
-      expect (roads_traced(tab), tab.count(css(".won")))
-        == (if name == "B" { (3, 3) } else { (0, 0) })
+      expect roads_and_carrots(tab) == (if name == "B" { (3, 3) } else { (0, 0) })
     }
 
     tab.reload()
@@ -221,19 +222,19 @@ test "a valley that was kept before there was renaming opens with its route and 
   tab = open_old_shelf()
   if each(false, true) { tab.visit("/#{sent_code}") } else { open_kept(tab, "Dry feet") }
 
-  expect tab.texts(css(".diary b")) == ["Salt pans", "Well"] and tab.count(css(".won")) == 1
+  expect stops_of(tab) == ["Salt pans", "Well"] and carrots_won(tab) == 1
   expect title(tab) == "Dry feet" and names_on_shelf(tab) == ["Dry feet"]
 }
 
 test "it keeps them when it's renamed, which leaves all else that's saved as it was" {
   tab = open_old_shelf()
   make_your_own(tab, 2)
-  before = tab.stored_keys(:local).map(key => (key, tab.stored(:local, key)))
+  before = all_stored(tab)
   rename_kept(tab, 1, "Dry hooves")
   expect before.size == 4 and before.all(((key, text)) => tab.stored(:local, key) == text)
   tab.reload()
   open_kept(tab, "Dry hooves")
-  expect tab.texts(css(".diary b")) == ["Salt pans", "Well"] and tab.count(css(".won")) == 1
+  expect stops_of(tab) == ["Salt pans", "Well"] and carrots_won(tab) == 1
 }
 
 test "a renamed valley is found by its new name, and its old name makes another valley" {
@@ -241,14 +242,14 @@ test "a renamed valley is found by its new name, and its old name makes another 
   tab = open_old_shelf()
   rename_kept(tab, 1, "Dry hooves")
   keep_dry_feet(tab)
-  expect title(tab) == "Dry feet" and roads_traced(tab) == 0 and tab.count(css(".won")) == 0
+  expect title(tab) == "Dry feet" and roads_and_carrots(tab) == (0, 0)
   trace_through(tab, ["Salt pans"])
   keep_dry_feet(tab, name: "Dry hooves")
-  expect roads_traced(tab) == 2 and tab.count(css(".won")) == 1
+  expect roads_and_carrots(tab) == (2, 1)
   tab.reload()
   expect names_on_shelf(tab) == ["Dry hooves", "Dry feet"]
   open_kept(tab, "Dry feet")
-  expect roads_traced(tab) == 1 and tab.count(css(".won")) == 0
+  expect roads_and_carrots(tab) == (1, 0)
 }
 
 test "two valleys with the same name and puzzle each keep their own route and carrots" {
@@ -260,13 +261,13 @@ test "two valleys with the same name and puzzle each keep their own route and ca
   tab.reload()
   tab.visit("/#{sent_code}")
   expect names_on_shelf(tab) == ["Dry feet", "Dry feet"]
-  expect roads_traced(tab) == 2 and tab.count(css(".won")) == 1
+  expect roads_and_carrots(tab) == (2, 1)
 
   for button in ["Our valleys", css("li:first-child > .icon"), "Remove", css(".kept")] {
     tab.click(button)
   }
 
-  expect title(tab) == "Dry feet" and roads_traced(tab) == 1 and tab.count(css(".won")) == 0
+  expect title(tab) == "Dry feet" and roads_and_carrots(tab) == (1, 0)
 }
 
 test "a renamed valley that's removed in another tab keeps its name, and its route to itself" {

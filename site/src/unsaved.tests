@@ -1,12 +1,12 @@
 // Play in a valley that isn't on the shelf, and what happens when one just like it is put there.
 import test_tabs { BrowserTab, css, open_tab }
 import ./playing {
-  Hearing, all_stored, in_another_tab, keep_by_link, open_kept, remove_kept, roads_traced,
-  trace_through, walk,
+  Hearing, in_another_tab, keep_by_link, open_kept, remove_kept, trace_through, walk,
 }
 import ./rules/design { Design }
 import ./rules/link
 import ./rules/samples { dry_feet, made_from }
+import ./steps/reading { all_stored, carrots_won, roads_traced }
 
 with test_tabs
 
@@ -31,7 +31,11 @@ fn win(tab: BrowserTab) {
 
 // The open valley's roads and carrots, and whether it says that it isn't saved.
 fn play_in(tab: BrowserTab) -> (Int, Int, Bool) {
-  (roads_traced(tab), tab.count(css(".goals .won")), tab.has_text(css(".story"), "It isn't saved."))
+  (
+    roads_traced(tab),
+    carrots_won(tab, within: ".goals"),
+    tab.has_text(css(".story"), "It isn't saved."),
+  )
 }
 
 fn carrots_on_shelf(tab: BrowserTab) -> Text? {

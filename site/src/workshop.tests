@@ -1,18 +1,19 @@
 import test_tabs { css, open_tab }
 import ./playing {
-  make_your_own, open_puzzle, pick_valley, roads_traced, trace_through, verdict_of,
+  keep_dry_feet, make_your_own, open_puzzle, pick_valley, trace_through, verdict_of,
 }
 import ./rules/model { Records }
 import ./rules/samples { busiest }
+import ./steps/reading { map_words, roads_traced, speech }
 
 with test_tabs
 
 test "the workshop opens with a copy of the valley, and Milo gives its targets but no route" {
   tab = open_tab("/")
-  map = tab.texts(css(".map text"))
+  map = map_words(tab)
   trace_through(tab, ["Salt pans"])
   tab.click("Make your own")
-  expect tab.texts(css(".map text")) == map and roads_traced(tab) == 0
+  expect map_words(tab) == map and roads_traced(tab) == 0
   expect tab.value("Name") == "My valley"
   expect verdict_of(tab)
     == "It can be done! My quickest way takes 3 roads, and my thriftiest has 3 salt dissolved."
@@ -65,7 +66,7 @@ test "the busiest valley opens, gives a hint after a wasted day, and is checked"
   for _ in 0..12 { trace_through(tab, ["Well", "Stable"]) }
 
   tab.click("Hint")
-  expect playing.speech(tab).ends_with("undo 24 roads.")
+  expect speech(tab).ends_with("undo 24 roads.")
   tab.click("Make your own")
   expect verdict_of(tab).ends_with(" 23 roads, and my thriftiest has 8 salt dissolved.")
 }
@@ -73,7 +74,7 @@ test "the busiest valley opens, gives a hint after a wasted day, and is checked"
 test "a toddler can't break the workshop" {
   set_time_limit(120s)
   tab = open_tab("/")
-  playing.keep_dry_feet(tab)
+  keep_dry_feet(tab)
   make_your_own(tab, each(1, 4, 9))
   tab.set_frame_rate(4)
   tab.run_random_steps(60)

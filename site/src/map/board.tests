@@ -4,6 +4,7 @@ import ../playing { pick_valley, trace_through, walk }
 import ../rules/levels
 import ../rules/trip { Trip }
 import ../rules/valley { Road }
+import ../steps/reading { map_words }
 
 with test_tabs
 
@@ -102,7 +103,7 @@ test "once he has stopped, sitting or standing, Milo hides no word or number" {
   pick_valley(tab, number)
   trace_through(tab, stops.split(',').list())
   walk(tab)
-  expect tab.texts(css(".map text")).has(near_him) and covered(tab) == []
+  expect map_words(tab).has(near_him) and covered(tab) == []
   expect tab.count(css(".milo ~ text, .milo ~ * text")) == tab.count(css(".map text"))
 }
 

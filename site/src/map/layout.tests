@@ -1,9 +1,12 @@
 import test_tabs { BoundingBox, BrowserTab, css, open_tab, role }
-import ../playing { make_your_own, pick_valley, roads_traced, trace_through, verdict_of }
+import ../playing {
+  follow_hints, keep_by_link, make_your_own, pick_valley, trace_through, verdict_of, walk,
+}
 import ../rules/design { Design }
 import ../rules/levels
 import ../rules/link
 import ../rules/samples { made_from }
+import ../steps/reading { boxes_open, place_names, roads_traced }
 
 with test_tabs
 
@@ -48,7 +51,7 @@ test "every place that Tab reaches is in sight, in any valley and any narrow win
   for number in 1..=9 {
     pick_valley(tab, number)
     tab.focus(role(:button, "Stable"))
-    for name in tab.texts(css(".map .name"))[1..] {
+    for name in place_names(tab)[1..] {
       tab.press("tab")
       expect tab.is_focused(role(:button, name)) and is_focus_in_sight(tab)
     }
@@ -159,7 +162,7 @@ test "on a phone, his longest speeches move neither the map nor the buttons" {
     expect tab.bounding_boxes(steady) == before
   }
 
-  playing.walk(tab)
+  walk(tab)
   expect tab.bounding_boxes(steady) == before and not tab.overflows_horizontally(css(".speech"))
 }
 
@@ -194,9 +197,9 @@ test "a double tap on Try another route doesn't trace a road to the place that's
   set_time_limit(120s)
   tab = phones[2].open()
   pick_valley(tab, 8)
-  playing.follow_hints(tab)
+  follow_hints(tab)
   diver = tab.bounding_box(role(:button, "Diver"))
-  playing.walk(tab)
+  walk(tab)
   button = tab.bounding_box("Try another route")
   radius = diver.width / 2.0
   finger = Point(button.x + 8.0, button.y + 22.0)
@@ -252,7 +255,7 @@ test "on a phone, every road and place can be tapped and changed, with map and v
     tab.tap(role(:button, ninth.title_of(place)))
     tab.tap("Place")
     tab.tap(role(:option, "Well"))
-    expect tab.texts(css(".map .name"))[place] == "Well"
+    expect place_names(tab)[place] == "Well"
     expect_whole_workshop(tab, phone, map)
   }
 
@@ -302,7 +305,7 @@ test "on a phone, the last of twelve long names is renamed by taps, with the who
   phone = phones[each(0..phones.size)]
   tab = phone.open()
   names = List.filled_by(12, i => "{i}".pad_start(30, fill: 'W'))
-  for name in names { playing.keep_by_link(tab, name, made_from(1, [])) }
+  for name in names { keep_by_link(tab, name, made_from(1, [])) }
 
   tab.tap("Our valleys")
   expect tab.bounding_boxes(css(".rename")).all(it => min(it.width, it.height) >= 44.0)
@@ -328,7 +331,7 @@ test "on a phone, the last of twelve long names is renamed by taps, with the who
 test "a double tap on Rename leaves its box open, and one on Save or Cancel leaves the shelf open" {
   set_time_limit(120s)
   tab = phones[each(0..phones.size)].open()
-  for name in ["A", "B", "C", "D"] { playing.keep_by_link(tab, name, made_from(1, [])) }
+  for name in ["A", "B", "C", "D"] { keep_by_link(tab, name, made_from(1, [])) }
 
   tab.tap("Our valleys")
   for (name, answer) in [("A", "Save"), ("D", "Cancel")] {
@@ -337,7 +340,7 @@ test "a double tap on Rename leaves its box open, and one on Save or Cancel leav
     expect tab.value("New name") == name
     test_tabs.wait(1s)
     tab.double_click(answer)
-    expect tab.count(css("dialog")) == 1 and tab.is_visible(css(".shelf"))
+    expect boxes_open(tab) == 1 and tab.is_visible(css(".shelf"))
   }
 }
 

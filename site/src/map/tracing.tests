@@ -1,8 +1,9 @@
 import random
 import test_tabs { BrowserTab, css, open_tab, role }
-import ../playing { pick_valley, roads_traced, speech, trace_through }
+import ../playing { pick_valley, trace_through }
 import ../rules/levels
 import ../rules/valley { Place }
+import ../steps/reading { marks_on, place_names, roads_traced, speech, stops_of, tally }
 
 with test_tabs
 
@@ -147,7 +148,7 @@ test "a drag lasts until its own finger lifts, whenever another comes or goes" {
   if each(false, true) { tab.finger_up(finger: 2) }
   tab.finger_move(css(".map"), 630.0, 480.0)
   tab.finger_up()
-  expect tab.texts(css(".diary b")) == ["Salt pans", "Olive tree"]
+  expect stops_of(tab) == ["Salt pans", "Olive tree"]
   expect tab.count(css(".loose-end")) == 0
 }
 
@@ -162,7 +163,7 @@ test "once the mouse is let go it draws nothing, whatever happened while it was 
   tab.pointer_up()
 
   traced = roads_traced(tab)
-  for name in tab.texts(css(".map .name")) {
+  for name in place_names(tab) {
     tab.hover(role(:button, name))
     expect roads_traced(tab) == traced and tab.count(css(".loose-end")) == 0
   }
@@ -186,7 +187,7 @@ test "there are as many white rings as places that a tap can add, at any length 
     expect rings > 0 or not speech(tab).ends_with("Where next?")
 
     var accepted = 0
-    for name in tab.texts(css(".map .name")) {
+    for name in place_names(tab) {
       tab.press_in(role(:button, name), "enter")
       if roads_traced(tab) == traced { continue }
       accepted += 1
@@ -207,7 +208,7 @@ test "the line stops at the mark, and he says that Undo will find another way" {
   tab = open_tab("/")
   pick_valley(tab, 6)
   trace_through(tab, ["Salt mine", "Harbor", "Olive tree"])
-  expect tab.texts(css(".sitting-mark")) == ["12 > 7"] and tab.count(css(".invitation")) == 0
+  expect marks_on(tab) == ["12 > 7"] and tab.count(css(".invitation")) == 0
 
   // The baker has a road from the olive tree, the well has none, and the harbor is the way back.
   place = role(:button, each("Baker", "Well", "Harbor"))
@@ -232,8 +233,6 @@ test "a drag stops at the mark too" {
   expect roads_traced(tab) == 3 and tab.count(css(".loose-end")) == 0
 }
 
-fn stops(tab: BrowserTab) -> List<Text> { tab.texts(css(".diary b")) }
-
 fn rest_on(tab: BrowserTab, place: Str, finger: Int) {
   tab.finger_down(role(:button, place), 30.0, 30.0, finger: finger)
 }
@@ -246,7 +245,7 @@ test "two fingers that pinch or tremble on neighboring places add one road" {
   (first, second) = each(("Baker", "Well"), ("Stable", "Diver"))
   if first == "Baker" { trace_through(tab, ["Salt pans", "Baker"]) }
 
-  before = stops(tab)
+  before = stops_of(tab)
   rest_on(tab, first, 1)
   rest_on(tab, second, 2)
   is_pinch = each(false, true)
@@ -256,7 +255,7 @@ test "two fingers that pinch or tremble on neighboring places add one road" {
     tab.finger_move(role(:button, second), 30.0 + spread, 30.0, finger: 2)
   }
 
-  expect stops(tab) == before + [second]
+  expect stops_of(tab) == before + [second]
 }
 
 test "a drag goes on past a finger that trembles on the stable" {
@@ -269,8 +268,8 @@ test "a drag goes on past a finger that trembles on the stable" {
     for x in [31.0, 30.0] { tab.finger_move(role(:button, "Stable"), x, 30.0) }
   }
 
-  expect stops(tab) == ["Salt pans", "Olive tree", "Baker"]
-  expect tab.texts(css(".tally b")) == ["8", "0", "5", "3"]
+  expect stops_of(tab) == ["Salt pans", "Olive tree", "Baker"]
+  expect tally(tab) == [8, 0, 5, 3]
 }
 
 // In a window of the usual size, the map's 1,000 units take 860 pixels.
@@ -319,7 +318,7 @@ test "whatever three fingers do, each adds a road just when it arrives at a plac
 
     for resting, under in fingers { tremble(tab, land.places[under], resting) }
 
-    expect stops(tab) == stops(twin)
+    expect stops_of(tab) == stops_of(twin)
     longest = max(longest, roads_traced(tab))
   }
 

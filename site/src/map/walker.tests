@@ -1,16 +1,15 @@
-import test_tabs { BrowserTab, css, open_tab, wait }
-import ../playing { pick_valley, roads_traced, speech, trace_through, walk }
+import test_tabs { css, open_tab, wait }
+import ../playing { pick_valley, trace_through, walk }
+import ../steps/reading { marks_on, roads_traced, speech, where_milo_is }
 
 with test_tabs
-
-fn milo(tab: BrowserTab) -> Text? { tab.attribute(css(".milo"), "transform") }
 
 test "he sits on the very spot that was marked before he set off" {
   tab = open_tab("/")
   trace_through(tab, ["Salt pans", "Well"])
   expect tab.count(css(".sitting-mark")) == 0
   trace_through(tab, ["Baker", "Olive tree"])
-  expect tab.texts(css(".sitting-mark")) == ["8 > 6"]
+  expect marks_on(tab) == ["8 > 6"]
   expect tab.count(css(".unwalked")) == 1
   expect tab.texts(css(".buyer text")) == ["wants", "5"]
 
@@ -20,7 +19,7 @@ test "he sits on the very spot that was marked before he set off" {
   expect tab.attribute(css(".sitting-ring"), "transform") == mark
 
   walk(tab)
-  expect milo(tab) == mark and tab.count(css(".milo .donkey-sitting")) == 1
+  expect where_milo_is(tab) == mark and tab.count(css(".milo .donkey-sitting")) == 1
   expect speech(tab).starts_with("Hee-haw! I'm carrying 8, and the sign says 6.")
 }
 
@@ -38,26 +37,26 @@ test "he climbs a hill whose limit equals his load, and the buyer gets it only w
 test "the route can't be changed under his feet, and Stop sends him home with it intact" {
   tab = open_tab("/")
   expect tab.is_disabled("Set off")
-  at_home = milo(tab)
+  at_home = where_milo_is(tab)
   trace_through(tab, ["Salt pans", "Well"])
   tab.click("Set off")
   wait(1s)
   trace_through(tab, ["Baker"])
-  expect milo(tab) != at_home and tab.is_disabled("Undo")
+  expect where_milo_is(tab) != at_home and tab.is_disabled("Undo")
   tab.click("Stop")
   wait(1s)
-  expect milo(tab) == at_home and roads_traced(tab) == 2
+  expect where_milo_is(tab) == at_home and roads_traced(tab) == 2
 }
 
 test "after a walk he can go again, and changing the route sends him home" {
   tab = open_tab("/")
-  at_home = milo(tab)
+  at_home = where_milo_is(tab)
   trace_through(tab, ["Salt pans", "Well", "Baker"])
   walk(tab)
   walk(tab)
   expect tab.count(css(".milo .donkey-sitting")) == 1
   tab.click(each("Undo", "Clear"))
-  expect milo(tab) == at_home and tab.count(css(".sitting-mark")) == 0
+  expect where_milo_is(tab) == at_home and tab.count(css(".sitting-mark")) == 0
 }
 
 test "he splashes only in a ford" {

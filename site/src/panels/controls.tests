@@ -1,5 +1,6 @@
 import test_tabs { css, open_tab }
-import ../playing { pick_valley, roads_traced, speech, trace_through, walk }
+import ../playing { pick_valley, trace_through, walk }
+import ../steps/reading { marks_on, roads_traced, speech, stops_of, tally }
 
 with test_tabs
 
@@ -46,11 +47,11 @@ test "Undo brings back a cleared route in its own valley, saves it, and then tak
   expect tab.is_disabled("Undo")
   pick_valley(tab, 4)
   tab.click("Undo")
-  expect roads_traced(tab) == 3 and tab.texts(css(".tally b")) == ["8", "1", "5", "2"]
+  expect roads_traced(tab) == 3 and tally(tab) == [8, 1, 5, 2]
 
   tab.reload()
   pick_valley(tab, 4)
-  expect tab.texts(css(".diary b")) == ["Diver", "Salt pans", "Baker"]
+  expect stops_of(tab) == ["Diver", "Salt pans", "Baker"]
   for left in [2, 1, 0] {
     tab.click("Undo")
     expect roads_traced(tab) == left
@@ -87,8 +88,8 @@ test "a hint, a tap that adds no road, and an erasure in another valley forget n
 
   pick_valley(tab, 1)
   tab.click("Undo")
-  expect roads_traced(tab) == 3 and tab.texts(css(".sitting-mark")) == ["8 > 6"]
+  expect roads_traced(tab) == 3 and marks_on(tab) == ["8 > 6"]
   pick_valley(tab, 2)
   tab.click("Undo")
-  expect tab.texts(css(".diary b")) == ["Diver"]
+  expect stops_of(tab) == ["Diver"]
 }

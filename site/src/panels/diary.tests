@@ -1,5 +1,6 @@
 import test_tabs { css, open_tab }
 import ../playing { pick_valley, trace_through }
+import ../steps/reading { marks_on, stops_of }
 
 with test_tabs
 
@@ -11,8 +12,7 @@ test "the strip follows a mixed load over a hill, through a ford and into the su
 
   // In the ford, 8 salt and 4 dry sponges become 6 salt and 4 soaked ones, which weigh 18.
   expect tab.texts(css(".diary .load")) == ["0", "4", "12", "18", "13", "13", "9", "9"]
-  expect tab.texts(css(".diary b"))
-    == ["Diver", "Salt pans", "Baker", "Well", "Windmill", "Bathhouse"]
+  expect stops_of(tab) == ["Diver", "Salt pans", "Baker", "Well", "Windmill", "Bathhouse"]
   expect tab.texts(css(".diary small"))
     == ["loads 4 sponges", "loads 8 salt", "gets 5 salt", "gets 4 sponges"]
   expect tab.count(css(".diary .band-water")) == 4
@@ -25,8 +25,8 @@ test "the strip ends where he sits, and a buyer's two orders are kept apart" {
   tab = open_tab("/")
   pick_valley(tab, 6)
   trace_through(tab, ["Salt mine", "Stable", "Inn", "Potter", "Baker"])
-  expect tab.texts(css(".diary b")) == ["Salt mine", "Stable", "Inn", "Sits down!"]
-  expect tab.texts(css(".sitting-mark")) == ["7 > 6"]
+  expect stops_of(tab) == ["Salt mine", "Stable", "Inn", "Sits down!"]
+  expect marks_on(tab) == ["7 > 6"]
   expect tab.texts(css(".buyer text")) == ["gets", "3/3", "0/1", "wants", "3", "wants", "3"]
   expect tab.count(css(".filled")) == 0
 }

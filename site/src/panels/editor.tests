@@ -1,5 +1,6 @@
 import test_tabs { BrowserTab, css, open_tab, role }
 import ../playing { make_your_own, pick_valley, set_figure, turn_into, verdict_of }
+import ../steps/reading { place_names }
 
 with test_tabs
 
@@ -41,7 +42,7 @@ test "the baker and the bathhouse swap, with their orders" {
   tab = open_tab("/")
   make_your_own(tab, 4)
   turn_into(tab, "Baker", "Bathhouse")
-  expect tab.texts(css(".map .name"))[3..6] == ["Bathhouse", "Well", "Baker"]
+  expect place_names(tab)[3..6] == ["Bathhouse", "Well", "Baker"]
   expect tab.attribute(role(:button, "Baker"), "aria-description") == "Wants 5 salt."
   expect (tab.value("Salt"), tab.value("Sponges")) == ("0", "4")
   expect verdict_of(tab).ends_with(" 4 roads, and my thriftiest has 2 salt dissolved.")
@@ -58,7 +59,7 @@ test "the last valley has no room for another seller or buyer" {
   tab = open_tab("/")
   make_your_own(tab, 9)
   turn_into(tab, "Windmill", "Well")
-  expect tab.texts(css(".map .name"))[1] == "Well"
+  expect place_names(tab)[1] == "Well"
   tab.click("Place")
   expect tab.count(role(:option)) == 13
   expect tab.texts(css("[role=option]:disabled"))
@@ -111,7 +112,7 @@ test "the keyboard goes from a road to its controls, and back" {
   expect tab.is_focused("Road between Stable and Salt pans")
   for key in ["shift+tab", "enter", "enter", "down", "enter"] { tab.press(key) }
 
-  expect tab.texts(css(".map .name")).last() == "Fishmonger"
+  expect place_names(tab).last() == "Fishmonger"
 }
 
 test "two tabs share the draft, and neither's Undo erases the other's work" {

@@ -1,20 +1,23 @@
 import test_tabs { css, open_tab, wait }
-import ../playing { pick_valley, roads_traced, speech, trace_through, walk }
+import ../playing { pick_valley, trace_through, walk }
+import ../steps/reading {
+  boxes_open, carrots_won, roads_and_carrots, roads_traced, speech, where_milo_is,
+}
 
 with test_tabs
 
 test "carrots are won by walking, and are still there after a reload" {
   tab = open_tab("/")
   trace_through(tab, ["Salt pans", "Olive tree", "Baker"])
-  expect tab.count(css(".picker .won")) == 0
+  expect carrots_won(tab, within: ".picker") == 0
   walk(tab)
   expect tab.is_visible("Moral: A ducking can lighten a load.")
-  expect tab.count(css("dialog .won")) == 3
+  expect carrots_won(tab, within: "dialog") == 3
   tab.click("Next valley")
   expect tab.is_visible("The same trick twice") and roads_traced(tab) == 0
   expect tab.texts(css(".goal")) == ["Fill every order", "Do it in just 4 roads"]
   tab.reload()
-  expect tab.is_visible("The same trick twice") and tab.count(css(".picker .won")) == 3
+  expect tab.is_visible("The same trick twice") and carrots_won(tab, within: ".picker") == 3
 }
 
 test "carrots from different routes add up" {
@@ -34,7 +37,7 @@ test "carrots from different routes add up" {
   walk(tab)
   expect not tab.is_visible("A different route would win another carrot.")
   tab.press("escape")
-  expect tab.count(css(".goals .won")) == 3 and tab.count(css("dialog")) == 0
+  expect carrots_won(tab, within: ".goals") == 3 and boxes_open(tab) == 0
 }
 
 test "a walk that leaves an order short wins nothing" {
@@ -42,7 +45,7 @@ test "a walk that leaves an order short wins nothing" {
   trace_through(tab, ["Salt pans", "Olive tree", "Salt pans", "Well", "Baker"])
   walk(tab)
   expect speech(tab) == "That's the end of the line, but the baker still wants 3 salt."
-  expect tab.count(css(".won")) == 0
+  expect carrots_won(tab) == 0
 }
 
 test "leaving a valley in the middle of a walk keeps its route, and wins nothing" {
@@ -52,7 +55,7 @@ test "leaving a valley in the middle of a walk keeps its route, and wins nothing
   wait(3s)
   pick_valley(tab, 9)
   wait(5s)
-  expect roads_traced(tab) == 0 and tab.count(css(".won")) == 0
+  expect roads_and_carrots(tab) == (0, 0)
   trace_through(tab, ["Fishmonger", "Bathhouse", "Olive tree"])
   pick_valley(tab, 1)
   expect speech(tab) == "That fills every order. Let's set off!"
@@ -67,12 +70,12 @@ test "a damaged save starts afresh" {
 
 test "Undo after Try another route brings back the route, with Milo at the stable" {
   tab = open_tab("/")
-  at_home = tab.attribute(css(".milo"), "transform")
+  at_home = where_milo_is(tab)
   trace_through(tab, ["Salt pans", "Olive tree", "Baker"])
   walk(tab)
   tab.click("Try another route")
   expect roads_traced(tab) == 0
   tab.click("Undo")
-  expect roads_traced(tab) == 3 and tab.attribute(css(".milo"), "transform") == at_home
-  expect tab.count(css("dialog")) == 0 and tab.count(css(".goals .won")) == 3
+  expect roads_traced(tab) == 3 and where_milo_is(tab) == at_home
+  expect boxes_open(tab) == 0 and carrots_won(tab, within: ".goals") == 3
 }

@@ -1,4 +1,5 @@
 import test_tabs { css, open_tab }
+import ../steps/reading { boxes_open }
 
 test "the help gives each weight, and closes again" with test_tabs {
   tab = open_tab("/")
@@ -10,7 +11,7 @@ test "the help gives each weight, and closes again" with test_tabs {
     "A soaked sponge weighs 3",
   ]
   tab.click("Let's play")
-  expect tab.count(css("dialog")) == 0
+  expect boxes_open(tab) == 0
 }
 
 test "the help explains the workshop by the names of its buttons" with test_tabs {

@@ -1,18 +1,21 @@
 import test_tabs { BrowserTab, css, open_tab }
 import ../playing {
   keep_as, keep_by_link, make_your_own, names_on_shelf, open_kept, pick_valley, rename_kept,
-  roads_traced, speech, start_renaming, title, trace_through, walk,
+  start_renaming, trace_through, walk,
 }
 import ../rules/design { Design }
 import ../rules/link
 import ../rules/samples { made_from }
+import ../steps/reading {
+  boxes_open, carrots_won, map_words, roads_and_carrots, roads_traced, tally, title,
+}
 
 with test_tabs
 
 fn notice(tab: BrowserTab) -> Text { tab.texts(css(".renaming [role=status]")).join("") }
 
 fn is_back_at_shelf(tab: BrowserTab) -> Bool {
-  tab.count(css("dialog")) == 1 and tab.is_visible(css(".shelf"))
+  boxes_open(tab) == 1 and tab.is_visible(css(".shelf"))
 }
 
 fn win(tab: BrowserTab) {
@@ -33,22 +36,23 @@ test "a renamed valley keeps its place, its route and its carrots, and the open 
   tab.click(css("li:first-child > .kept"))
   win(tab)
   pick_valley(tab, 2)
-  second_map = tab.texts(css(".map text"))
+  second_map = map_words(tab)
   pick_valley(tab, 4)
   rename_kept(tab, 1, "First try")
   expect title(tab) == "A bit of both"
   for _ in 0..2 {
     tab.click("Our valleys")
     expect tab.texts(css(".kept")) == ["First try", "My valley", "My valley"]
-    expect tab.count(css("li:first-child > .kept .won")) == 3 and tab.count(css(".kept .won")) == 3
+    expect carrots_won(tab, within: "li:first-child > .kept") == 3
+      and carrots_won(tab, within: ".kept") == 3
     tab.reload()
   }
 
   open_kept(tab, "First try")
-  expect title(tab) == "First try" and roads_traced(tab) == 3 and tab.count(css(".won")) == 3
+  expect title(tab) == "First try" and roads_and_carrots(tab) == (3, 3)
   walk(tab)
   tab.click("Next valley")
-  expect title(tab) == "My valley" and tab.texts(css(".map text")) == second_map
+  expect title(tab) == "My valley" and map_words(tab) == second_map
 }
 
 test "the open valley takes its new title at once, and Undo still brings back what was erased" {
@@ -60,7 +64,7 @@ test "the open valley takes its new title at once, and Undo still brings back wh
   expect title(tab) == "Splash" and roads_traced(tab) == 0
   tab.click("Undo")
   expect title(tab) == "Splash" and roads_traced(tab) == 2
-  expect tab.texts(css(".tally b")) == ["8", "5", "0", "3"]
+  expect tally(tab) == [8, 5, 0, 3]
 }
 
 test "a name that won't do can't be saved, and the box says why" {
@@ -109,7 +113,7 @@ test "the same name, a long one and an unusual one are all taken, and cost the v
     tab.click("Our valleys")
     expect tab.attribute(css(".kept"), "aria-label") == name
     tab.click(css(".kept"))
-    expect roads_traced(tab) == 3 and tab.count(css(".won")) == 3
+    expect roads_and_carrots(tab) == (3, 3)
   }
 }
 
@@ -163,7 +167,7 @@ test "another tab takes the new name, and goes on saving its play" {
     tab.reload()
     expect names_on_shelf(tab) == ["Ours"]
     open_kept(tab, "Ours")
-    expect roads_traced(tab) == 3 and tab.count(css(".won")) == 3
+    expect roads_and_carrots(tab) == (3, 3)
   }
 }
 

@@ -1,20 +1,17 @@
-import test_tabs { BrowserTab, css, open_tab, wait }
+import test_tabs { css, open_tab, wait }
 import ../playing { open_puzzle, pick_valley, trace_through }
 import ../rules/pack { Goods }
 import ../rules/samples { made_from }
+import ../steps/reading { tally }
 
 with test_tabs
-
-fn figures(tab: BrowserTab) -> List<Int> {
-  tab.texts(css(".tally b")).filter_map(it => it.to_int())
-}
 
 test "the tally gives each figure under its own name, with that many blocks" {
   tab = open_tab("/")
   pick_valley(tab, 4)
   trace_through(tab, ["Salt pans", "Baker"])
   expect tab.texts(css(".tally small")) == ["loaded", "carried", "sold", "dissolved"]
-  expect figures(tab) == [8, 1, 5, 2]
+  expect tally(tab) == [8, 1, 5, 2]
   expect tab.count(css(".sold i")) == 5 and tab.count(css(".tally i")) == 16
 }
 
@@ -22,15 +19,15 @@ test "the tally follows his walk, and balances on every frame" {
   tab = open_tab("/")
   trace_through(tab, ["Salt pans", "Olive tree", "Baker"])
   tab.click("Set off")
-  expect figures(tab) == [0, 0, 0, 0]
-  always(() => figures(tab)[0] == figures(tab)[1..].sum(), () => wait(3s))
-  expect figures(tab) == [8, 5, 0, 3]
+  expect tally(tab) == [0, 0, 0, 0]
+  always(() => tally(tab)[0] == tally(tab)[1..].sum(), () => wait(3s))
+  expect tally(tab) == [8, 5, 0, 3]
 }
 
 test "the tally stops where he'll sit" {
   tab = open_tab("/")
   trace_through(tab, ["Salt pans", "Well", "Baker"])
-  expect tab.is_visible("The salt when he sits down") and figures(tab) == [8, 8, 0, 0]
+  expect tab.is_visible("The salt when he sits down") and tally(tab) == [8, 8, 0, 0]
 }
 
 test "the most salt that the workshop allows has a whole block for each measure" {
