@@ -1,9 +1,12 @@
 // What holds for every box: the help, the shelf, a link, "All delivered!" and the questions.
-import test_tabs { BrowserTab, css, open_tab, role, wait }
-import ./playing { keep_by_link, open_kept, pick_valley, start_renaming, trace_through, walk }
+import test_tabs { BrowserTab, becomes_true, css, open_tab, role, wait }
 import ./rules/point { Point }
-import ./rules/samples { made_from }
+import ./steps/playing {
+  click_each, pick_valley, press_each, set_off, through_the_ford, trace_by_keys, trace_through,
+  walk,
+}
 import ./steps/reading { boxes_open, carrots_won, roads_traced, speech, stops_of, tally, title }
+import ./steps/shelving { open_kept, shelve, start_renaming }
 
 with test_tabs
 
@@ -106,14 +109,11 @@ test "no place hears the second half of any tap that closes a box, however slow 
   exit = each(Exit.all)
   (by_touch, held) = each((true, 50ms), (false, 600ms))
   (tab, twin) = (open_tab("/"), open_tab("/"))
-  for name in ["A", "B"] { keep_by_link(tab, name, made_from(1, [])) }
+  shelve(tab, ["A", "B"])
   for it in [tab, twin] { open_kept(it, "A") }
 
   if exit.opener == "Set off" {
-    for place in ["Salt pans", "Olive tree", "Baker"] {
-      tab.press_in(role(:button, place), "enter")
-    }
-
+    trace_by_keys(tab, through_the_ford)
     walk(tab)
   } else {
     tab.click(exit.opener)
@@ -141,18 +141,16 @@ test "no place hears the second half of any tap that closes a box, however slow 
 // Keeps A and B, and sets off on a route that wins A's three carrots.
 fn set_off_in_a() -> BrowserTab {
   tab = open_tab("/")
-  for name in ["A", "B"] { keep_by_link(tab, name, made_from(1, [])) }
-
+  shelve(tab, ["A", "B"])
   open_kept(tab, "A")
-  trace_through(tab, ["Salt pans", "Olive tree", "Baker"])
-  tab.set_frame_rate(10)
-  tab.click("Set off")
+  trace_through(tab, through_the_ford)
+  set_off(tab)
   tab
 }
 
 fn wait_for_arrival(tab: BrowserTab) {
   expect carrots_won(tab, within: ".goals") == 0
-  expect test_tabs.becomes_true(1m, () => carrots_won(tab, within: ".goals") == 3)
+  expect becomes_true(1m, () => carrots_won(tab, within: ".goals") == 3)
 }
 
 fn is_celebrating(tab: BrowserTab) -> Bool { tab.count(css(".celebration")) == 1 }
@@ -163,8 +161,7 @@ test "All delivered! doesn't take the keyboard from Rename" {
   start_renaming(tab, 1)
   tab.type("New name", "Big")
   wait_for_arrival(tab)
-  for key in ["space", "s", "p", "l", "a", "s", "h", "enter"] { tab.press(key) }
-
+  press_each(tab, ["space", "s", "p", "l", "a", "s", "h", "enter"])
   expect tab.texts(css(".kept")) == ["Big splash", "B"] and not is_celebrating(tab)
   expect carrots_won(tab, within: "li:first-child > .kept") == 3
   tab.click("Close")
@@ -184,7 +181,7 @@ test "All delivered! waits for any box, which keeps the keyboard, and shows when
     ["Our valleys", "Remove A"],
   )
   tab = set_off_in_a()
-  for button in openers { tab.click(button) }
+  click_each(tab, openers)
 
   focus = tab.name_of(css(":focus"))
   wait_for_arrival(tab)
@@ -196,8 +193,7 @@ test "All delivered! waits for any box, which keeps the keyboard, and shows when
 
   expect is_celebrating(tab) and tab.is_focused("Next valley")
   tab.press("escape")
-  for button in ["How to play", "Let's play"] { tab.click(button) }
-
+  click_each(tab, ["How to play", "Let's play"])
   expect boxes_open(tab) == 0
 }
 
@@ -212,8 +208,7 @@ test "an All delivered! that's waiting is dropped only if the valley changes" {
   tab = set_off_in_a()
   tab.click("Our valleys")
   wait_for_arrival(tab)
-  for button in buttons { tab.click(button) }
-
+  click_each(tab, buttons)
   expect title(tab) == open and is_celebrating(tab) == (open == "A")
 }
 

@@ -1,9 +1,9 @@
 // Plays random sessions on the page, and compares all of its figures with the plain model's.
 import random { Rng }
 import test_tabs { BrowserTab, css, open_tab, role }
-import ./playing { pick_valley, trace_through, walk }
 import ./rules/model { Model }
 import ./rules/valley { Road, Valley }
+import ./steps/playing { pick_valley, trace_by_keys, trace_through, walk }
 import ./steps/reading { marks_on, place_names, roads_traced, tally, where_milo_is }
 
 with test_tabs
@@ -152,9 +152,7 @@ test "whatever was done last, every valley looks the same after a reload" {
   for current in 0..=surprise_number {
     pick_valley(tab, current + 1)
     names = place_names(tab)
-    for _ in 0..12 {
-      tab.press_in(role(:button, names[dice.below(names.size)]), "enter")
-    }
+    for _ in 0..12 { trace_by_keys(tab, [names[dice.below(names.size)]]) }
 
     last = buttons[(round + current) % buttons.size]
     if tab.is_visible(last) and tab.is_enabled(last) { tab.press_in(last, "enter") }

@@ -1,6 +1,8 @@
 import test_tabs { css, open_tab, wait }
-import ./playing { keep_dry_feet, pick_valley, remove_kept, trace_through }
+import ./steps/making { keep_dry_feet }
+import ./steps/playing { pick_valley, set_off, through_the_ford, trace_through }
 import ./steps/reading { carrots_won, map_words, marks_on, roads_traced, stops_of, tally }
+import ./steps/shelving { remove_kept }
 
 // Saved carrots go by a valley's index, so a new valley has to go at the end.
 test "the valleys are in the order that saved carrots expect" {
@@ -13,16 +15,13 @@ test "the valleys are in the order that saved carrots expect" {
 test "three tabs that walk at once keep each other's carrots" with test_tabs {
   set_time_limit(120s)
   tabs = [open_tab("/"), open_tab("/"), open_tab("/")]
-  trace_through(tabs[0], ["Salt pans", "Olive tree", "Baker"])
+  trace_through(tabs[0], through_the_ford)
   pick_valley(tabs[1], 2)
   trace_through(tabs[1], ["Diver", "Windmill", "Temple", "Bathhouse"])
 
   // This one finishes last, and wins less than the first does in the same valley.
   trace_through(tabs[2], ["Salt pans", "Stable", "Salt pans", "Olive tree", "Baker"])
-  for tab in tabs {
-    tab.set_frame_rate(10)
-    tab.click("Set off")
-  }
+  for tab in tabs { set_off(tab) }
 
   wait(10s)
   for tab in tabs { expect carrots_won(tab, within: ".picker") == 5 }

@@ -1,12 +1,14 @@
 // The two questions, "Throw away this draft?" and "Remove …?", when they're left open in one tab
 // while work goes on in another.
 import test_tabs { BrowserTab, css, open_tab }
-import ./playing {
-  Hearing, in_another_tab, keep_as, keep_by_link, make_your_own, names_on_shelf, open_kept,
-  remove_kept, rename_kept, set_figure, trace_through, verdict_of, walk,
-}
 import ./rules/samples { made_from }
+import ./steps/making {
+  keep_as, keep_copy, make_your_own, set_figure, throw_draft_away, verdict_of,
+}
+import ./steps/other_tabs { Hearing, in_another_tab }
+import ./steps/playing { through_the_ford, trace_through, win_by }
 import ./steps/reading { all_stored, carrots_won }
+import ./steps/shelving { names_on_shelf, open_kept, remove_kept, rename_kept, shelve }
 
 with test_tabs
 
@@ -33,26 +35,21 @@ test "the question about a draft closes when another tab keeps or changes it" {
     expect tab.value("Name") == "New one" and tab.texts(css(".map .limit"))[0] == "19"
   }
 
-  one.click("Throw it away")
-  one.click("Throw away")
+  throw_draft_away(one)
   for tab in [one, other] { expect tab.is_visible("Make your own") }
 }
 
 test "a forgotten question doesn't remove a newer valley that began with the same name" {
   set_time_limit(120s)
   (one, other) = (open_tab("/"), open_tab("/"))
-  make_your_own(one, 1)
-  keep_as(one, "My valley")
+  keep_copy(one, 1, "My valley")
   one.click("Our valleys")
   one.click("Remove My valley")
   expect is_asking(one)
 
   remove_kept(other, "My valley")
-  make_your_own(other, 1)
-  keep_as(other, "My valley")
-  trace_through(other, ["Salt pans", "Olive tree", "Baker"])
-  walk(other)
-  other.press("escape")
+  keep_copy(other, 1, "My valley")
+  win_by(other, through_the_ford)
   rename_kept(other, 1, "Best one")
   expect not is_asking(one)
   for tab in [one, other] {
@@ -76,13 +73,14 @@ type DraftWork = look | change | rename | keep | throw_away | replace_with_twin
 fn do_to_draft(tab: BrowserTab, work: DraftWork) {
   tab.click("Back to the workshop")
   match work {
-    :look => keep_by_link(tab, "Other", made_from(2, []))
+    :look => shelve(tab, ["Other"], puzzle: made_from(2, []))
     :change => set_figure(tab, "Salt pans", "Salt", 9)
     :rename => tab.type("Name", "Newer")
     :keep => keep_as(tab, "My valley")
-    :throw_away => for button in ["Throw it away", "Throw away"] { tab.click(button) }
-    :replace_with_twin => for button in ["Throw it away", "Throw away", "Make your own"] {
-      tab.click(button)
+    :throw_away => throw_draft_away(tab)
+    :replace_with_twin => {
+      throw_draft_away(tab)
+      tab.click("Make your own")
     }
   }
 }
@@ -126,13 +124,13 @@ fn do_to_shelf(tab: BrowserTab, work: ShelfWork) {
     :change_others => {
       rename_kept(tab, 2, "C")
       remove_kept(tab, "C")
-      keep_by_link(tab, "B", made_from(1, []))
+      shelve(tab, ["B"])
     }
     :rename => rename_kept(tab, 1, "Newer")
     :remove => remove_kept(tab, "A")
     :replace_with_twin => {
       for name in ["A", "B"] { remove_kept(tab, name) }
-      for name in ["A", "B"] { keep_by_link(tab, name, made_from(1, [])) }
+      shelve(tab, ["A", "B"])
     }
   }
 }
@@ -141,8 +139,7 @@ test "whatever another tab does, a yes removes only the valley that was asked ab
   set_time_limit(120s)
   (work, hearing) = (each(ShelfWork.all), each(Hearing.all))
   tab = open_tab("/")
-  for name in ["A", "B"] { keep_by_link(tab, name, made_from(1, [])) }
-
+  shelve(tab, ["A", "B"])
   tab.click("Our valleys")
   tab.click("Remove A")
   in_another_tab(tab, hearing, other => do_to_shelf(other, work))
@@ -159,8 +156,7 @@ test "a draft can be thrown away when storage is full, even with a change that w
   tab.click("Make your own")
   tab.set_storage_full(true)
   tab.type("Name", "Unsaved")
-  tab.click("Throw it away")
-  tab.click("Throw away")
+  throw_draft_away(tab)
   expect tab.is_visible("The lucky slip") and tab.is_visible("Make your own")
 }
 
@@ -171,7 +167,7 @@ test "a draft that was saved before drafts had ids opens, and can be thrown away
   expect saved.contains(`,"id":`)
   tab.store(:local, "draft", saved.cut_text(`,"id":`).0 + "}}")
   tab.reload()
-  for button in ["Back to the workshop", "Throw it away", "Throw away"] { tab.click(button) }
-
+  tab.click("Back to the workshop")
+  throw_draft_away(tab)
   expect tab.is_visible("Make your own")
 }

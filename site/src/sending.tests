@@ -1,26 +1,16 @@
-import test_tabs { BrowserTab, css, open_tab }
-import ./playing {
-  keep_as, keep_dry_feet, make_your_own, names_on_shelf, remove_kept, rename_kept, trace_through,
-  walk,
-}
+import test_tabs { css, open_tab }
 import ./rules/pack { Goods }
-import ./rules/samples { dry_feet, forged_code, made_from }
+import ./rules/samples { forged_code, made_from }
+import ./steps/making { keep_as, keep_copy, keep_dry_feet, make_your_own }
+import ./steps/playing { over_the_hill, trace_through, walk, win_by }
 import ./steps/reading {
   carrots_won, map_words, place_names, roads_and_carrots, roads_traced, speech, title,
 }
-
-with test_tabs
-
-// The link's path and fragment.
-fn copy_link(tab: BrowserTab) -> Text {
-  tab.click("Copy link")
-  shown = tab.value("This valley's link")
-  expect tab.copied() == shown and shown.starts_with("http")
-  tab.click("Close")
-  "/{shown.cut_last('/').1 else panic("it has no path")}"
+import ./steps/shelving {
+  copy_link, dozen, link_to, link_to_gift, names_on_shelf, remove_kept, rename_kept, shelve,
 }
 
-fn link_to(made: Design) -> Text { "/#{link.code_of(made)}" }
+with test_tabs
 
 test "a link brings a valley to another browser once, and a reload doesn't bring it back" {
   set_time_limit(120s)
@@ -28,9 +18,7 @@ test "a link brings a valley to another browser once, and a reload doesn't bring
   sender = open_tab("/")
   keep_dry_feet(sender, name: name)
   map = map_words(sender)
-  trace_through(sender, ["Salt pans", "Well", "Baker"])
-  walk(sender)
-  sender.press("escape")
+  win_by(sender, over_the_hill)
   sent = copy_link(sender)
 
   tab = open_tab(sent, browser: "another")
@@ -48,8 +36,7 @@ test "a link brings a valley to another browser once, and a reload doesn't bring
 
 test "a valley that was made from a surprise one arrives just as it was kept" {
   sender = open_tab("/")
-  make_your_own(sender, 10)
-  keep_as(sender, "Shuffled")
+  keep_copy(sender, 10, "Shuffled")
   tab = open_tab(copy_link(sender), browser: "another")
   shown = css(".story h2, .map text, .sign, .goal")
   expect tab.texts(shown) == sender.texts(shown)
@@ -57,14 +44,14 @@ test "a valley that was made from a surprise one arrives just as it was kept" {
 
 test "a link that can't be used changes nothing, and the first unfinished valley opens" {
   set_time_limit(120s)
-  whole = link_to(dry_feet())
+  whole = link_to_gift(name: "Dry feet")
   bad_links = [
     "{whole[..whole.size - 5]}",
     "/#{forged_code(21)}",
-    link_to(Design { name: "Greedy", puzzle: made_from(1, [:goods(4, Goods { salt: 6 })]) }),
+    link_to("Greedy", made_from(1, [:goods(4, Goods { salt: 6 })])),
     "/#%E0%A4%A",
   ]
-  tab = open_tab(link_to(Design { ..dry_feet(), name: "Mine" }))
+  tab = open_tab(link_to_gift(name: "Mine"))
   tab.store(:local, "progress", `{"prizes":[{"valley":0,"carrot":"delivered"}]}`)
   make_your_own(tab, 3)
   tab.type("Name", "Half made")
@@ -81,29 +68,25 @@ test "a link that can't be used changes nothing, and the first unfinished valley
 
 test "with a full shelf, a link can be played but isn't saved, unless it's there already" {
   set_time_limit(120s)
-  names: List<Text> = ["A", "B", "C", "D", "E", "F", "G", "H", "I", "J", "K", "L"]
-  links = names.map(name => link_to(Design { name, puzzle: made_from(1, []) }))
   tab = open_tab("/")
-  for it in links { tab.visit(it) }
-
-  tab.visit(link_to(dry_feet()))
+  shelve(tab, dozen)
+  tab.visit(link_to_gift(name: "Dry feet"))
   expect title(tab) == "Dry feet"
   expect speech(tab) == "The shelf is full, so this valley isn't saved. We can still play it."
-  trace_through(tab, ["Salt pans", "Well", "Baker"])
+  trace_through(tab, over_the_hill)
   walk(tab)
   expect carrots_won(tab, within: ".goals") == 3 and carrots_won(tab, within: ".picker") == 0
 
-  tab.visit(link_to(Design { ..dry_feet(), name: "Dry hooves" }))
+  tab.visit(link_to_gift(name: "Dry hooves"))
   expect title(tab) == "Dry hooves" and roads_and_carrots(tab) == (0, 0)
-  tab.visit(links[1])
+  shelve(tab, ["B"])
   expect title(tab) == "B" and speech(tab).starts_with("I'm Milo!")
-  make_your_own(tab, 1)
-  keep_as(tab, "C")
+  keep_copy(tab, 1, "C")
   expect title(tab) == "C" and tab.is_visible("Make your own")
 
   tab.reload()
   tab.click("Our valleys")
-  expect tab.texts(css(".kept")) == names and carrots_won(tab) == 0
+  expect tab.texts(css(".kept")) == dozen and carrots_won(tab) == 0
 }
 
 test "a link has the name that its valley had when it was copied, and can be renamed on arrival" {
@@ -128,19 +111,14 @@ test "a link has the name that its valley had when it was copied, and can be ren
 
 test "on a full shelf, a renamed valley's old link plays unsaved, and takes nothing from it" {
   set_time_limit(120s)
-  tab = open_tab(link_to(dry_feet()))
+  tab = open_tab(link_to_gift(name: "Dry feet"))
   trace_through(tab, ["Salt pans"])
-  for i in 1..12 {
-    tab.visit(link_to(Design { name: "{i}", puzzle: made_from(1, []) }))
-  }
-
+  shelve(tab, dozen[1..])
   rename_kept(tab, 1, "Dry hooves")
-  tab.visit(link_to(dry_feet()))
+  tab.visit(link_to_gift(name: "Dry feet"))
   expect title(tab) == "Dry feet" and roads_traced(tab) == 0
   expect speech(tab).starts_with("The shelf is full")
-  trace_through(tab, ["Salt pans", "Well", "Baker"])
-  walk(tab)
-  tab.press("escape")
+  win_by(tab, over_the_hill)
 
   // Its new name needs no room, since that's the valley on the shelf.
   tab.click("Make your own")

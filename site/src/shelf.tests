@@ -1,11 +1,15 @@
-import test_tabs { BrowserTab, css, open_tab }
-import ./playing {
-  follow_hints, keep_as, keep_by_link, keep_dry_feet, make_your_own, names_on_shelf, open_kept,
-  remove_kept, rename_kept, set_figure, start_renaming, trace_through, verdict_of, walk,
+import test_tabs { css, open_tab }
+import ./rules/samples { sent_code }
+import ./steps/making { keep_as, keep_copy, keep_dry_feet, make_your_own, set_figure, verdict_of }
+import ./steps/playing {
+  click_each, follow_hints, over_the_hill, through_the_ford, trace_through, walk, win_by,
 }
-import ./rules/samples { made_from, sent_code }
 import ./steps/reading {
   all_stored, carrots_won, roads_and_carrots, roads_traced, speech, stops_of, tally, title,
+}
+import ./steps/shelving {
+  dozen, names_on_shelf, open_kept, open_old_shelf, remove_kept, rename_kept, shelve,
+  start_renaming,
 }
 
 with test_tabs
@@ -17,11 +21,11 @@ test "a kept valley has its own route and carrots, and the original is as it was
   keep_dry_feet(tab)
   expect title(tab) == "Dry feet" and roads_and_carrots(tab) == (0, 0)
   expect tab.is_visible("Make your own")
-  trace_through(tab, ["Salt pans", "Olive tree", "Baker"])
+  trace_through(tab, through_the_ford)
   walk(tab)
   expect carrots_won(tab, within: ".goals") == 2
   tab.click("Try another route")
-  trace_through(tab, ["Salt pans", "Well", "Baker"])
+  trace_through(tab, over_the_hill)
   walk(tab)
   expect carrots_won(tab, within: ".goals") == 3 and tally(tab) == [8, 3, 5, 0]
 
@@ -74,9 +78,7 @@ test "the same name and puzzle open the kept valley, and another name or puzzle 
   set_time_limit(120s)
   tab = open_tab("/")
   keep_dry_feet(tab)
-  trace_through(tab, ["Salt pans", "Well", "Baker"])
-  walk(tab)
-  tab.press("escape")
+  win_by(tab, over_the_hill)
   tab.click("Make your own")
   keep_as(tab, "Dry feet")
   expect roads_and_carrots(tab) == (3, 3)
@@ -84,8 +86,7 @@ test "the same name and puzzle open the kept valley, and another name or puzzle 
   tab.click("Make your own")
   keep_as(tab, "Dry hooves")
   expect roads_and_carrots(tab) == (0, 0)
-  make_your_own(tab, 1)
-  keep_as(tab, "Dry feet")
+  keep_copy(tab, 1, "Dry feet")
   expect roads_and_carrots(tab) == (0, 0)
   expect names_on_shelf(tab) == ["Dry feet", "Dry hooves", "Dry feet"]
 }
@@ -94,8 +95,7 @@ test "each kept valley has its own erasure, and Next valley goes along the shelf
   set_time_limit(120s)
   tab = open_tab("/")
   for name in ["Z", "A"] {
-    make_your_own(tab, 1)
-    keep_as(tab, name)
+    keep_copy(tab, 1, name)
     expect tab.is_disabled("Undo")
     follow_hints(tab)
     tab.click("Clear")
@@ -114,8 +114,7 @@ test "valleys that are kept and traced in two tabs are both kept, each with its 
   set_time_limit(120s)
   (one, other) = (open_tab("/"), open_tab("/"))
   keep_dry_feet(one)
-  make_your_own(other, 2)
-  keep_as(other, "Soggy")
+  keep_copy(other, 2, "Soggy")
   trace_through(one, ["Salt pans"])
   trace_through(other, ["Diver", "Well"])
   expect names_on_shelf(one) == ["Dry feet", "Soggy"]
@@ -142,13 +141,10 @@ test "removing asks first, and takes the route and carrots of that valley alone"
   tab = open_tab("/")
   for name in ["Other", "Dry feet"] {
     keep_dry_feet(tab, name: name)
-    trace_through(tab, ["Salt pans", "Well", "Baker"])
-    walk(tab)
-    tab.press("escape")
+    win_by(tab, over_the_hill)
   }
 
-  for button in ["Our valleys", "Remove Dry feet", "Cancel", "Close"] { tab.click(button) }
-
+  click_each(tab, ["Our valleys", "Remove Dry feet", "Cancel", "Close"])
   expect title(tab) == "Dry feet" and carrots_won(tab) == 3
   remove_kept(tab, "Dry feet")
   expect title(tab) == "The lucky slip" and names_on_shelf(tab) == ["Other"]
@@ -179,14 +175,11 @@ test "a tab that's still playing a removed valley saves nothing of it" {
 test "a thirteenth valley waits in the workshop until one is removed" {
   set_time_limit(120s)
   tab = open_tab("/")
-  names: List<Text> = ["A", "B", "C", "D", "E", "F", "G", "H", "I", "J", "K", "L", "M"]
-  for name in names {
-    make_your_own(tab, 1)
-    keep_as(tab, name)
-  }
+  names = dozen + ["M"]
+  for name in names { keep_copy(tab, 1, name) }
 
   expect speech(tab) == "The shelf is full. Please remove one from Our valleys. This one will wait!"
-  expect names_on_shelf(tab) == names[..12]
+  expect names_on_shelf(tab) == dozen
   open_kept(tab, "B")
   follow_hints(tab)
   walk(tab)
@@ -205,17 +198,6 @@ test "a thirteenth valley waits in the workshop until one is removed" {
 
     tab.reload()
   }
-}
-
-// A browser in which "Dry feet" was kept, traced and won before valleys could be renamed.
-fn open_old_shelf() -> BrowserTab {
-  tab = test_tabs.open_blank_tab()
-  valley = `"valley":-1,"code":"` + sent_code + `"`
-  tab.store(:local, "kept/{sent_code}", "1")
-  tab.store(:local, "routes", `{"sketches":[{` + valley + `,"stops":[1,2]}]}`)
-  tab.store(:local, "progress", `{"prizes":[{` + valley + `,"carrot":"quick"}]}`)
-  tab.visit("/")
-  tab
 }
 
 test "a valley that was kept before there was renaming opens with its route and carrot" {
@@ -263,10 +245,7 @@ test "two valleys with the same name and puzzle each keep their own route and ca
   expect names_on_shelf(tab) == ["Dry feet", "Dry feet"]
   expect roads_and_carrots(tab) == (2, 1)
 
-  for button in ["Our valleys", css("li:first-child > .icon"), "Remove", css(".kept")] {
-    tab.click(button)
-  }
-
+  click_each(tab, ["Our valleys", css("li:first-child > .icon"), "Remove", css(".kept")])
   expect title(tab) == "Dry feet" and roads_and_carrots(tab) == (1, 0)
 }
 
@@ -308,8 +287,7 @@ test "a name that was saved in the instant of a removal isn't given to a new val
 
 test "tabs that rename at once keep each other's names, and the later name of one valley stands" {
   tabs = [open_tab("/"), open_tab("/"), open_tab("/")]
-  for name in ["A", "B"] { keep_by_link(tabs[0], name, made_from(1, [])) }
-
+  shelve(tabs[0], ["A", "B"])
   for i, tab in tabs {
     start_renaming(tab, 1 + i % 2)
     tab.type("New name", "By {i}")

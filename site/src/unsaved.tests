@@ -1,33 +1,11 @@
 // Play in a valley that isn't on the shelf, and what happens when one just like it is put there.
 import test_tabs { BrowserTab, css, open_tab }
-import ./playing {
-  Hearing, in_another_tab, keep_by_link, open_kept, remove_kept, trace_through, walk,
-}
-import ./rules/design { Design }
-import ./rules/link
-import ./rules/samples { dry_feet, made_from }
+import ./steps/other_tabs { Hearing, in_another_tab }
+import ./steps/playing { over_the_hill, through_the_ford, trace_through, win_by }
 import ./steps/reading { all_stored, carrots_won, roads_traced }
+import ./steps/shelving { dozen, link_to_gift, open_kept, remove_kept, shelve }
 
 with test_tabs
-
-fn follow_gift(tab: BrowserTab) { keep_by_link(tab, "Gift", dry_feet().puzzle) }
-
-// The valleys are called 1 to 12.
-fn fill_shelf(tab: BrowserTab) {
-  for i in 1..=12 {
-    tab.store(
-      :local,
-      "kept/{link.code_of(Design { name: "{i}", puzzle: made_from(1, []) })}",
-      "{i}",
-    )
-  }
-}
-
-fn win(tab: BrowserTab) {
-  trace_through(tab, ["Salt pans", "Well", "Baker"])
-  walk(tab)
-  tab.press("escape")
-}
 
 // The open valley's roads and carrots, and whether it says that it isn't saved.
 fn play_in(tab: BrowserTab) -> (Int, Int, Bool) {
@@ -49,21 +27,21 @@ test "carrots that were won unsaved don't show on the shelf when another tab put
   set_time_limit(120s)
   (one, other) = (open_tab("/"), open_tab("/"))
   if each(false, true) {
-    keep_by_link(one, "Long gone", made_from(1, []))
+    shelve(one, ["Long gone"])
     remove_kept(one, "Long gone")
   }
 
-  fill_shelf(one)
-  follow_gift(one)
-  win(one)
-  remove_kept(one, "1")
-  follow_gift(other)
+  shelve(one, dozen)
+  one.visit(link_to_gift())
+  win_by(one, over_the_hill)
+  remove_kept(one, "A")
+  other.visit(link_to_gift())
   expect play_in(one) == (3, 3, true)
   for tab in [one, other] { expect carrots_on_shelf(tab) == "0 of 3 carrots" }
 
   open_kept(one, "Gift")
   expect play_in(one) == (0, 0, false)
-  win(one)
+  win_by(one, over_the_hill)
   one.reload()
   open_kept(one, "Gift")
   expect play_in(one) == (3, 3, false)
@@ -72,10 +50,10 @@ test "carrots that were won unsaved don't show on the shelf when another tab put
 test "a removed route isn't saved into the valley when another tab keeps it again" {
   set_time_limit(120s)
   (one, other) = (open_tab("/"), open_tab("/"))
-  follow_gift(one)
-  trace_through(one, ["Salt pans", "Well", "Baker"])
+  one.visit(link_to_gift())
+  trace_through(one, over_the_hill)
   remove_kept(other, "Gift")
-  follow_gift(other)
+  other.visit(link_to_gift())
   expect play_in(one) == (3, 0, true)
   one.click("Undo")
   expect play_in(one) == (2, 0, true)
@@ -102,33 +80,31 @@ test "however play came to be unsaved, none of it passes to the shelf's valley" 
     (:site_data_cleared, :at_once),
   )
   tab = open_tab("/")
-  if cause == :full_shelf { fill_shelf(tab) }
+  if cause == :full_shelf { shelve(tab, dozen) }
 
   tab.set_storage_full(cause == :full_storage)
-  follow_gift(tab)
+  tab.visit(link_to_gift())
   tab.set_storage_full(false)
   trace_through(tab, ["Salt pans"])
   in_another_tab(tab, hearing, other => {
     other.set_storage_full(cause == :removed_with_storage_full)
     match cause {
-      :full_shelf => remove_kept(other, "1")
+      :full_shelf => remove_kept(other, "A")
       :full_storage => {}
       :removed | :removed_with_storage_full => remove_kept(other, "Gift")
       :site_data_cleared => for key in tab.stored_keys(:local) { tab.store(:local, key, none) }
     }
 
     other.set_storage_full(false)
-    follow_gift(other)
+    other.visit(link_to_gift())
   })
 
   before = all_stored(tab)
-  trace_through(tab, ["Well", "Baker"])
-  walk(tab)
-  tab.press("escape")
+  win_by(tab, ["Well", "Baker"])
   if hearing != :not_at_all {
     expect play_in(tab) == (3, 3, true) and all_stored(tab) == before
     expect carrots_on_shelf(tab) == "0 of 3 carrots"
-    if each(false, true) { open_kept(tab, "Gift") } else { follow_gift(tab) }
+    if each(false, true) { open_kept(tab, "Gift") } else { tab.visit(link_to_gift()) }
 
     expect play_in(tab) == (0, 0, false) and tab.is_disabled("Undo")
   }
@@ -142,13 +118,11 @@ test "the tab that's playing unsaved opens the shelf's valley with what another 
   set_time_limit(120s)
   (one, other) = (open_tab("/"), open_tab("/"))
   one.set_storage_full(true)
-  follow_gift(one)
+  one.visit(link_to_gift())
   one.set_storage_full(false)
-  win(one)
-  follow_gift(other)
-  trace_through(other, ["Salt pans", "Olive tree", "Baker"])
-  walk(other)
-  other.press("escape")
+  win_by(one, over_the_hill)
+  other.visit(link_to_gift())
+  win_by(other, through_the_ford)
   other.click("Undo")
   expect play_in(one) == (3, 3, true) and carrots_on_shelf(one) == "2 of 3 carrots"
   open_kept(one, "Gift")
@@ -159,7 +133,7 @@ test "a phone stays where it was scrolled to when another tab removes its valley
   set_time_limit(120s)
   (one, other) = (open_tab("/"), open_tab("/"))
   one.resize(390, 800)
-  follow_gift(one)
+  one.visit(link_to_gift())
   one.click("Valleys, story and carrots")
   top = one.bounding_box(css(".map")).y
   remove_kept(other, "Gift")

@@ -1,10 +1,10 @@
-import test_tabs { css, open_tab }
-import ./playing {
-  keep_dry_feet, make_your_own, open_puzzle, pick_valley, trace_through, verdict_of,
-}
+import test_tabs { css, open_tab, wait }
 import ./rules/model { Records }
 import ./rules/samples { busiest }
+import ./steps/making { keep_dry_feet, make_your_own, throw_draft_away, verdict_of }
+import ./steps/playing { pick_valley, through_the_ford, trace_through }
 import ./steps/reading { map_words, roads_traced, speech }
+import ./steps/shelving { link_to }
 
 with test_tabs
 
@@ -34,8 +34,7 @@ test "there's one draft, which lasts until it's thrown away" {
   expect tab.value("Name") == "Soggy"
   expect verdict_of(tab) == "It can be done! My quickest way takes 4 roads."
 
-  tab.click("Throw it away")
-  tab.click("Throw away")
+  throw_draft_away(tab)
   expect tab.is_visible("The lucky slip")
   tab.reload()
   tab.click("Make your own")
@@ -44,10 +43,10 @@ test "there's one draft, which lasts until it's thrown away" {
 
 test "going to the workshop stops his walk, which wins nothing" {
   tab = open_tab("/")
-  trace_through(tab, ["Salt pans", "Olive tree", "Baker"])
+  trace_through(tab, through_the_ford)
   tab.click("Set off")
   tab.click("Make your own")
-  test_tabs.wait(10s)
+  wait(10s)
   expect tab.count(css(".won, dialog")) == 0
 }
 
@@ -62,7 +61,7 @@ test "the keyboard can get from the workshop to another valley" {
 test "the busiest valley opens, gives a hint after a wasted day, and is checked" {
   set_time_limit(120s)
   expect model.records(busiest().land()) == Records { fewest_roads: 23, least_dissolved: 8 }
-  tab = open_puzzle(busiest())
+  tab = open_tab(link_to("Ours", busiest()))
   for _ in 0..12 { trace_through(tab, ["Well", "Stable"]) }
 
   tab.click("Hint")

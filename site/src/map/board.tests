@@ -1,9 +1,9 @@
 import random
 import test_tabs { BoundingBox, BrowserTab, css, open_tab }
-import ../playing { pick_valley, trace_through, walk }
 import ../rules/levels
 import ../rules/trip { Trip }
 import ../rules/valley { Road }
+import ../steps/playing { pick_valley, trace_through, walk }
 import ../steps/reading { map_words }
 
 with test_tabs

@@ -1,12 +1,10 @@
-import test_tabs { BoundingBox, BrowserTab, css, open_tab, role }
-import ../playing {
-  follow_hints, keep_by_link, make_your_own, pick_valley, trace_through, verdict_of, walk,
-}
-import ../rules/design { Design }
+import test_tabs { BoundingBox, BrowserTab, css, open_blank_tab, open_tab, role, wait }
 import ../rules/levels
-import ../rules/link
 import ../rules/samples { made_from }
+import ../steps/making { make_your_own, verdict_of }
+import ../steps/playing { follow_hints, pick_valley, trace_through, walk }
 import ../steps/reading { boxes_open, place_names, roads_traced }
+import ../steps/shelving { shelve }
 
 with test_tabs
 
@@ -68,7 +66,7 @@ const phones = [
 ]
 
 fn Phone.open(self) -> BrowserTab {
-  tab = test_tabs.open_blank_tab()
+  tab = open_blank_tab()
   tab.add_touch_screen()
   tab.resize(@width, @height)
   tab.visit("/")
@@ -140,7 +138,7 @@ test "on a phone, the last valley is played through with the map still and Milo 
   expect tab.is_visible("Stop")
   while tab.is_visible("Stop") {
     expect tab.bounding_box(css(".map")) == map and phone.shows(tab.bounding_box(css(".milo")))
-    test_tabs.wait(300ms)
+    wait(300ms)
   }
 
   expect tab.texts(css("dialog small")) == ["4 of 4", "12 roads", "3 salt"]
@@ -181,14 +179,14 @@ test "a double tap that scrolls a place under the finger traces no road, and so 
   tab.tap("Clear")
   landing = tab.bounding_box(fishmonger)
   tab.scroll_by(css(".speech"), 0.0, 487.0)
-  test_tabs.wait(1s)
+  wait(1s)
   expect tab.bounding_box(ninth).overlaps(landing)
 
   tab.double_click(ninth)
   expect roads_traced(tab) == 0 and tab.is_enabled("Undo")
 
   // A tap that's meant still counts.
-  test_tabs.wait(600ms)
+  wait(600ms)
   tab.tap(fishmonger)
   expect roads_traced(tab) == 1
 }
@@ -282,10 +280,7 @@ test "on a phone, twelve long names fit the shelf, and a kept valley fits as the
   phone = phones[each(0..phones.size)]
   tab = phone.open()
   names = List.filled_by(12, i => "{i}".pad_start(30, fill: 'W'))
-  for name in names {
-    tab.visit("/#{link.code_of(Design { name, puzzle: made_from(9, []) })}")
-  }
-
+  shelve(tab, names, puzzle: made_from(9, []))
   tab.tap("Our valleys")
   expect tab.texts(css(".kept")) == names
   for button in ["Remove {names[0]}", "Cancel", names[0]] {
@@ -305,8 +300,7 @@ test "on a phone, the last of twelve long names is renamed by taps, with the who
   phone = phones[each(0..phones.size)]
   tab = phone.open()
   names = List.filled_by(12, i => "{i}".pad_start(30, fill: 'W'))
-  for name in names { keep_by_link(tab, name, made_from(1, [])) }
-
+  shelve(tab, names)
   tab.tap("Our valleys")
   expect tab.bounding_boxes(css(".rename")).all(it => min(it.width, it.height) >= 44.0)
   tab.tap("Rename {names[11]}")
@@ -331,14 +325,13 @@ test "on a phone, the last of twelve long names is renamed by taps, with the who
 test "a double tap on Rename leaves its box open, and one on Save or Cancel leaves the shelf open" {
   set_time_limit(120s)
   tab = phones[each(0..phones.size)].open()
-  for name in ["A", "B", "C", "D"] { keep_by_link(tab, name, made_from(1, [])) }
-
+  shelve(tab, ["A", "B", "C", "D"])
   tab.tap("Our valleys")
   for (name, answer) in [("A", "Save"), ("D", "Cancel")] {
-    test_tabs.wait(1s)
+    wait(1s)
     tab.double_click("Rename {name}")
     expect tab.value("New name") == name
-    test_tabs.wait(1s)
+    wait(1s)
     tab.double_click(answer)
     expect boxes_open(tab) == 1 and tab.is_visible(css(".shelf"))
   }

@@ -1,9 +1,10 @@
 import test_tabs { BrowserTab, css, open_tab }
-import ../playing { open_puzzle, pick_valley, trace_through }
 import ../rules/levels
 import ../rules/pack { Goods }
 import ../rules/preview { Preview }
 import ../rules/samples { made_from, route_through }
+import ../steps/playing { pick_valley, trace_through }
+import ../steps/shelving { link_to }
 import ./places
 import ./roads
 
@@ -51,10 +52,11 @@ test "numbers don't cover each other inside a sharp turn" {
 }
 
 test "the heaviest load that the workshop allows has its ribbon and numbers on the map" {
-  tab = open_puzzle(made_from(9, [
+  made = made_from(9, [
     :site(6, :harbor), :goods(6, Goods { sponges: 6 }), :goods(3, Goods { sponges: 6 }),
     :goods(7, Goods { salt: 12 }), :terrain(0, :lane),
-  ]))
+  ])
+  tab = open_tab(link_to("Ours", made))
   trace_through(tab, ["Baker", "Harbor", "Diver", "Salt pans", "Diver", "Temple", "Windmill"])
   expect tab.texts(css(".map .weight")).last() == "46"
   top = tab.bounding_box(css(".map")).y

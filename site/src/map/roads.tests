@@ -1,6 +1,6 @@
 import test_tabs { css, open_tab }
-import ../playing { pick_valley }
 import ../rules/levels
+import ../steps/playing { pick_valley }
 
 test "each limit and depth is posted halfway along its own road" with test_tabs {
   set_time_limit(120s)

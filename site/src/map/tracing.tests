@@ -1,8 +1,8 @@
 import random
 import test_tabs { BrowserTab, css, open_tab, role }
-import ../playing { pick_valley, trace_through }
 import ../rules/levels
 import ../rules/valley { Place }
+import ../steps/playing { over_the_hill, pick_valley, trace_by_keys, trace_through }
 import ../steps/reading { marks_on, place_names, roads_traced, speech, stops_of, tally }
 
 with test_tabs
@@ -15,7 +15,7 @@ test "tapping places traces a route, and the buyer's tag says what will arrive" 
   trace_through(tab, ["Olive tree"])
   expect speech(tab)
     == "The ford turns my load from 8 to 5. I'll leave the olive tree carrying 5. Where next?"
-  trace_through(tab, ["Salt pans", "Well", "Baker"])
+  trace_through(tab, over_the_hill)
   expect tab.texts(css(".buyer text")) == ["gets", "2/5"]
   expect roads_traced(tab) == 5
 }
@@ -38,7 +38,7 @@ test "the line stops once every order is filled" {
 
 test "Undo takes back one road, and Clear takes back the rest" {
   tab = open_tab("/")
-  trace_through(tab, ["Salt pans", "Well", "Baker"])
+  trace_through(tab, over_the_hill)
   tab.click("Undo")
   expect roads_traced(tab) == 2
   tab.click("Clear")
@@ -47,7 +47,7 @@ test "Undo takes back one road, and Clear takes back the rest" {
 
 test "the keyboard can trace a route, and each place describes the road to it" {
   tab = open_tab("/")
-  tab.press_in(role(:button, "Salt pans"), "enter")
+  trace_by_keys(tab, ["Salt pans"])
   expect roads_traced(tab) == 1
   expect tab.attribute(role(:button, "Olive tree"), "aria-description")
     == "A crossroads. One road away, through a ford that dissolves 3 salt."
@@ -182,13 +182,13 @@ test "there are as many white rings as places that a tap can add, at any length 
   tab = open_tab("/")
   shuttle = List.filled_by(24, i => ["Salt pans", "Well"][i % 2])
   for stop in if each(false, true) { shuttle } else { ["Salt pans", "Olive tree", "Baker"] } {
-    tab.press_in(role(:button, stop), "enter")
+    trace_by_keys(tab, [stop])
     (rings, traced) = (tab.count(css(".invitation")), roads_traced(tab))
     expect rings > 0 or not speech(tab).ends_with("Where next?")
 
     var accepted = 0
     for name in place_names(tab) {
-      tab.press_in(role(:button, name), "enter")
+      trace_by_keys(tab, [name])
       if roads_traced(tab) == traced { continue }
       accepted += 1
       tab.click("Undo")
@@ -312,7 +312,7 @@ test "whatever three fingers do, each adds a road just when it arrives at a plac
         touch(tab, place, finger)
       }
 
-      twin.press_in(role(:button, place.site.title), "enter")
+      trace_by_keys(twin, [place.site.title])
       fingers[finger] = to
     }
 

@@ -1,5 +1,5 @@
 import test_tabs { css, open_tab, wait }
-import ../playing { pick_valley, trace_through, walk }
+import ../steps/playing { over_the_hill, pick_valley, through_the_ford, trace_through, walk }
 import ../steps/reading { marks_on, roads_traced, speech, where_milo_is }
 
 with test_tabs
@@ -25,7 +25,7 @@ test "he sits on the very spot that was marked before he set off" {
 
 test "he climbs a hill whose limit equals his load, and the buyer gets it only when he arrives" {
   tab = open_tab("/")
-  trace_through(tab, ["Salt pans", "Olive tree", "Baker"])
+  trace_through(tab, through_the_ford)
   expect tab.count(css(".sitting-mark")) == 0
   tab.click("Set off")
   wait(4s)
@@ -51,7 +51,7 @@ test "the route can't be changed under his feet, and Stop sends him home with it
 test "after a walk he can go again, and changing the route sends him home" {
   tab = open_tab("/")
   at_home = where_milo_is(tab)
-  trace_through(tab, ["Salt pans", "Well", "Baker"])
+  trace_through(tab, over_the_hill)
   walk(tab)
   walk(tab)
   expect tab.count(css(".milo .donkey-sitting")) == 1

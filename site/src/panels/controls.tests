@@ -1,5 +1,5 @@
 import test_tabs { css, open_tab }
-import ../playing { pick_valley, trace_through, walk }
+import ../steps/playing { over_the_hill, pick_valley, trace_through, win_by }
 import ../steps/reading { marks_on, roads_traced, speech, stops_of, tally }
 
 with test_tabs
@@ -18,9 +18,7 @@ test "a hint names a place and points at it, until the route changes" {
 
 test "a hint aims for a carrot that hasn't been won yet" {
   tab = open_tab("/")
-  trace_through(tab, ["Salt pans", "Stable", "Salt pans", "Olive tree", "Baker"])
-  walk(tab)
-  tab.press("escape")
+  win_by(tab, ["Salt pans", "Stable", "Salt pans", "Olive tree", "Baker"])
   tab.click("Hint")
   expect speech(tab) == "To do it in just 3 roads, you'll have to undo 4 roads."
 }
@@ -78,7 +76,7 @@ test "a new road or a reload forgets what was cleared" {
 
 test "a hint, a tap that adds no road, and an erasure in another valley forget nothing" {
   tab = open_tab("/")
-  trace_through(tab, ["Salt pans", "Well", "Baker"])
+  trace_through(tab, over_the_hill)
   tab.double_click("Clear")
   tab.click("Hint")
   trace_through(tab, ["Stable", "Baker"])

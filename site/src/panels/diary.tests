@@ -1,5 +1,5 @@
 import test_tabs { css, open_tab }
-import ../playing { pick_valley, trace_through }
+import ../steps/playing { pick_valley, trace_through }
 import ../steps/reading { marks_on, stops_of }
 
 with test_tabs

@@ -1,5 +1,6 @@
 import test_tabs { BrowserTab, css, open_tab, role }
-import ../playing { make_your_own, pick_valley, set_figure, turn_into, verdict_of }
+import ../steps/making { make_your_own, set_figure, throw_draft_away, turn_into, verdict_of }
+import ../steps/playing { pick_valley, press_each }
 import ../steps/reading { place_names }
 
 with test_tabs
@@ -106,12 +107,10 @@ test "the keyboard goes from a road to its controls, and back" {
   tab = open_tab("/")
   make_your_own(tab, 1)
   tab.press_in(role(:button, "Baker"), "tab")
-  for key in ["enter", "tab", "tab", "enter", "escape"] { tab.press(key) }
-
+  press_each(tab, ["enter", "tab", "tab", "enter", "escape"])
   expect tab.texts(css(".limit")) == ["6", "6", "5"]
   expect tab.is_focused("Road between Stable and Salt pans")
-  for key in ["shift+tab", "enter", "enter", "down", "enter"] { tab.press(key) }
-
+  press_each(tab, ["shift+tab", "enter", "enter", "down", "enter"])
   expect place_names(tab).last() == "Fishmonger"
 }
 
@@ -123,8 +122,7 @@ test "two tabs share the draft, and neither's Undo erases the other's work" {
   set_figure(other, "Baker", "Salt", 3)
   expect one.texts(css(".buyer .amount")) == ["3", "2", "3", "1", "2"] and one.is_disabled("Undo")
 
-  other.click("Throw it away")
-  other.click("Throw away")
+  throw_draft_away(other)
   other.click("Make your own")
   expect one.is_visible("The grand round")
   one.click("Back to the workshop")

@@ -1,5 +1,5 @@
 import test_tabs { css, open_tab, wait }
-import ../playing { pick_valley, trace_through, walk }
+import ../steps/playing { pick_valley, through_the_ford, trace_through, walk }
 import ../steps/reading {
   boxes_open, carrots_won, roads_and_carrots, roads_traced, speech, where_milo_is,
 }
@@ -8,7 +8,7 @@ with test_tabs
 
 test "carrots are won by walking, and are still there after a reload" {
   tab = open_tab("/")
-  trace_through(tab, ["Salt pans", "Olive tree", "Baker"])
+  trace_through(tab, through_the_ford)
   expect carrots_won(tab, within: ".picker") == 0
   walk(tab)
   expect tab.is_visible("Moral: A ducking can lighten a load.")
@@ -50,7 +50,7 @@ test "a walk that leaves an order short wins nothing" {
 
 test "leaving a valley in the middle of a walk keeps its route, and wins nothing" {
   tab = open_tab("/")
-  trace_through(tab, ["Salt pans", "Olive tree", "Baker"])
+  trace_through(tab, through_the_ford)
   tab.click("Set off")
   wait(3s)
   pick_valley(tab, 9)
@@ -71,7 +71,7 @@ test "a damaged save starts afresh" {
 test "Undo after Try another route brings back the route, with Milo at the stable" {
   tab = open_tab("/")
   at_home = where_milo_is(tab)
-  trace_through(tab, ["Salt pans", "Olive tree", "Baker"])
+  trace_through(tab, through_the_ford)
   walk(tab)
   tab.click("Try another route")
   expect roads_traced(tab) == 0

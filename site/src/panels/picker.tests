@@ -1,5 +1,5 @@
 import test_tabs { css, open_tab }
-import ../playing { follow_hints, pick_valley, trace_through, walk }
+import ../steps/playing { follow_hints, pick_valley, trace_through, walk }
 import ../steps/reading {
   boxes_open, carrots_won, map_words, roads_and_carrots, roads_traced, stops_of,
 }

@@ -1,13 +1,12 @@
 import test_tabs { BrowserTab, css, open_tab }
-import ../playing {
-  keep_as, keep_by_link, make_your_own, names_on_shelf, open_kept, pick_valley, rename_kept,
-  start_renaming, trace_through, walk,
-}
-import ../rules/design { Design }
-import ../rules/link
-import ../rules/samples { made_from }
+import ../rules/samples { busiest, made_from }
+import ../steps/making { keep_copy, make_your_own }
+import ../steps/playing { pick_valley, press_each, through_the_ford, trace_through, walk, win_by }
 import ../steps/reading {
   boxes_open, carrots_won, map_words, roads_and_carrots, roads_traced, tally, title,
+}
+import ../steps/shelving {
+  dozen, names_on_shelf, open_kept, open_row, rename_kept, shelve, start_renaming,
 }
 
 with test_tabs
@@ -18,23 +17,13 @@ fn is_back_at_shelf(tab: BrowserTab) -> Bool {
   boxes_open(tab) == 1 and tab.is_visible(css(".shelf"))
 }
 
-fn win(tab: BrowserTab) {
-  trace_through(tab, ["Salt pans", "Olive tree", "Baker"])
-  walk(tab)
-  tab.press("escape")
-}
-
 test "a renamed valley keeps its place, its route and its carrots, and the open one stays open" {
   set_time_limit(120s)
   tab = open_tab("/")
-  for number in 1..=3 {
-    make_your_own(tab, number)
-    keep_as(tab, "My valley")
-  }
+  for number in 1..=3 { keep_copy(tab, number, "My valley") }
 
-  tab.click("Our valleys")
-  tab.click(css("li:first-child > .kept"))
-  win(tab)
+  open_row(tab, 1)
+  win_by(tab, through_the_ford)
   pick_valley(tab, 2)
   second_map = map_words(tab)
   pick_valley(tab, 4)
@@ -57,7 +46,7 @@ test "a renamed valley keeps its place, its route and its carrots, and the open 
 
 test "the open valley takes its new title at once, and Undo still brings back what was erased" {
   tab = open_tab("/")
-  keep_by_link(tab, "My valley", made_from(1, []))
+  shelve(tab, ["My valley"])
   trace_through(tab, ["Salt pans", "Olive tree"])
   tab.click("Clear")
   rename_kept(tab, 1, "Splash")
@@ -69,7 +58,7 @@ test "the open valley takes its new title at once, and Undo still brings back wh
 
 test "a name that won't do can't be saved, and the box says why" {
   tab = open_tab("/")
-  keep_by_link(tab, "Splash", made_from(1, []))
+  shelve(tab, ["Splash"])
   start_renaming(tab, 1)
   expect tab.value("New name") == "Splash" and notice(tab) == ""
   faults: List<(Text, Text)> = [
@@ -98,8 +87,8 @@ test "a name that won't do can't be saved, and the box says why" {
 test "the same name, a long one and an unusual one are all taken, and cost the valley nothing" {
   set_time_limit(120s)
   tab = open_tab("/")
-  keep_by_link(tab, "Splash", made_from(1, []))
-  win(tab)
+  shelve(tab, ["Splash"])
+  win_by(tab, through_the_ford)
   names: List<(Text, Text)> = [
     ("Splash", "Splash"),
     ("x".repeat(30), "x".repeat(30)),
@@ -119,10 +108,9 @@ test "the same name, a long one and an unusual one are all taken, and cost the v
 
 test "the keyboard alone types over the name, and comes back to the same Rename button" {
   tab = open_tab("/")
-  keep_by_link(tab, "Splash", made_from(1, []))
+  shelve(tab, ["Splash"])
   tab.press_in("Our valleys", "enter")
-  for key in ["tab", "tab", "enter", "o", "k"] { tab.press(key) }
-
+  press_each(tab, ["tab", "tab", "enter", "o", "k"])
   expect tab.value("New name") == "ok"
   (key, name) = each(("enter", "ok"), ("escape", "Splash"))
   tab.press(key)
@@ -132,19 +120,17 @@ test "the keyboard alone types over the name, and comes back to the same Rename 
 test "a full shelf can be renamed, even to a name that's there, and the draft is left alone" {
   set_time_limit(120s)
   tab = open_tab("/")
-  var names: List<Text> = ["A", "B", "C", "D", "E", "F", "G", "H", "I", "J", "K", "L"]
-  for i, name in names {
-    keep_by_link(tab, name, made_from(1, [:terrain(3, :hill(i + 1))]))
+  for i, name in dozen {
+    shelve(tab, [name], puzzle: made_from(1, [:terrain(3, :hill(i + 1))]))
   }
 
   make_your_own(tab, 1)
   tab.type("Name", "M")
   rename_kept(tab, 3, "B")
-  names[2] = "B"
-  expect names_on_shelf(tab) == names and title(tab) == "The workshop" and tab.value("Name") == "M"
+  expect names_on_shelf(tab) == dozen.map(it => it.replace("C", "B"))
+  expect title(tab) == "The workshop" and tab.value("Name") == "M"
   for row in [2, 3] {
-    tab.click("Our valleys")
-    tab.click(css("li:nth-child({row}) > .kept"))
+    open_row(tab, row)
     expect title(tab) == "B" and tab.texts(css(".map .limit")) == ["{row}", "5"]
   }
 
@@ -155,7 +141,7 @@ test "a full shelf can be renamed, even to a name that's there, and the draft is
 test "another tab takes the new name, and goes on saving its play" {
   set_time_limit(120s)
   (one, other) = (open_tab("/"), open_tab("/"))
-  keep_by_link(one, "My valley", made_from(1, []))
+  shelve(one, ["My valley"])
   open_kept(other, "My valley")
   trace_through(other, ["Salt pans"])
   rename_kept(one, 1, "Ours")
@@ -173,7 +159,7 @@ test "another tab takes the new name, and goes on saving its play" {
 
 test "if the browser won't save the name, the valley stays as it was, and the box says so" {
   tab = open_tab("/")
-  keep_by_link(tab, "Splash", made_from(1, []))
+  shelve(tab, ["Splash"])
   trace_through(tab, ["Salt pans"])
   start_renaming(tab, 1)
   tab.type("New name", "Other")
@@ -191,13 +177,9 @@ test "if the browser won't save the name, the valley stays as it was, and the bo
 test "the busiest valley takes the largest name, on a shelf that's full of such names" {
   set_time_limit(120s)
   largest = List.filled_by(13, i => "{i.zero_pad(2)}" + "\u{308}".repeat(999))
-  tab = test_tabs.open_blank_tab()
-  for i, name in largest[..12] {
-    made = Design.named(name, samples.busiest()) else panic("that name won't do")
-    tab.store(:local, "kept/{link.code_of(made)}", "{i + 1}")
-  }
-
-  tab.visit("/")
+  tab = open_tab("/")
+  shelve(tab, largest[..12], puzzle: busiest())
+  tab.reload()
   start_renaming(tab, 12)
   tab.type("New name", "")
   tab.paste("New name", largest[12])

@@ -1,8 +1,9 @@
 import test_tabs { css, open_tab, wait }
-import ../playing { open_puzzle, pick_valley, trace_through }
 import ../rules/pack { Goods }
 import ../rules/samples { made_from }
+import ../steps/playing { over_the_hill, pick_valley, through_the_ford, trace_through }
 import ../steps/reading { tally }
+import ../steps/shelving { link_to }
 
 with test_tabs
 
@@ -17,7 +18,7 @@ test "the tally gives each figure under its own name, with that many blocks" {
 
 test "the tally follows his walk, and balances on every frame" {
   tab = open_tab("/")
-  trace_through(tab, ["Salt pans", "Olive tree", "Baker"])
+  trace_through(tab, through_the_ford)
   tab.click("Set off")
   expect tally(tab) == [0, 0, 0, 0]
   always(() => tally(tab)[0] == tally(tab)[1..].sum(), () => wait(3s))
@@ -26,17 +27,18 @@ test "the tally follows his walk, and balances on every frame" {
 
 test "the tally stops where he'll sit" {
   tab = open_tab("/")
-  trace_through(tab, ["Salt pans", "Well", "Baker"])
+  trace_through(tab, over_the_hill)
   expect tab.is_visible("The salt when he sits down") and tally(tab) == [8, 8, 0, 0]
 }
 
 test "the most salt that the workshop allows has a whole block for each measure" {
-  tab = open_puzzle(made_from(1, [
+  made = made_from(1, [
     :site(2, :salt_mine),
     :goods(1, Goods { salt: 12 }),
     :goods(2, Goods { salt: 12 }),
     :terrain(3, :lane),
-  ]))
+  ])
+  tab = open_tab(link_to("Ours", made))
   trace_through(tab, ["Salt pans", "Salt mine"])
   expect tab.bounding_boxes(css(".loaded i")).map(it => it.height) == List.filled(24, 8.0)
 }
