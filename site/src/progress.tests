@@ -4,6 +4,8 @@ import ./steps/playing { pick_valley, set_off, through_the_ford, trace_through }
 import ./steps/reading { carrots_won, map_words, marks_on, roads_traced, stops_of, tally }
 import ./steps/shelving { remove_kept }
 
+with test_tabs
+
 // Saved carrots go by a valley's index, so a new valley has to go at the end.
 test "the valleys are in the order that saved carrots expect" {
   expect levels.all[..9].map(it => it.title) == [
@@ -12,7 +14,7 @@ test "the valleys are in the order that saved carrots expect" {
   ]
 }
 
-test "three tabs that walk at once keep each other's carrots" with test_tabs {
+test "three tabs that walk at once keep each other's carrots" {
   set_time_limit(120s)
   tabs = [open_tab("/"), open_tab("/"), open_tab("/")]
   trace_through(tabs[0], through_the_ford)
@@ -31,14 +33,14 @@ test "three tabs that walk at once keep each other's carrots" with test_tabs {
     == ["Valley 1, 3 of 3 carrots", "Valley 2, 2 of 2 carrots", "Valley 3, 0 of 2 carrots"]
 }
 
-test "a route is still there after a reload" with test_tabs {
+test "a route is still there after a reload" {
   tab = open_tab("/")
   trace_through(tab, ["Salt pans", "Olive tree"])
   tab.reload()
   expect stops_of(tab) == ["Salt pans", "Olive tree"]
 }
 
-test "tabs that trace different valleys keep each other's routes" with test_tabs {
+test "tabs that trace different valleys keep each other's routes" {
   (one, other) = (open_tab("/"), open_tab("/"))
   pick_valley(other, 2)
   trace_through(one, ["Salt pans"])
@@ -50,7 +52,7 @@ test "tabs that trace different valleys keep each other's routes" with test_tabs
   expect stops_of(other) == ["Diver"]
 }
 
-test "a look at the surprise valley doesn't replace another tab's" with test_tabs {
+test "a look at the surprise valley doesn't replace another tab's" {
   (one, other) = (open_tab("/"), open_tab("/"))
   pick_valley(one, 10)
   one.click("Shuffle again")
@@ -58,7 +60,7 @@ test "a look at the surprise valley doesn't replace another tab's" with test_tab
   expect map_words(other) == map_words(one)
 }
 
-test "a saved route is kept as far as it has roads" with test_tabs {
+test "a saved route is kept as far as it has roads" {
   tab = open_tab("/")
   stray = each(-1, 2, 3, 99)
   tab.store(:local, "routes", `{"sketches":[{"valley":0,"stops":[1,2,` + "{stray},4" + `]}]}`)
@@ -66,14 +68,14 @@ test "a saved route is kept as far as it has roads" with test_tabs {
   expect stops_of(tab) == ["Salt pans", "Well"]
 }
 
-test "a carrot that was saved with no seed still counts" with test_tabs {
+test "a carrot that was saved with no seed still counts" {
   tab = open_tab("/")
   tab.store(:local, "progress", `{"prizes":[{"valley":0,"carrot":"delivered"}]}`)
   tab.reload()
   expect tab.is_visible("The same trick twice") and carrots_won(tab, within: ".picker") == 1
 }
 
-test "a route can be traced when nothing can be saved" with test_tabs {
+test "a route can be traced when nothing can be saved" {
   tab = open_tab("/")
   tab.set_storage_full(true)
   trace_through(tab, ["Salt pans", "Well"])
@@ -81,7 +83,7 @@ test "a route can be traced when nothing can be saved" with test_tabs {
   expect tab.has_text(css("body"), "couldn't be saved")
 }
 
-test "a route that was saved running past its mark opens cut there" with test_tabs {
+test "a route that was saved running past its mark opens cut there" {
   tab = open_tab("/")
   tab.store(:local, "routes", `{"sketches":[{"valley":5,"stops":[2,5,7,6,3]}]}`)
   tab.reload()
@@ -90,7 +92,7 @@ test "a route that was saved running past its mark opens cut there" with test_ta
   expect tally(tab) == [10, 8, 0, 2]
 }
 
-test "a surprise valley that was saved with no code keeps its route and carrot" with test_tabs {
+test "a surprise valley that was saved with no code keeps its route and carrot" {
   tab = open_tab("/")
   tab.store(:local, "progress", `{"prizes":[{"valley":9,"carrot":"quick","seed":1}]}`)
   tab.store(:local, "routes", `{"sketches":[{"valley":9,"stops":[1],"seed":1}]}`)
@@ -99,4 +101,11 @@ test "a surprise valley that was saved with no code keeps its route and carrot" 
   tab.reload()
   pick_valley(tab, 10)
   expect stops_of(tab) == ["Inn"] and carrots_won(tab, within: ".goals") == 1
+}
+
+test "a damaged save starts afresh" {
+  tab = open_tab("/")
+  tab.store(:local, "progress", "hee-haw")
+  tab.reload()
+  expect tab.is_visible("The lucky slip")
 }

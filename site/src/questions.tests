@@ -2,9 +2,7 @@
 // while work goes on in another.
 import test_tabs { BrowserTab, css, open_tab }
 import ./rules/samples { made_from }
-import ./steps/making {
-  keep_as, keep_copy, make_your_own, set_figure, throw_draft_away, verdict_of,
-}
+import ./steps/making { keep_as, keep_copy, make_your_own, set_figure, throw_draft_away }
 import ./steps/other_tabs { Hearing, in_another_tab }
 import ./steps/playing { through_the_ford, trace_through, win_by }
 import ./steps/reading { all_stored, carrots_won }
@@ -101,18 +99,6 @@ test "whatever another tab does, a yes throws away only the draft that was asked
   }
 }
 
-test "Keep it doesn't take away a newer draft that its tab hasn't heard of" {
-  set_time_limit(120s)
-  tab = open_tab("/")
-  tab.click("Make your own")
-  _ = verdict_of(tab)
-  in_another_tab(tab, :not_at_all, other => do_to_draft(other, :rename))
-  tab.click("Keep it")
-  tab.reload()
-  tab.click("Back to the workshop")
-  expect tab.value("Name") == "Newer"
-}
-
 type ShelfWork = play | change_others | rename | remove | replace_with_twin
 
 fn do_to_shelf(tab: BrowserTab, work: ShelfWork) {
@@ -149,25 +135,4 @@ test "whatever another tab does, a yes removes only the valley that was asked ab
   } else {
     expect_withdrawn(tab, hearing, "Remove")
   }
-}
-
-test "a draft can be thrown away when storage is full, even with a change that wasn't saved" {
-  tab = open_tab("/")
-  tab.click("Make your own")
-  tab.set_storage_full(true)
-  tab.type("Name", "Unsaved")
-  throw_draft_away(tab)
-  expect tab.is_visible("The lucky slip") and tab.is_visible("Make your own")
-}
-
-test "a draft that was saved before drafts had ids opens, and can be thrown away" {
-  tab = open_tab("/")
-  tab.click("Make your own")
-  saved = tab.stored(:local, "draft") else panic("no draft was saved")
-  expect saved.contains(`,"id":`)
-  tab.store(:local, "draft", saved.cut_text(`,"id":`).0 + "}}")
-  tab.reload()
-  tab.click("Back to the workshop")
-  throw_draft_away(tab)
-  expect tab.is_visible("Make your own")
 }

@@ -1,9 +1,10 @@
 // Play in a valley that isn't on the shelf, and what happens when one just like it is put there.
 import test_tabs { BrowserTab, css, open_tab }
+import ./steps/making { keep_copy, keep_dry_feet, make_your_own, verdict_of }
 import ./steps/other_tabs { Hearing, in_another_tab }
-import ./steps/playing { over_the_hill, through_the_ford, trace_through, win_by }
-import ./steps/reading { all_stored, carrots_won, roads_traced }
-import ./steps/shelving { dozen, link_to_gift, open_kept, remove_kept, shelve }
+import ./steps/playing { over_the_hill, through_the_ford, trace_through, walk, win_by }
+import ./steps/reading { all_stored, carrots_won, roads_and_carrots, roads_traced, speech, title }
+import ./steps/shelving { dozen, link_to_gift, names_on_shelf, open_kept, remove_kept, shelve }
 
 with test_tabs
 
@@ -138,4 +139,54 @@ test "a phone stays where it was scrolled to when another tab removes its valley
   top = one.bounding_box(css(".map")).y
   remove_kept(other, "Gift")
   expect play_in(one) == (0, 0, true) and top < 0.0 and one.bounding_box(css(".map")).y == top
+}
+
+test "with a full shelf, a link can be played but isn't saved, unless it's there already" {
+  set_time_limit(120s)
+  tab = open_tab("/")
+  shelve(tab, dozen)
+  tab.visit(link_to_gift(name: "Dry feet"))
+  expect title(tab) == "Dry feet"
+  expect speech(tab) == "The shelf is full, so this valley isn't saved. We can still play it."
+  trace_through(tab, over_the_hill)
+  walk(tab)
+  expect carrots_won(tab, within: ".goals") == 3 and carrots_won(tab, within: ".picker") == 0
+
+  tab.visit(link_to_gift(name: "Dry hooves"))
+  expect title(tab) == "Dry hooves" and roads_and_carrots(tab) == (0, 0)
+  shelve(tab, ["B"])
+  expect title(tab) == "B" and speech(tab).starts_with("I'm Milo!")
+  keep_copy(tab, 1, "C")
+  expect title(tab) == "C" and tab.is_visible("Make your own")
+
+  tab.reload()
+  tab.click("Our valleys")
+  expect tab.texts(css(".kept")) == dozen and carrots_won(tab) == 0
+}
+
+test "a valley that the browser won't save opens unsaved, and its draft stays" {
+  tab = open_tab("/")
+  make_your_own(tab, 2)
+  _ = verdict_of(tab)
+  tab.set_storage_full(true)
+  tab.click("Keep it")
+  expect title(tab) == "My valley"
+    and speech(tab) == "This valley isn't saved, but we can still play it."
+  expect tab.is_visible("Back to the workshop") and names_on_shelf(tab) == []
+}
+
+test "a tab that's still playing a removed valley saves nothing of it" {
+  set_time_limit(120s)
+  (one, other) = (open_tab("/"), open_tab("/"))
+  keep_dry_feet(one)
+  trace_through(one, ["Salt pans"])
+  remove_kept(other, "Dry feet")
+  trace_through(one, ["Well", "Baker"])
+  walk(one)
+  one.click("Next valley")
+  for slot in ["routes", "progress"] { expect one.stored(:local, slot)?.contains("code") != true }
+
+  keep_dry_feet(other)
+  open_kept(one, "Dry feet")
+  expect roads_and_carrots(one) == (0, 0)
 }

@@ -2,6 +2,7 @@ import test_tabs { css, open_tab, wait }
 import ./rules/model { Records }
 import ./rules/samples { busiest }
 import ./steps/making { keep_dry_feet, make_your_own, throw_draft_away, verdict_of }
+import ./steps/other_tabs { in_another_tab }
 import ./steps/playing { pick_valley, through_the_ford, trace_through }
 import ./steps/reading { map_words, roads_traced, speech }
 import ./steps/shelving { link_to }
@@ -77,4 +78,49 @@ test "a toddler can't break the workshop" {
   make_your_own(tab, each(1, 4, 9))
   tab.set_frame_rate(4)
   tab.run_random_steps(60)
+}
+
+test "a name that's blank or too long can't be kept, and Milo says so" {
+  tab = open_tab("/")
+  make_your_own(tab, 2)
+  tab.type("Name", each("", "  ", "1234567890123456789012345678901"))
+  expect verdict_of(tab).ends_with("4 roads. Its name needs 1 to 30 characters.")
+  expect tab.is_disabled("Keep it")
+}
+
+test "Keep it doesn't take away a newer draft that its tab hasn't heard of" {
+  set_time_limit(120s)
+  tab = open_tab("/")
+  tab.click("Make your own")
+  _ = verdict_of(tab)
+  in_another_tab(tab, :not_at_all, other => {
+    other.click("Back to the workshop")
+    other.type("Name", "Newer")
+  })
+
+  tab.click("Keep it")
+  tab.reload()
+  tab.click("Back to the workshop")
+  expect tab.value("Name") == "Newer"
+}
+
+test "a draft can be thrown away when storage is full, even with a change that wasn't saved" {
+  tab = open_tab("/")
+  tab.click("Make your own")
+  tab.set_storage_full(true)
+  tab.type("Name", "Unsaved")
+  throw_draft_away(tab)
+  expect tab.is_visible("The lucky slip") and tab.is_visible("Make your own")
+}
+
+test "a draft that was saved before drafts had ids opens, and can be thrown away" {
+  tab = open_tab("/")
+  tab.click("Make your own")
+  saved = tab.stored(:local, "draft") else panic("no draft was saved")
+  expect saved.contains(`,"id":`)
+  tab.store(:local, "draft", saved.cut_text(`,"id":`).0 + "}}")
+  tab.reload()
+  tab.click("Back to the workshop")
+  throw_draft_away(tab)
+  expect tab.is_visible("Make your own")
 }

@@ -1,9 +1,10 @@
-import test_tabs { BoundingBox, BrowserTab, css, open_blank_tab, open_tab, role, wait }
+import test_tabs { BoundingBox, BrowserTab, css, open_tab, role, wait }
 import ../rules/levels
 import ../rules/samples { made_from }
 import ../steps/making { make_your_own, verdict_of }
-import ../steps/playing { follow_hints, pick_valley, trace_through, walk }
-import ../steps/reading { boxes_open, place_names, roads_traced }
+import ../steps/phones { Phone, phones }
+import ../steps/playing { pick_valley, trace_through, walk }
+import ../steps/reading { place_names, roads_traced }
 import ../steps/shelving { shelve }
 
 with test_tabs
@@ -54,27 +55,6 @@ test "every place that Tab reaches is in sight, in any valley and any narrow win
       expect tab.is_focused(role(:button, name)) and is_focus_in_sight(tab)
     }
   }
-}
-
-data Phone { width: Int, height: Int }
-
-const phones = [
-  Phone { width: 390, height: 800 },
-  Phone { width: 375, height: 667 },
-  Phone { width: 844, height: 390 },
-  Phone { width: 667, height: 375 },
-]
-
-fn Phone.open(self) -> BrowserTab {
-  tab = open_blank_tab()
-  tab.add_touch_screen()
-  tab.resize(@width, @height)
-  tab.visit("/")
-  tab
-}
-
-fn Phone.shows(self, box: BoundingBox) -> Bool {
-  0.0 <= box.x <= F64(@width) - box.width and 0.0 <= box.y <= F64(@height) - box.height
 }
 
 fn expect_whole_puzzle(tab: BrowserTab, phone: Phone) {
@@ -171,44 +151,6 @@ test "at 1280 by 800, the header is above the map, and the story and the control
     == [(910.0, 340.0), (30.0, 860.0), (910.0, 340.0), (30.0, 1220.0)]
 }
 
-test "a double tap that scrolls a place under the finger traces no road, and so forgets nothing" {
-  tab = phones[1].open()
-  (ninth, fishmonger) = (css("[role=tab]:nth-child(9)"), role(:button, "Fishmonger"))
-  tab.tap(ninth)
-  tab.tap(role(:button, "Baker"))
-  tab.tap("Clear")
-  landing = tab.bounding_box(fishmonger)
-  tab.scroll_by(css(".speech"), 0.0, 487.0)
-  wait(1s)
-  expect tab.bounding_box(ninth).overlaps(landing)
-
-  tab.double_click(ninth)
-  expect roads_traced(tab) == 0 and tab.is_enabled("Undo")
-
-  // A tap that's meant still counts.
-  wait(600ms)
-  tab.tap(fishmonger)
-  expect roads_traced(tab) == 1
-}
-
-test "a double tap on Try another route doesn't trace a road to the place that's under it" {
-  set_time_limit(120s)
-  tab = phones[2].open()
-  pick_valley(tab, 8)
-  follow_hints(tab)
-  diver = tab.bounding_box(role(:button, "Diver"))
-  walk(tab)
-  button = tab.bounding_box("Try another route")
-  radius = diver.width / 2.0
-  finger = Point(button.x + 8.0, button.y + 22.0)
-  expect finger.distance_to(Point(diver.x + radius, diver.y + radius)) < radius
-
-  tab.point_at("Try another route", 8.0, 22.0)
-  tab.double_click("Try another route")
-  tab.click("Undo")
-  expect roads_traced(tab) == 10
-}
-
 test "on a phone, an arrow leads down to the picker, the help, the story and the goals" {
   phone = phones[each(0..phones.size)]
   tab = phone.open()
@@ -266,15 +208,6 @@ test "on a phone, every road and place can be tapped and changed, with map and v
   expect not tab.overflows_horizontally(css("html"))
 }
 
-test "a finger can pick a long road away from its middle, and a place by its tag" {
-  tab = open_tab("/")
-  make_your_own(tab, 6)
-  (x, y, part) = each((380.0, 104.0, "Road between Inn and Potter"), (200.0, 34.0, "Inn"))
-  tab.finger_down(css(".map"), x, y)
-  tab.finger_up()
-  expect tab.name_of(css(".picking > [aria-pressed=true]")) == part
-}
-
 test "on a phone, twelve long names fit the shelf, and a kept valley fits as the others do" {
   set_time_limit(120s)
   phone = phones[each(0..phones.size)]
@@ -293,48 +226,6 @@ test "on a phone, twelve long names fit the shelf, and a kept valley fits as the
   tab.tap("Copy link")
   expect phone.shows(tab.bounding_box(css("dialog")))
   expect not tab.overflows_horizontally(css("html, dialog"))
-}
-
-test "on a phone, the last of twelve long names is renamed by taps, with the whole box in sight" {
-  set_time_limit(120s)
-  phone = phones[each(0..phones.size)]
-  tab = phone.open()
-  names = List.filled_by(12, i => "{i}".pad_start(30, fill: 'W'))
-  shelve(tab, names)
-  tab.tap("Our valleys")
-  expect tab.bounding_boxes(css(".rename")).all(it => min(it.width, it.height) >= 44.0)
-  tab.tap("Rename {names[11]}")
-  controls = css(".renaming :is(input, button)")
-  parts = tab.bounding_boxes(controls)
-  expect parts.size == 3
-  for i, part in parts {
-    // The keyboard takes the bottom half of the screen.
-    expect phone.shows(part) and part.y + part.height <= F64(phone.height) / 2.0
-    expect part.height >= 44.0 and not parts[..i].any(it => it.overlaps(part))
-  }
-
-  tab.type("New name", "M".repeat(31))
-  expect tab.bounding_boxes(controls) == parts and phone.shows(tab.bounding_box(css(".renaming p")))
-  expect not tab.overflows_horizontally(css("html, dialog"))
-  tab.type("New name", "M".repeat(30))
-  tab.tap("Save")
-  expect tab.texts(css(".kept")) == names[..11] + ["M".repeat(30)]
-  expect not tab.overflows_horizontally(css("html, dialog, .kept b"))
-}
-
-test "a double tap on Rename leaves its box open, and one on Save or Cancel leaves the shelf open" {
-  set_time_limit(120s)
-  tab = phones[each(0..phones.size)].open()
-  shelve(tab, ["A", "B", "C", "D"])
-  tab.tap("Our valleys")
-  for (name, answer) in [("A", "Save"), ("D", "Cancel")] {
-    wait(1s)
-    tab.double_click("Rename {name}")
-    expect tab.value("New name") == name
-    wait(1s)
-    tab.double_click(answer)
-    expect boxes_open(tab) == 1 and tab.is_visible(css(".shelf"))
-  }
 }
 
 test "the header stays on one line in a tablet's window" {

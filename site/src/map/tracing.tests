@@ -36,15 +36,6 @@ test "the line stops once every order is filled" {
   expect roads_traced(tab) == 3
 }
 
-test "Undo takes back one road, and Clear takes back the rest" {
-  tab = open_tab("/")
-  trace_through(tab, over_the_hill)
-  tab.click("Undo")
-  expect roads_traced(tab) == 2
-  tab.click("Clear")
-  expect roads_traced(tab) == 0 and tab.is_disabled("Clear") and tab.is_enabled("Undo")
-}
-
 test "the keyboard can trace a route, and each place describes the road to it" {
   tab = open_tab("/")
   trace_by_keys(tab, ["Salt pans"])
@@ -337,4 +328,10 @@ test "a finger that stays still adds no road in a valley that opens under it" {
     tab.finger_up()
     expect roads_traced(tab) == 0
   }
+}
+
+test "he warns when too much salt has dissolved" {
+  tab = open_tab("/")
+  trace_through(tab, ["Salt pans", "Olive tree", "Salt pans"])
+  expect speech(tab) == "Oh dear. With 6 salt dissolved, there won't be enough to go round."
 }

@@ -128,3 +128,12 @@ test "two tabs share the draft, and neither's Undo erases the other's work" {
   one.click("Back to the workshop")
   expect one.is_visible("Tap a road or a place to change it.")
 }
+
+test "a finger can pick a long road away from its middle, and a place by its tag" {
+  tab = open_tab("/")
+  make_your_own(tab, 6)
+  (x, y, part) = each((380.0, 104.0, "Road between Inn and Potter"), (200.0, 34.0, "Inn"))
+  tab.finger_down(css(".map"), x, y)
+  tab.finger_up()
+  expect tab.name_of(css(".picking > [aria-pressed=true]")) == part
+}

@@ -1,8 +1,6 @@
-import test_tabs { css, open_tab, wait }
+import test_tabs { css, open_tab }
 import ../steps/playing { pick_valley, through_the_ford, trace_through, walk }
-import ../steps/reading {
-  boxes_open, carrots_won, roads_and_carrots, roads_traced, speech, where_milo_is,
-}
+import ../steps/reading { boxes_open, carrots_won, roads_traced, speech }
 
 with test_tabs
 
@@ -46,36 +44,4 @@ test "a walk that leaves an order short wins nothing" {
   walk(tab)
   expect speech(tab) == "That's the end of the line, but the baker still wants 3 salt."
   expect carrots_won(tab) == 0
-}
-
-test "leaving a valley in the middle of a walk keeps its route, and wins nothing" {
-  tab = open_tab("/")
-  trace_through(tab, through_the_ford)
-  tab.click("Set off")
-  wait(3s)
-  pick_valley(tab, 9)
-  wait(5s)
-  expect roads_and_carrots(tab) == (0, 0)
-  trace_through(tab, ["Fishmonger", "Bathhouse", "Olive tree"])
-  pick_valley(tab, 1)
-  expect speech(tab) == "That fills every order. Let's set off!"
-}
-
-test "a damaged save starts afresh" {
-  tab = open_tab("/")
-  tab.store(:local, "progress", "hee-haw")
-  tab.reload()
-  expect tab.is_visible("The lucky slip")
-}
-
-test "Undo after Try another route brings back the route, with Milo at the stable" {
-  tab = open_tab("/")
-  at_home = where_milo_is(tab)
-  trace_through(tab, through_the_ford)
-  walk(tab)
-  tab.click("Try another route")
-  expect roads_traced(tab) == 0
-  tab.click("Undo")
-  expect roads_traced(tab) == 3 and where_milo_is(tab) == at_home
-  expect boxes_open(tab) == 0 and carrots_won(tab, within: ".goals") == 3
 }

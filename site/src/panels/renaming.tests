@@ -1,12 +1,17 @@
 import test_tabs { BrowserTab, css, open_tab }
-import ../rules/samples { busiest, made_from }
-import ../steps/making { keep_copy, make_your_own }
-import ../steps/playing { pick_valley, press_each, through_the_ford, trace_through, walk, win_by }
+import ../rules/samples { busiest, made_from, sent_code }
+import ../steps/making { keep_as, keep_copy, keep_dry_feet, make_your_own }
+import ../steps/phones { phones }
+import ../steps/playing {
+  click_each, over_the_hill, pick_valley, press_each, through_the_ford, trace_through, walk, win_by,
+}
 import ../steps/reading {
-  boxes_open, carrots_won, map_words, roads_and_carrots, roads_traced, tally, title,
+  all_stored, boxes_open, carrots_won, map_words, place_names, roads_and_carrots, roads_traced,
+  speech, stops_of, tally, title,
 }
 import ../steps/shelving {
-  dozen, names_on_shelf, open_kept, open_row, rename_kept, shelve, start_renaming,
+  copy_link, dozen, link_to_gift, names_on_shelf, open_kept, open_old_shelf, open_row, remove_kept,
+  rename_kept, shelve, start_renaming,
 }
 
 with test_tabs
@@ -186,4 +191,157 @@ test "the busiest valley takes the largest name, on a shelf that's full of such 
   tab.press("enter")
   tab.reload()
   expect largest[12].size == 2000 and names_on_shelf(tab) == largest[..11] + [largest[12]]
+}
+
+test "renaming a valley from before there was renaming leaves all else that's saved as it was" {
+  tab = open_old_shelf()
+  make_your_own(tab, 2)
+  before = all_stored(tab)
+  rename_kept(tab, 1, "Dry hooves")
+  expect before.size == 4 and before.all(((key, text)) => tab.stored(:local, key) == text)
+  tab.reload()
+  open_kept(tab, "Dry hooves")
+  expect stops_of(tab) == ["Salt pans", "Well"] and carrots_won(tab) == 1
+}
+
+test "a renamed valley is found by its new name, and its old name makes another valley" {
+  set_time_limit(120s)
+  tab = open_old_shelf()
+  rename_kept(tab, 1, "Dry hooves")
+  keep_dry_feet(tab)
+  expect title(tab) == "Dry feet" and roads_and_carrots(tab) == (0, 0)
+  trace_through(tab, ["Salt pans"])
+  keep_dry_feet(tab, name: "Dry hooves")
+  expect roads_and_carrots(tab) == (2, 1)
+  tab.reload()
+  expect names_on_shelf(tab) == ["Dry hooves", "Dry feet"]
+  open_kept(tab, "Dry feet")
+  expect roads_and_carrots(tab) == (1, 0)
+}
+
+test "two valleys with the same name and puzzle each keep their own route and carrots" {
+  set_time_limit(120s)
+  tab = open_old_shelf()
+  keep_dry_feet(tab, name: "Twin")
+  trace_through(tab, ["Salt pans"])
+  rename_kept(tab, 2, "Dry feet")
+  tab.reload()
+  tab.visit("/#{sent_code}")
+  expect names_on_shelf(tab) == ["Dry feet", "Dry feet"]
+  expect roads_and_carrots(tab) == (2, 1)
+
+  click_each(tab, ["Our valleys", css("li:first-child > .icon"), "Remove", css(".kept")])
+  expect title(tab) == "Dry feet" and roads_and_carrots(tab) == (1, 0)
+}
+
+test "a renamed valley that's removed in another tab keeps its name, and its route to itself" {
+  set_time_limit(120s)
+  (one, other) = (open_old_shelf(), open_tab("/"))
+  open_kept(one, "Dry feet")
+  rename_kept(other, 1, "Gone")
+  start_renaming(one, 1)
+  remove_kept(other, "Gone")
+  expect one.count(css(".renaming")) == 0
+  one.click("Close")
+  expect not other.stored_keys(:local).any(it => it.contains(sent_code))
+
+  other.reload()
+  keep_dry_feet(other)
+  trace_through(one, ["Baker"])
+  expect title(one) == "Gone" and one.is_visible("It isn't saved.") and roads_traced(one) == 3
+  open_kept(one, "Dry feet")
+  expect title(one) == "Dry feet" and roads_traced(one) == 0
+}
+
+test "a rename doesn't bring back a valley whose removal this tab missed" {
+  tab = open_old_shelf()
+  start_renaming(tab, 1)
+  tab.type("New name", "Ghost")
+  tab.store(:local, "kept/{sent_code}", none, is_heard: false)
+  tab.click("Save")
+  expect tab.texts(css(".shelf small")) == ["0 of 12"] and tab.count(css(".renaming")) == 0
+  expect not tab.stored_keys(:local).any(it => it.contains(sent_code))
+}
+
+test "a name that was saved in the instant of a removal isn't given to a new valley" {
+  tab = open_tab("/")
+  tab.store(:local, "name/{sent_code}", "Ghost")
+  tab.visit("/#{sent_code}")
+  expect title(tab) == "Dry feet" and names_on_shelf(tab) == ["Dry feet"]
+}
+
+test "tabs that rename at once keep each other's names, and the later name of one valley stands" {
+  tabs = [open_tab("/"), open_tab("/"), open_tab("/")]
+  shelve(tabs[0], ["A", "B"])
+  for i, tab in tabs {
+    start_renaming(tab, 1 + i % 2)
+    tab.type("New name", "By {i}")
+  }
+
+  for tab in tabs { tab.click("Save") }
+  for tab in tabs { expect tab.texts(css(".kept")) == ["By 2", "By 1"] }
+}
+
+test "a link has the name that its valley had when it was copied, and can be renamed on arrival" {
+  set_time_limit(120s)
+  sender = open_tab("/")
+  make_your_own(sender, 4)
+  shown = css(".map text, .sign, .goal")
+  keep_as(sender, "My valley")
+  map = sender.texts(shown)
+  earlier = copy_link(sender)
+  rename_kept(sender, 1, "Rainy day")
+  trace_through(sender, [place_names(sender)[1]])
+  expect roads_traced(sender) == 1
+  for (sent, name) in [(earlier, "My valley"), (copy_link(sender), "Rainy day")] {
+    tab = open_tab(sent, browser: name)
+    expect title(tab) == name and tab.texts(shown) == map
+    expect roads_and_carrots(tab) == (0, 0)
+    rename_kept(tab, 1, "Mine")
+    expect title(tab) == "Mine" and names_on_shelf(tab) == ["Mine"]
+  }
+}
+
+test "on a full shelf, a renamed valley's old link plays unsaved, and takes nothing from it" {
+  set_time_limit(120s)
+  tab = open_tab(link_to_gift(name: "Dry feet"))
+  trace_through(tab, ["Salt pans"])
+  shelve(tab, dozen[1..])
+  rename_kept(tab, 1, "Dry hooves")
+  tab.visit(link_to_gift(name: "Dry feet"))
+  expect title(tab) == "Dry feet" and roads_traced(tab) == 0
+  expect speech(tab).starts_with("The shelf is full")
+  win_by(tab, over_the_hill)
+
+  // Its new name needs no room, since that's the valley on the shelf.
+  tab.click("Make your own")
+  keep_as(tab, "Dry hooves")
+  expect title(tab) == "Dry hooves" and roads_and_carrots(tab) == (1, 0)
+}
+
+test "on a phone, the last of twelve long names is renamed by taps, with the whole box in sight" {
+  set_time_limit(120s)
+  phone = phones[each(0..phones.size)]
+  tab = phone.open()
+  names = List.filled_by(12, i => "{i}".pad_start(30, fill: 'W'))
+  shelve(tab, names)
+  tab.tap("Our valleys")
+  expect tab.bounding_boxes(css(".rename")).all(it => min(it.width, it.height) >= 44.0)
+  tab.tap("Rename {names[11]}")
+  controls = css(".renaming :is(input, button)")
+  parts = tab.bounding_boxes(controls)
+  expect parts.size == 3
+  for i, part in parts {
+    // The keyboard takes the bottom half of the screen.
+    expect phone.shows(part) and part.y + part.height <= F64(phone.height) / 2.0
+    expect part.height >= 44.0 and not parts[..i].any(it => it.overlaps(part))
+  }
+
+  tab.type("New name", "M".repeat(31))
+  expect tab.bounding_boxes(controls) == parts and phone.shows(tab.bounding_box(css(".renaming p")))
+  expect not tab.overflows_horizontally(css("html, dialog"))
+  tab.type("New name", "M".repeat(30))
+  tab.tap("Save")
+  expect tab.texts(css(".kept")) == names[..11] + ["M".repeat(30)]
+  expect not tab.overflows_horizontally(css("html, dialog, .kept b"))
 }

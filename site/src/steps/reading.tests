@@ -34,3 +34,5 @@ pub fn boxes_open(tab: BrowserTab) -> Int { tab.count(css("dialog")) }
 pub fn all_stored(tab: BrowserTab) -> List<(Text, Text?)> {
   tab.stored_keys(:local).map(key => (key, tab.stored(:local, key)))
 }
+
+pub fn is_celebrating(tab: BrowserTab) -> Bool { tab.count(css(".celebration")) == 1 }
