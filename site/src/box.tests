@@ -8,7 +8,6 @@ import ./steps/shelving { start_renaming }
 with test_tabs
 
 test "All delivered! doesn't take the keyboard from Rename" {
-  set_time_limit(120s)
   tab = set_off_in_a()
   start_renaming(tab, 1)
   tab.type("New name", "Big")
@@ -24,7 +23,6 @@ test "All delivered! doesn't take the keyboard from Rename" {
 }
 
 test "All delivered! waits for any box, which keeps the keyboard, and shows when the last closes" {
-  set_time_limit(120s)
   openers: List<Str> = each(
     ["How to play"],
     ["Copy link"],
@@ -50,7 +48,6 @@ test "All delivered! waits for any box, which keeps the keyboard, and shows when
 }
 
 test "an All delivered! that's waiting is dropped only if the valley changes" {
-  set_time_limit(120s)
   (buttons, open): (List<Str>, Str) = each(
     (["A"], "A"),
     (["Remove B", "Remove", "Close"], "A"),

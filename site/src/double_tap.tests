@@ -35,7 +35,6 @@ fn middle_of(tab: BrowserTab, target: Str) -> Point {
 }
 
 test "a double tap outside How to play traces no road, so Undo brings back a cleared route" {
-  set_time_limit(120s)
   tab = open_tab("/")
   by_touch = each(false, true)
   if by_touch { tab.resize(1024, 768) }
@@ -53,7 +52,6 @@ test "a double tap outside How to play traces no road, so Undo brings back a cle
 }
 
 test "a double tap on the shelf's Close traces no road to the harbor, and a later tap does" {
-  set_time_limit(120s)
   tab = open_tab("/")
   tab.resize(375, 667)
   pick_valley(tab, 6)
@@ -73,7 +71,6 @@ test "a double tap on the shelf's Close traces no road to the harbor, and a late
 }
 
 test "a double tap on Try another route doesn't trace a road to the place that's under it" {
-  set_time_limit(120s)
   tab = phones[2].open()
   pick_valley(tab, 8)
   follow_hints(tab)
@@ -144,7 +141,6 @@ fn over_a_place(tab: BrowserTab, twin: BrowserTab, exit: Exit) -> Point? {
 }
 
 test "no place hears the second half of any tap that closes a box, however slow the first is" {
-  set_time_limit(120s)
   exit = each(Exit.all)
   (by_touch, held) = each((true, 50ms), (false, 600ms))
   (tab, twin) = (open_tab("/"), open_tab("/"))
@@ -178,7 +174,6 @@ test "no place hears the second half of any tap that closes a box, however slow 
 }
 
 test "a double tap that closes the last box doesn't answer the All delivered! that follows" {
-  set_time_limit(120s)
   tab = set_off_in_a()
   tab.click("Copy link")
   wait_for_arrival(tab)
@@ -195,7 +190,6 @@ test "a double tap that closes the last box doesn't answer the All delivered! th
 }
 
 test "a double tap on Rename leaves its box open, and one on Save or Cancel leaves the shelf open" {
-  set_time_limit(120s)
   tab = phones[each(0..phones.size)].open()
   shelve(tab, ["A", "B", "C", "D"])
   tab.tap("Our valleys")

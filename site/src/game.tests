@@ -110,7 +110,6 @@ test "the page agrees with the plain model after every tap, undo and change of v
 }
 
 test "in each valley, he sits on the mark with what the plain model has" {
-  set_time_limit(120s)
   current = each(0..levels.all.size)
   valley = levels.all[current].land
   var dice = random.new(1), roads = List<Road>()

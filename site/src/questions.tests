@@ -13,7 +13,6 @@ with test_tabs
 fn is_asking(tab: BrowserTab) -> Bool { tab.count(css("dialog.confirm")) == 1 }
 
 test "the question about a draft closes when another tab keeps or changes it" {
-  set_time_limit(120s)
   (one, other) = (open_tab("/"), open_tab("/"))
   one.click("Make your own")
   one.click("Throw it away")
@@ -38,7 +37,6 @@ test "the question about a draft closes when another tab keeps or changes it" {
 }
 
 test "a forgotten question doesn't remove a newer valley that began with the same name" {
-  set_time_limit(120s)
   (one, other) = (open_tab("/"), open_tab("/"))
   keep_copy(one, 1, "My valley")
   one.click("Our valleys")
@@ -84,7 +82,6 @@ fn do_to_draft(tab: BrowserTab, work: DraftWork) {
 }
 
 test "whatever another tab does, a yes throws away only the draft that was asked about" {
-  set_time_limit(120s)
   (work, hearing) = (each(DraftWork.all), each(Hearing.all))
   tab = open_tab("/")
   tab.click("Make your own")
@@ -122,7 +119,6 @@ fn do_to_shelf(tab: BrowserTab, work: ShelfWork) {
 }
 
 test "whatever another tab does, a yes removes only the valley that was asked about" {
-  set_time_limit(120s)
   (work, hearing) = (each(ShelfWork.all), each(Hearing.all))
   tab = open_tab("/")
   shelve(tab, ["A", "B"])

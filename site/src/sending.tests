@@ -9,7 +9,6 @@ import ./steps/shelving { copy_link, link_to, link_to_gift, names_on_shelf, remo
 with test_tabs
 
 test "a link brings a valley to another browser once, and a reload doesn't bring it back" {
-  set_time_limit(120s)
   name = "Zoë & Dad's #1? 100% 🐴"
   sender = open_tab("/")
   keep_dry_feet(sender, name: name)

@@ -12,7 +12,6 @@ import ./steps/shelving { dozen, names_on_shelf, open_kept, open_old_shelf, remo
 with test_tabs
 
 test "a kept valley has its own route and carrots, and the original is as it was" {
-  set_time_limit(120s)
   tab = open_tab("/")
   trace_through(tab, ["Salt pans"])
   keep_dry_feet(tab)
@@ -48,7 +47,6 @@ test "a kept valley with no salt offers two carrots" {
 }
 
 test "the same name and puzzle open the kept valley, and another name or puzzle starts afresh" {
-  set_time_limit(120s)
   tab = open_tab("/")
   keep_dry_feet(tab)
   win_by(tab, over_the_hill)
@@ -65,7 +63,6 @@ test "the same name and puzzle open the kept valley, and another name or puzzle 
 }
 
 test "valleys that are kept and traced in two tabs are both kept, each with its route" {
-  set_time_limit(120s)
   (one, other) = (open_tab("/"), open_tab("/"))
   keep_dry_feet(one)
   keep_copy(other, 2, "Soggy")
@@ -80,7 +77,6 @@ test "valleys that are kept and traced in two tabs are both kept, each with its 
 }
 
 test "removing asks first, and takes the route and carrots of that valley alone" {
-  set_time_limit(120s)
   tab = open_tab("/")
   for name in ["Other", "Dry feet"] {
     keep_dry_feet(tab, name: name)

@@ -90,7 +90,6 @@ test "Undo after Try another route brings back the route, with Milo at the stabl
 }
 
 test "each kept valley has its own erasure, and Next valley goes along the shelf" {
-  set_time_limit(120s)
   tab = open_tab("/")
   for name in ["Z", "A"] {
     keep_copy(tab, 1, name)
@@ -131,7 +130,6 @@ test "one Undo brings back a surprise valley that was won, even after two shuffl
 }
 
 test "a route that was cleared before a shuffle comes back with its own valley" {
-  set_time_limit(120s)
   tab = open_tab("/")
   pick_valley(tab, 10)
   tab.click("Shuffle again")
@@ -146,7 +144,6 @@ test "a route that was cleared before a shuffle comes back with its own valley" 
 }
 
 test "shuffling a valley that has carrots and no route is its latest erasure" {
-  set_time_limit(120s)
   tab = open_tab("/")
   pick_valley(tab, 10)
   map = map_words(tab)

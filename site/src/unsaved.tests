@@ -49,7 +49,6 @@ test "carrots that were won unsaved don't show on the shelf when another tab put
 }
 
 test "a removed route isn't saved into the valley when another tab keeps it again" {
-  set_time_limit(120s)
   (one, other) = (open_tab("/"), open_tab("/"))
   one.visit(link_to_gift())
   trace_through(one, over_the_hill)
@@ -131,7 +130,6 @@ test "the tab that's playing unsaved opens the shelf's valley with what another 
 }
 
 test "a phone stays where it was scrolled to when another tab removes its valley" {
-  set_time_limit(120s)
   (one, other) = (open_tab("/"), open_tab("/"))
   one.resize(390, 800)
   one.visit(link_to_gift())
@@ -142,7 +140,6 @@ test "a phone stays where it was scrolled to when another tab removes its valley
 }
 
 test "with a full shelf, a link can be played but isn't saved, unless it's there already" {
-  set_time_limit(120s)
   tab = open_tab("/")
   shelve(tab, dozen)
   tab.visit(link_to_gift(name: "Dry feet"))
@@ -176,7 +173,6 @@ test "a valley that the browser won't save opens unsaved, and its draft stays" {
 }
 
 test "a tab that's still playing a removed valley saves nothing of it" {
-  set_time_limit(120s)
   (one, other) = (open_tab("/"), open_tab("/"))
   keep_dry_feet(one)
   trace_through(one, ["Salt pans"])

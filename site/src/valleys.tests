@@ -6,7 +6,6 @@ import ./steps/reading { carrots_won, roads_and_carrots, roads_traced, speech, s
 with test_tabs
 
 test "a surprise valley lasts until another is dealt, which has a blank line and no carrots" {
-  set_time_limit(120s)
   tab = open_tab("/")
   pick_valley(tab, 10)
   signs = tab.texts(css(".sign"))
@@ -46,7 +45,6 @@ test "each valley shows its own route, and Undo in one leaves the others alone" 
 }
 
 test "a surprise valley and its carrots are still there after a reload" {
-  set_time_limit(120s)
   tab = open_tab("/")
   pick_valley(tab, 10)
   signs = tab.texts(css(".sign"))

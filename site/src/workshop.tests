@@ -89,7 +89,6 @@ test "a name that's blank or too long can't be kept, and Milo says so" {
 }
 
 test "Keep it doesn't take away a newer draft that its tab hasn't heard of" {
-  set_time_limit(120s)
   tab = open_tab("/")
   tab.click("Make your own")
   _ = verdict_of(tab)

@@ -61,7 +61,6 @@ test "the ribbon's number doesn't hide a buyer's tag on a phone" {
 }
 
 test "nothing on the map is hidden on a long ramble, or at any hill that he refuses on the way" {
-  set_time_limit(120s)
   current = each(0..levels.all.size)
   land = levels.all[current].land
   tab = open_tab("/")
@@ -91,7 +90,6 @@ test "nothing on the map is hidden on a long ramble, or at any hill that he refu
 }
 
 test "once he has stopped, sitting or standing, Milo hides no word or number" {
-  set_time_limit(120s)
   tab = open_tab("/")
   (width, height) = each((1280, 800), (375, 667), (667, 375))
   tab.resize(width, height)

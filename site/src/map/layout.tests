@@ -79,7 +79,6 @@ fn expect_legible(tab: BrowserTab) {
 }
 
 test "on a phone, every valley opens with its map, his words and the four buttons in sight" {
-  set_time_limit(120s)
   phone = phones[each(0..phones.size)]
   tab = phone.open()
   expect_whole_puzzle(tab, phone)
@@ -129,7 +128,6 @@ test "on a phone, the last valley is played through with the map still and Milo 
 }
 
 test "on a phone, his longest speeches move neither the map nor the buttons" {
-  set_time_limit(120s)
   phone = phones[each(0..phones.size)]
   tab = phone.open()
   pick_valley(tab, 7)
@@ -209,7 +207,6 @@ test "on a phone, every road and place can be tapped and changed, with map and v
 }
 
 test "on a phone, twelve long names fit the shelf, and a kept valley fits as the others do" {
-  set_time_limit(120s)
   phone = phones[each(0..phones.size)]
   tab = phone.open()
   names = List.filled_by(12, i => "{i}".pad_start(30, fill: 'W'))

@@ -3,7 +3,6 @@ import ../rules/levels
 import ../steps/playing { pick_valley }
 
 test "each limit and depth is posted halfway along its own road" with test_tabs {
-  set_time_limit(120s)
   tab = open_tab("/")
   for i, stage in levels.all {
     pick_valley(tab, i + 1)

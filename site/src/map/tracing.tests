@@ -129,7 +129,6 @@ test "a mouse that was let go where the map couldn't hear it draws nothing" {
 }
 
 test "a drag lasts until its own finger lifts, whenever another comes or goes" {
-  set_time_limit(120s)
   tab = open_tab("/")
   other_place = role(:button, each("Salt pans", "Baker"))
   is_other_first = each(false, true)
@@ -144,7 +143,6 @@ test "a drag lasts until its own finger lifts, whenever another comes or goes" {
 }
 
 test "once the mouse is let go it draws nothing, whatever happened while it was down" {
-  set_time_limit(120s)
   tab = open_tab("/")
   pick_valley(tab, 2)
   tab.point_at(role(:button, each("Diver", "Bathhouse")), 40.0, 40.0)
@@ -229,7 +227,6 @@ fn rest_on(tab: BrowserTab, place: Str, finger: Int) {
 }
 
 test "two fingers that pinch or tremble on neighboring places add one road" {
-  set_time_limit(120s)
   tab = open_tab("/")
   tab.resize(390, 800)
   pick_valley(tab, 4)
@@ -250,7 +247,6 @@ test "two fingers that pinch or tremble on neighboring places add one road" {
 }
 
 test "a drag goes on past a finger that trembles on the stable" {
-  set_time_limit(120s)
   tab = open_tab("/")
   rest_on(tab, "Stable", 1)
   rest_on(tab, "Salt pans", 2)

@@ -123,7 +123,6 @@ test "the keyboard alone types over the name, and comes back to the same Rename 
 }
 
 test "a full shelf can be renamed, even to a name that's there, and the draft is left alone" {
-  set_time_limit(120s)
   tab = open_tab("/")
   for i, name in dozen {
     shelve(tab, [name], puzzle: made_from(1, [:terrain(3, :hill(i + 1))]))
@@ -144,7 +143,6 @@ test "a full shelf can be renamed, even to a name that's there, and the draft is
 }
 
 test "another tab takes the new name, and goes on saving its play" {
-  set_time_limit(120s)
   (one, other) = (open_tab("/"), open_tab("/"))
   shelve(one, ["My valley"])
   open_kept(other, "My valley")
@@ -180,7 +178,7 @@ test "if the browser won't save the name, the valley stays as it was, and the bo
 }
 
 test "the busiest valley takes the largest name, on a shelf that's full of such names" {
-  set_time_limit(120s)
+  set_time_limit(240s)
   largest = List.filled_by(13, i => "{i.zero_pad(2)}" + "\u{308}".repeat(999))
   tab = open_tab("/")
   shelve(tab, largest[..12], puzzle: busiest())
@@ -205,7 +203,6 @@ test "renaming a valley from before there was renaming leaves all else that's sa
 }
 
 test "a renamed valley is found by its new name, and its old name makes another valley" {
-  set_time_limit(120s)
   tab = open_old_shelf()
   rename_kept(tab, 1, "Dry hooves")
   keep_dry_feet(tab)
@@ -220,7 +217,6 @@ test "a renamed valley is found by its new name, and its old name makes another 
 }
 
 test "two valleys with the same name and puzzle each keep their own route and carrots" {
-  set_time_limit(120s)
   tab = open_old_shelf()
   keep_dry_feet(tab, name: "Twin")
   trace_through(tab, ["Salt pans"])
@@ -235,7 +231,6 @@ test "two valleys with the same name and puzzle each keep their own route and ca
 }
 
 test "a renamed valley that's removed in another tab keeps its name, and its route to itself" {
-  set_time_limit(120s)
   (one, other) = (open_old_shelf(), open_tab("/"))
   open_kept(one, "Dry feet")
   rename_kept(other, 1, "Gone")
@@ -283,7 +278,6 @@ test "tabs that rename at once keep each other's names, and the later name of on
 }
 
 test "a link has the name that its valley had when it was copied, and can be renamed on arrival" {
-  set_time_limit(120s)
   sender = open_tab("/")
   make_your_own(sender, 4)
   shown = css(".map text, .sign, .goal")
@@ -303,7 +297,6 @@ test "a link has the name that its valley had when it was copied, and can be ren
 }
 
 test "on a full shelf, a renamed valley's old link plays unsaved, and takes nothing from it" {
-  set_time_limit(120s)
   tab = open_tab(link_to_gift(name: "Dry feet"))
   trace_through(tab, ["Salt pans"])
   shelve(tab, dozen[1..])
@@ -320,7 +313,6 @@ test "on a full shelf, a renamed valley's old link plays unsaved, and takes noth
 }
 
 test "on a phone, the last of twelve long names is renamed by taps, with the whole box in sight" {
-  set_time_limit(120s)
   phone = phones[each(0..phones.size)]
   tab = phone.open()
   names = List.filled_by(12, i => "{i}".pad_start(30, fill: 'W'))

@@ -18,7 +18,6 @@ test "a hint goes on if it can, and otherwise undoes as little as possible" {
 }
 
 test "following the hints wins the carrot, from a blank line or a wandering one" {
-  set_time_limit(120s)
   stage = levels.all[each(0..levels.all.size)]
   var traced = Attempt(stage)
   for turn in 0..each(0, 5, 24) {

@@ -5,7 +5,6 @@ import ./search
 import ./trip { Trip }
 
 test "every carrot can be won, and no target can be beaten" {
-  set_time_limit(120s)
   stage = all[each(0..all.size)]
   quickest = search.shortest(stage.land, Trip(stage.land)) else panic("it can't be solved")
   thriftiest = search.thriftiest(stage.land) else panic("it can't be solved")
@@ -17,7 +16,6 @@ test "every carrot can be won, and no target can be beaten" {
 }
 
 test "each target is the best that the plain model can do" {
-  set_time_limit(120s)
   Level { land, fewest_roads, least_dissolved, .. } = all[each(0..all.size)]
   expect model.records(land) == Records { fewest_roads, least_dissolved }
 }

@@ -2,7 +2,6 @@ import ./samples { made_from }
 import ./surprise
 
 test "a copy of any story or surprise valley is that valley" {
-  set_time_limit(120s)
   number = each(0..40)
   land = (levels.all.get(number) else surprise.deal(number)).land
   expect Puzzle.copy_of(land)?.land() == land

@@ -31,7 +31,6 @@ test "a way doesn't take a second road between two places, since no line can" {
 }
 
 test "the search agrees with the plain model, in valleys that can be solved and ones that can't" {
-  set_time_limit(120s)
   var dice = random.new(1), solved = 0
   for _ in 0..300 {
     land = random_valley(edit dice)

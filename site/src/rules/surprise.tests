@@ -3,7 +3,6 @@ import ./preview { Preview }
 import ./samples { route_through }
 
 test "every carrot in a surprise valley can be won" {
-  set_time_limit(120s)
   stage = deal(each(0..30))
   land = stage.land
   expect land.places[0].site == :stable
@@ -14,7 +13,6 @@ test "every carrot in a surprise valley can be won" {
 }
 
 test "each target in a surprise valley is the best that the plain model can do" {
-  set_time_limit(120s)
   Level { land, fewest_roads, least_dissolved, .. } = deal(each(0..60))
   expect model.records(land) == Records { fewest_roads, least_dissolved }
 }

@@ -16,7 +16,6 @@ test "he gives the first reason that applies" {
 }
 
 test "a route of 24 roads will do, and one of 25 won't" {
-  set_time_limit(120s)
   expect verdict_on(9, [
     :goods(3, Goods { sponges: 6 }),
     :goods(7, Goods { salt: 11 }),
@@ -29,7 +28,6 @@ test "a route of 24 roads will do, and one of 25 won't" {
 }
 
 test "his verdict agrees with the plain model's, on any map" {
-  set_time_limit(120s)
   var dice = random.new(1), solved = 0
   for _ in 0..150 {
     land = random_puzzle(edit dice).land()
