@@ -209,3 +209,30 @@ test "a double click on Set off doesn't stop him again" {
   tab.double_click("Set off")
   expect tab.is_visible("Stop")
 }
+
+test "a double tap inside the last box doesn't keep the keyboard from answering All delivered!" {
+  tab = set_off_in_a()
+  tab.click("How to play")
+  wait_for_arrival(tab)
+  fable = middle_of(tab, css(".fable"))
+  for _ in 0..2 { press_at(tab, fable, false) }
+
+  tab.press("escape")
+  expect is_celebrating(tab)
+  tab.press("escape")
+  expect boxes_open(tab) == 0
+}
+
+test "All delivered! ignores a second half for half a second, and then takes a key" {
+  tab = set_off_in_a()
+  tab.click("Copy link")
+  wait_for_arrival(tab)
+  close = middle_of(tab, "Close")
+  for _ in 0..2 { press_at(tab, close, false) }
+
+  tab.press_in("Next valley", "enter")
+  expect is_celebrating(tab)
+  wait(400ms)
+  tab.press_in("Next valley", "enter")
+  expect title(tab) == "B"
+}

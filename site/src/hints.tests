@@ -1,8 +1,8 @@
 // What Milo says when he's asked for a hint.
 import test_tabs { css, open_tab }
 import ./steps/making { make_your_own, set_figure, verdict_of }
-import ./steps/playing { follow_hints, trace_through, walk, win_by }
-import ./steps/reading { carrots_won, speech }
+import ./steps/playing { click_each, follow_hints, pick_valley, trace_through, walk, win_by }
+import ./steps/reading { carrots_won, speech, stops_of, tally }
 
 with test_tabs
 
@@ -39,4 +39,19 @@ test "following the hints wins all three carrots in a valley that takes 24 roads
   follow_hints(tab)
   walk(tab)
   expect carrots_won(tab, within: ".goals") == 3
+}
+
+test "after the quickest way, the hints lead along the thriftiest" {
+  tab = open_tab("/")
+  pick_valley(tab, 5)
+  trace_through(tab, [
+    "Salt mine", "Windmill", "Temple", "Baker", "Olive tree", "Salt pans", "Fishmonger",
+  ])
+  walk(tab)
+  click_each(tab, ["Try another route", "Hint"])
+  expect speech(tab) == "To do it with just 3 salt dissolved, try the salt pans next."
+  follow_hints(tab)
+  expect stops_of(tab)
+    == ["Salt pans", "Fishmonger", "Salt mine", "Stable", "Salt pans", "Olive tree", "Baker"]
+  expect tally(tab) == [12, 3, 6, 3]
 }

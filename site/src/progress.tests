@@ -109,3 +109,16 @@ test "a damaged save starts afresh" {
   tab.reload()
   expect tab.is_visible("The lucky slip")
 }
+
+test "of two tabs' routes in one valley, each tab shows its own, and the later one is saved" {
+  (one, other) = (open_tab("/"), open_tab("/"))
+  pick_valley(other, 4)
+  trace_through(other, ["Salt pans", "Baker", "Well"])
+  pick_valley(one, 4)
+  expect roads_traced(one) == 0
+  trace_through(one, ["Diver"])
+  expect roads_traced(other) == 3
+  other.reload()
+  pick_valley(other, 4)
+  expect stops_of(other) == ["Diver"]
+}

@@ -2,7 +2,7 @@ import test_tabs { css, open_tab }
 import ./rules/pack { Goods }
 import ./rules/samples { forged_code, made_from }
 import ./steps/making { keep_copy, keep_dry_feet, make_your_own }
-import ./steps/playing { over_the_hill, trace_through, win_by }
+import ./steps/playing { finish_valleys, over_the_hill, trace_through, win_by }
 import ./steps/reading { map_words, roads_and_carrots, roads_traced, speech, title }
 import ./steps/shelving { copy_link, link_to, link_to_gift, names_on_shelf, remove_kept }
 
@@ -59,4 +59,12 @@ test "a link that can't be used changes nothing, and the first unfinished valley
       expect it.value("Name") == "Half made" and it.texts(css(".limit")) == ["7", "8", "6"]
     }
   }
+}
+
+test "a link with anything added to its end is refused" {
+  tab = open_tab("/")
+  finish_valleys(tab, 9)
+  tab.visit(link_to_gift() + each(".", "%20"))
+  expect title(tab) == "The lucky slip" and speech(tab).starts_with("I couldn't use that link.")
+  expect names_on_shelf(tab) == []
 }

@@ -186,3 +186,28 @@ test "a tab that's still playing a removed valley saves nothing of it" {
   open_kept(one, "Dry feet")
   expect roads_and_carrots(one) == (0, 0)
 }
+
+test "unsaved play outlasts its own link and making room, and then the link starts it afresh" {
+  tab = open_tab("/")
+  shelve(tab, dozen)
+  tab.visit(link_to_gift())
+  win_by(tab, over_the_hill)
+  tab.visit(link_to_gift())
+  expect play_in(tab) == (3, 3, true)
+  remove_kept(tab, "A")
+  expect play_in(tab) == (3, 3, true) and names_on_shelf(tab) == dozen[1..]
+  tab.visit(link_to_gift())
+  expect play_in(tab) == (0, 0, false) and names_on_shelf(tab) == dozen[1..] + ["Gift"]
+}
+
+test "Next valley goes from an unsaved valley to the surprise one, and its play is forgotten" {
+  tab = open_tab("/")
+  shelve(tab, dozen)
+  tab.visit(link_to_gift())
+  trace_through(tab, over_the_hill)
+  walk(tab)
+  tab.click("Next valley")
+  expect title(tab) == "A surprise valley"
+  tab.visit(link_to_gift())
+  expect title(tab) == "Gift" and play_in(tab) == (0, 0, true)
+}

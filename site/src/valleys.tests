@@ -1,7 +1,9 @@
 // Going from one valley to another, and the surprise valley.
 import test_tabs { css, open_tab, wait }
-import ./steps/playing { follow_hints, pick_valley, through_the_ford, trace_through, walk }
-import ./steps/reading { carrots_won, roads_and_carrots, roads_traced, speech, stops_of }
+import ./steps/playing {
+  finish_valleys, follow_hints, pick_valley, through_the_ford, trace_through, walk,
+}
+import ./steps/reading { carrots_won, roads_and_carrots, roads_traced, speech, stops_of, title }
 
 with test_tabs
 
@@ -69,4 +71,17 @@ test "leaving a valley in the middle of a walk keeps its route, and wins nothing
   trace_through(tab, ["Fishmonger", "Bathhouse", "Olive tree"])
   pick_valley(tab, 1)
   expect speech(tab) == "That fills every order. Let's set off!"
+}
+
+test "the last valley leads to the surprise one, and a finished story opens at its first valley" {
+  set_time_limit(120s)
+  tab = open_tab("/")
+  finish_valleys(tab, 8)
+  expect title(tab) == "The grand round"
+  follow_hints(tab)
+  walk(tab)
+  tab.click("Next valley")
+  expect title(tab) == "A surprise valley"
+  tab.reload()
+  expect title(tab) == "The lucky slip"
 }

@@ -4,8 +4,8 @@ import ./rules/samples { busiest }
 import ./steps/making { keep_dry_feet, make_your_own, throw_draft_away, verdict_of }
 import ./steps/other_tabs { in_another_tab }
 import ./steps/playing { pick_valley, through_the_ford, trace_through }
-import ./steps/reading { map_words, roads_traced, speech }
-import ./steps/shelving { link_to }
+import ./steps/reading { map_words, roads_traced, speech, title }
+import ./steps/shelving { link_to, remove_kept }
 
 with test_tabs
 
@@ -122,4 +122,17 @@ test "a draft that was saved before drafts had ids opens, and can be thrown away
   tab.click("Back to the workshop")
   throw_draft_away(tab)
   expect tab.is_visible("Make your own")
+}
+
+test "removing the valley that's behind the workshop leaves the workshop open" {
+  tab = open_tab("/")
+  keep_dry_feet(tab, name: "Gift")
+  trace_through(tab, ["Salt pans"])
+  tab.click("Make your own")
+  tab.type("Name", "Half made")
+  remove_kept(tab, "Gift")
+  expect title(tab) == "The workshop" and tab.value("Name") == "Half made"
+  expect tab.texts(css(".map .limit")) == ["8", "5"]
+  throw_draft_away(tab)
+  expect title(tab) == "The lucky slip" and roads_traced(tab) == 0
 }

@@ -1,5 +1,5 @@
 import random
-import test_tabs { BrowserTab, css, open_tab, role }
+import test_tabs { BrowserTab, css, open_tab, role, wait }
 import ../rules/levels
 import ../rules/valley { Place }
 import ../steps/playing { over_the_hill, pick_valley, trace_by_keys, trace_through }
@@ -330,4 +330,17 @@ test "he warns when too much salt has dissolved" {
   tab = open_tab("/")
   trace_through(tab, ["Salt pans", "Olive tree", "Salt pans"])
   expect speech(tab) == "Oh dear. With 6 salt dissolved, there won't be enough to go round."
+}
+
+test "turning the phone ends a drag, and a later tap goes on from there" {
+  tab = open_tab("/")
+  tab.resize(844, 390)
+  rest_on(tab, "Salt pans", 1)
+  tab.resize(390, 800)
+  tab.finger_move(role(:button, "Olive tree"), 30.0, 30.0)
+  expect roads_traced(tab) == 1 and tab.count(css(".loose-end")) == 0
+  tab.finger_up()
+  wait(1s)
+  tab.tap(role(:button, "Olive tree"))
+  expect roads_traced(tab) == 2 and tally(tab) == [8, 5, 0, 3]
 }

@@ -82,3 +82,30 @@ test "the sponges on his back are the ones that he has at that moment" {
   wait(1400ms)
   expect tab.count(css(".milo .sponge-damp")) == 3
 }
+
+test "a tap or a hint sends him home from his hill, and his remark lasts until the valley changes" {
+  tab = open_tab("/")
+  at_home = where_milo_is(tab)
+  trace_through(tab, over_the_hill)
+  walk(tab)
+  seated = (where_milo_is(tab), speech(tab), 3)
+  trace_through(tab, ["Baker"])
+  expect seated.0 != at_home and (where_milo_is(tab), speech(tab), roads_traced(tab)) == seated
+
+  trace_through(tab, ["Olive tree"])
+  expect where_milo_is(tab) == at_home and roads_traced(tab) == 3
+  expect speech(tab)
+    == "I'd sit down at the hill before the baker. Undo will let you find another way."
+
+  walk(tab)
+  tab.click("Hint")
+  hint = "To fill every order, you'll have to undo 1 road."
+  expect where_milo_is(tab) == at_home and speech(tab) == hint and roads_traced(tab) == 3
+  pick_valley(tab, 1)
+  expect speech(tab) == hint
+  for number in [2, 1] { pick_valley(tab, number) }
+
+  expect roads_traced(tab) == 3
+  expect speech(tab)
+    == "I'd be carrying 8 at the hill before the baker, and its sign says 6. I'll sit down there!"
+}

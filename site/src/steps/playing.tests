@@ -55,3 +55,10 @@ pub fn win_by(tab: BrowserTab, places: [Str]) {
   walk(tab)
   tab.press("escape")
 }
+
+// Saves a carrot for filling every order in the first few valleys, and reloads.
+pub fn finish_valleys(tab: BrowserTab, count: Int) {
+  prizes = List.filled_by(count, i => `{"valley":` + "{i}" + `,"carrot":"delivered"}`)
+  tab.store(:local, "progress", `{"prizes":[` + prizes.join(",") + "]}")
+  tab.reload()
+}
