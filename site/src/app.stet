@@ -23,7 +23,7 @@ claim before shelf.remove(_) { dialog.confirm returned true }
 
 // Nor may it go by this tab's copy of the shelf, which can be out of date by the time of the
 // answer.
-claim before shelf.remove(removed) { shelf.still_holds(id: removed) returned true }
+claim before shelf.remove(removed) { shelf.refresh_and_check(id: removed) returned true }
 
 fn tally_title() -> Text {
   if game.scene is not none { return "The salt so far" }

@@ -116,9 +116,16 @@ fn switch_to(next: Choice) {
 // valley can't be done.
 pub fn keep(made: Design) -> Bool {
   fresh = made.level() else return false
-  id = shelf.id_for(made)
-  if shelf.add(id) { forget(id) }
-  valley: Choice = if shelf.ids.has(id) { :own(id) } else { :unsaved(made) }
+  valley: Choice = match shelf.add(made) {
+    :added(id) => {
+      // A tab that missed a removal may have saved more play under this id.
+      forget(id)
+      :own(id)
+    }
+    :already_there(id) => :own(id)
+    :no_room | :not_saved => :unsaved(made)
+  }
+
   if not @slates.has(valley) { begin(valley, fresh) }
 
   switch_to(valley)

@@ -18,8 +18,10 @@ var entries = saved_entries()
 // This remembers the valleys that other tabs have removed, too.
 var latest_designs = Map.of(@entries, it => (it.id, it.design))
 
-live other_tabs = storage.watch(prefix, on.outside_change: read_again())
-live other_names = storage.watch(name_prefix, on.outside_change: read_again())
+// Nothing reads these. A watch only runs while a live value holds it, and they're how this tab
+// hears that another has kept, removed or renamed a valley.
+live valley_watch = storage.watch(prefix, on.outside_change: refresh())
+live name_watch = storage.watch(name_prefix, on.outside_change: refresh())
 
 pub live ids = @entries.map(it => it.id)
 pub live is_full = @ids.size >= capacity
@@ -39,7 +41,9 @@ fn saved_entries() -> List<Entry> {
   Storage.keys(:local).filter_map(it => entry_under(it)).sorted_by(it => it.rank)
 }
 
-fn read_again() {
+// A tab that was frozen may have missed a change, so anything that acts on the shelf does this
+// first.
+fn refresh() {
   @entries = saved_entries()
   for entry in @entries { @latest_designs[entry.id] = entry.design }
 }
@@ -54,27 +58,25 @@ pub fn holds(id: Id, name: Name) -> Bool {
   @entries.any(it => it.id == id and it.design.name == name)
 }
 
-// A tab that was frozen may have missed a change, so this goes by what's saved.
-pub fn still_holds(id: Id, name: Name) -> Bool {
-  read_again()
+pub fn refresh_and_check(id: Id, name: Name) -> Bool {
+  refresh()
   holds(id, name)
 }
 
-pub fn id_for(made: Design) -> Id {
-  read_again()
-  kept.id_for(made, @entries, lowest_serial())
-}
+pub type Shelving = added(Id) | already_there(Id) | no_room | not_saved
 
-// Puts a valley last. Returns false if it's there already, or there's no room, or it wasn't saved.
-pub fn add(id: Id) -> Bool {
-  read_again()
-  if @ids.has(id) or @is_full { return false }
+// Puts a valley last, unless one with that name and puzzle is there.
+pub fn add(made: Design) -> Shelving {
+  refresh()
+  id = kept.id_for(made, @entries, lowest_serial())
+  if @ids.has(id) { return :already_there(id) }
+  if @is_full { return :no_room }
 
   // A name is left behind if one tab saves it just as another removes its valley.
   _ = Storage.set(:local, name_key_of(id), none)
-  is_saved = Storage.set(:local, key_of(id), "{Int(@entries.last()?.rank else 0) + 1}")
-  read_again()
-  is_saved
+  _ = Storage.set(:local, key_of(id), "{Int(@entries.last()?.rank else 0) + 1}")
+  refresh()
+  if @ids.has(id) { :added(id) } else { :not_saved }
 }
 
 // Returns false if it has gone from the shelf, or the name wasn't saved.
@@ -86,10 +88,10 @@ pub fn rename(id: Id, name: Name) -> Bool {
     not key.starts_with("kept/") and key != "routes" and key != "progress" and key != "draft"
   }
 
-  read_again()
+  refresh()
   if not @ids.has(id) { return false }
   is_saved = name == design_of(id).name or Storage.set(:local, name_key_of(id), name)
-  read_again()
+  refresh()
   is_saved
 }
 
@@ -98,7 +100,7 @@ pub fn remove(id: Id) {
   _ = Storage.set(:local, name_key_of(id), none)
   _ = Storage.set(:local, lowest_serial_key, "{max(lowest_serial(), id.serial + 1)}")
   _ = @latest_designs.swap_remove(id)
-  read_again()
+  refresh()
 }
 
 pub fn after(id: Id) -> Id? { @ids.get((try @ids.find(id)) + 1) }

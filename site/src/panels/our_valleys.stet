@@ -51,7 +51,7 @@ fn remove_if_sure(id: Id, name: Name) {
     accept: "Remove",
     is_destructive: true,
   )
-  if is_sure and shelf.still_holds(id, name) { game.remove(id) }
+  if is_sure and shelf.refresh_and_check(id, name) { game.remove(id) }
 }
 
 view Row(id: Id, on.open, on.remove) {
