@@ -1,10 +1,10 @@
 // The shelf of valleys that have been kept, with the carrots that have been won in each.
 import icons { Icon }
-import widgets/dialog
 import ../art/carrots { CarrotPicture }
 import ../box
 import ../game
 import ../map/layout
+import ../questions
 import ../rules/design { Name }
 import ../rules/kept { Id }
 import ../rules/level
@@ -40,18 +40,13 @@ pub view OurValleys(on.close) {
 action ask_to_remove(id: Id, name: Name) {
   skip if running
 
-  // The question closes if another tab renames the valley or removes it.
-  await race(() => await remove_if_sure(id, name), () => { await until not shelf.holds(id, name) })
-}
-
-fn remove_if_sure(id: Id, name: Name) {
-  is_sure = await dialog.confirm(
+  await questions.ask(
     "Remove “{name}”?",
     detail: "Its route and carrots go too, and can't be brought back.",
     accept: "Remove",
-    is_destructive: true,
+    still_applies: () => shelf.holds(id, name),
+    if_sure: () => if shelf.refresh_and_check(id, name) { game.remove(id) },
   )
-  if is_sure and shelf.refresh_and_check(id, name) { game.remove(id) }
 }
 
 view Row(id: Id, on.open, on.remove) {

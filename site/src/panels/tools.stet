@@ -1,6 +1,6 @@
 // Milo's verdict on the draft, and the workshop's buttons.
 import icons { Icon }
-import widgets/dialog
+import ../questions
 import ../rules/design { longest_name }
 import ../rules/pack { Pack }
 import ../words
@@ -44,18 +44,13 @@ pub view Tools(draft: Draft) {
 action ask_to_throw_away(draft: Draft) {
   skip if running
 
-  // The question closes if another tab changes the draft, keeps it or throws it away.
-  await race(() => await throw_away_if_sure(draft), () => { await until workshop.draft != draft })
-}
-
-fn throw_away_if_sure(draft: Draft) {
-  is_sure = await dialog.confirm(
+  await questions.ask(
     "Throw away this draft?",
     detail: "It can't be brought back.",
     accept: "Throw away",
-    is_destructive: true,
+    still_applies: () => workshop.draft == draft,
+    if_sure: () => workshop.throw_away(draft),
   )
-  if is_sure { workshop.throw_away(draft) }
 }
 
 pub view ThrowAway(draft: Draft) {
