@@ -13,6 +13,7 @@ import ./panels/help { Help, Scales }
 import ./panels/picker { Picker }
 import ./panels/tally { SaltTally }
 import ./panels/tools { ThrowAway, Tools }
+import ./rules/choice { surprise_valley }
 import ./sending { CopyLink }
 import ./shelf
 import ./sound { MuteButton }
@@ -57,7 +58,7 @@ view Playing() {
     <h2>{game.stage.title}</h2>
     <p>
       "{game.stage.story} "
-      if game.chosen == :numbered(game.surprise_number) {
+      if game.chosen == surprise_valley {
         <button class="link" on.click={game.open_next()}>"Shuffle again"</button>
       }
       if game.is_unsaved { <strong>"It isn't saved. "</strong> }

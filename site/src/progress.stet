@@ -1,19 +1,18 @@
-// The carrots that have been won and the routes that have been traced, which are kept in this
-// browser. A valley is known by its index in `levels.all`. The surprise valley comes after those,
-// and also has the `seed` that it was dealt from. A valley of your own is known by its `code`.
+// The carrots that have been won and the routes that have been traced, as this browser saves them.
+// Callers treat every valley alike, and only this file holds back an unsaved one's play.
 import json { Json }
 import storage
+import ./rules/attempt { Attempt }
+import ./rules/choice { Choice, surprise_valley }
 import ./rules/level { Carrot }
 import ./rules/levels
 
-// This stands for the index of a valley that has a code.
-pub const unnumbered = -1
-
-pub data Prize { valley: Int, carrot: Carrot, seed: Int? = none, code: Text? = none }
+// The `seed` is the one that a surprise valley was dealt from, since each shuffle is a new puzzle.
+data Prize { valley: Int, carrot: Carrot, seed: Int? = none, code: Text? = none }
 data Progress { prizes: List<Prize> = [] }
 Progress is Json
 
-pub data Sketch { valley: Int, stops: List<Int>, seed: Int? = none, code: Text? = none }
+data Sketch { valley: Int, stops: List<Int>, seed: Int? = none, code: Text? = none }
 data Sketchbook { sketches: List<Sketch> = [] }
 Sketchbook is Json
 
@@ -21,33 +20,74 @@ Sketchbook is Json
 live saved = storage.slot("progress", Progress {})
 live sketchbook = storage.slot("routes", Sketchbook {})
 
-pub fn has_won(prize: Prize) -> Bool { @saved.value.prizes.has(prize) }
+// Only the open valley can be unsaved, so these need no label.
+var unsaved_carrots = Set<Carrot>()
 
-pub fn award(prize: Prize) {
-  @saved.change(it => if not it.prizes.has(prize) { it.prizes.push(prize) })
+// How a Prize or a Sketch says which valley it's for.
+data Label { valley: Int, code: Text? }
+
+// Saves have always had a number, so a valley that goes by its code has one that's no valley's.
+fn label_of(valley: Choice) -> Label? {
+  match valley {
+    :numbered(number) => Label { valley: number, code: none }
+    :own(id) => Label { valley: -1, code: id.code() }
+    :unsaved(_) => none
+  }
 }
 
-pub fn first_unfinished() -> Int {
-  for valley in 0..levels.all.size {
-    if not has_won(Prize { valley, carrot: :delivered }) { return valley }
+fn Label.prize(self, seed: Int?, carrot: Carrot) -> Prize {
+  Prize { valley: @valley, code: @code, seed, carrot }
+}
+
+fn Prize.label(self) -> Label { Label { valley: @valley, code: @code } }
+
+fn Sketch.label(self) -> Label { Label { valley: @valley, code: @code } }
+
+pub fn has_won(valley: Choice, seed: Int?, carrot: Carrot) -> Bool {
+  label = label_of(valley) else return @unsaved_carrots.has(carrot)
+  @saved.value.prizes.has(label.prize(seed, carrot))
+}
+
+pub fn award(valley: Choice, seed: Int?, carrot: Carrot) {
+  if label_of(valley)?.prize(seed, carrot) is some(prize) {
+    @saved.change(it => if not it.prizes.has(prize) { it.prizes.push(prize) })
+  } else {
+    @unsaved_carrots.add(carrot)
+  }
+}
+
+pub fn first_unfinished() -> Choice {
+  for number in 0..levels.all.size {
+    if not has_won(:numbered(number), none, :delivered) { return :numbered(number) }
   }
 
-  0
+  :numbered(0)
 }
 
-pub fn sketch_in(valley: Int, code: Text? = none) -> Sketch {
-  @sketchbook.value.sketches.first_where(it => it.valley == valley and it.code == code)
-    else Sketch { valley, stops: [], code }
+fn sketch_in(valley: Choice) -> Sketch? {
+  label = try label_of(valley)
+  @sketchbook.value.sketches.first_where(it => it.label() == label)
 }
 
-pub fn keep(sketch: Sketch) {
+pub fn saved_stops(valley: Choice) -> List<Int> { sketch_in(valley)?.stops else [] }
+
+pub fn surprise_seed() -> Int? { sketch_in(surprise_valley)?.seed }
+
+pub fn save_route(valley: Choice, traced: Attempt) {
+  label = label_of(valley) else return
+  stops = traced.line.roads.map(it => it.to)
+  sketch = Sketch { valley: label.valley, code: label.code, seed: traced.stage.seed, stops }
   @sketchbook.change(book => {
-    book.sketches.retain(it => it.valley != sketch.valley or it.code != sketch.code)
+    book.sketches.retain(it => it.label() != label)
     book.sketches.push(sketch)
   })
 }
 
-pub fn forget(code: Str) {
-  @saved.change(it => it.prizes.retain(prize => prize.code != code))
-  @sketchbook.change(it => it.sketches.retain(sketch => sketch.code != code))
+pub fn forget(valley: Choice) {
+  if label_of(valley) is some(label) {
+    @saved.change(it => it.prizes.retain(prize => prize.label() != label))
+    @sketchbook.change(it => it.sketches.retain(sketch => sketch.label() != label))
+  } else {
+    @unsaved_carrots.clear()
+  }
 }

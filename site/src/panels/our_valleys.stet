@@ -9,6 +9,7 @@ import ../rules/design { Name }
 import ../rules/kept { Id }
 import ../rules/level
 import ../shelf
+import ../slates
 import ./renaming { Renaming }
 
 pub view OurValleys(on.close) {
@@ -53,7 +54,7 @@ view Row(id: Id, on.open, on.remove) {
   var is_renaming = false
   live made = shelf.design_of(id)
   live carrots = level.carrots_in(@made.puzzle.land())
-  live won = @carrots.filter(it => game.has_won(:own(id), it))
+  live won = @carrots.filter(it => slates.has_won(:own(id), it))
 
   <li>
     <button

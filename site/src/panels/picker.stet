@@ -4,12 +4,14 @@ import widgets/tabs
 import ../art/carrots { CarrotPicture }
 import ../game
 import ../map/layout
+import ../rules/choice { surprise_number }
 import ../rules/level { Carrot }
 import ../rules/levels
+import ../slates
 import ../workshop
 import ./our_valleys { OurValleys }
 
-const numbers = List.filled_by(game.surprise_number + 1, i => Int(i))
+const numbers = List.filled_by(surprise_number + 1, i => Int(i))
 const no_tab = -1
 
 pub view Picker() {
@@ -54,10 +56,10 @@ pub view Picker() {
 }
 
 view Label(number: Int) {
-  live is_surprise = number == game.surprise_number
+  live is_surprise = number == surprise_number
   live title = if @is_surprise { "Surprise valley" } else { "Valley {number + 1}" }
   live carrots: List<Carrot> = if @is_surprise { Carrot.all } else { levels.all[number].carrots() }
-  live won = @carrots.count(it => game.has_won(:numbered(number), it))
+  live won = @carrots.count(it => slates.has_won(:numbered(number), it))
 
   <span class="sr-only">"{@title}, {@won} of {@carrots.size} carrots"</span>
   <b aria-hidden="true">
@@ -65,7 +67,7 @@ view Label(number: Int) {
   </b>
   <span class="bunch">
     for carrot in @carrots {
-      <CarrotPicture is_won={game.has_won(:numbered(number), carrot)}/>
+      <CarrotPicture is_won={slates.has_won(:numbered(number), carrot)}/>
     }
   </span>
 }
