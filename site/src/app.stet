@@ -6,6 +6,7 @@ import ./game
 import ./map/board { Board }
 import ./map/drawing_board { DrawingBoard }
 import ./map/tracing
+import ./milo
 import ./panels/controls { Controls }
 import ./panels/diary { Diary }
 import ./panels/goals { Celebration, Goals }
@@ -27,7 +28,7 @@ claim before shelf.remove(_) { dialog.confirm returned true }
 claim before shelf.remove(removed) { shelf.refresh_and_check(id: removed) returned true }
 
 fn tally_title() -> Text {
-  if game.scene is not none { return "The salt so far" }
+  if milo.scene is not none { return "The salt so far" }
   if game.has_mark { return "The salt when he sits down" }
   "The salt at the end of the line"
 }
@@ -48,7 +49,7 @@ view Page() {
         }
       </tabs.Panel>
     </main>
-    if game.has_delivered and not box.is_any_open { <Celebration/> }
+    if milo.has_delivered and not box.is_any_open { <Celebration/> }
     <dialog.ConfirmDialog/>
   </div>
 }

@@ -1,36 +1,19 @@
 // The state of play: which valley is open, the route that has been traced in it, and his walk.
+import ./milo
 import ./progress
 import ./rules/choice { Choice, surprise_number, surprise_valley }
-import ./rules/cues
 import ./rules/design { Design }
-import ./rules/hint { Hint }
+import ./rules/hint
 import ./rules/kept { Id }
-import ./rules/level { Carrot, Level }
-import ./rules/playback
+import ./rules/level { Level }
 import ./rules/route
 import ./rules/surprise
 import ./shelf
 import ./slates
-import ./sound
-
-const paces_per_ms = 0.7
-
-// Something for the donkey to mention, until the route next changes.
-pub type Remark =
-  | no_road(to: Int)
-  | too_long
-  | past_mark
-  | enough
-  | bad_link
-  | advice(toward: Carrot, step: Hint)
 
 pub var chosen = progress.first_unfinished()
 pub var times_opened = 0
 pub var is_in_workshop = false
-pub var remark: Remark? = none
-
-// How far he has walked. This is none until he sets off, and again once the route changes.
-var paces: Size? = none
 
 pub live is_unsaved = @chosen is :unsaved(_)
 
@@ -51,17 +34,12 @@ pub live land = @stage.land
 pub live plan = @traced.preview()
 pub live is_solved = @plan.end().has_filled_orders(@land)
 pub live has_mark = @plan.refusal() is not none
-pub live scene = @paces.map(it => playback.scene_after(@plan, it))
-pub live pose = @scene?.pose else :standing
-pub live is_walking = @pose == :walking
 
 pub live is_tracing =
-  not @is_walking and not @is_solved and not @has_mark and @line.roads.size < route.longest
-
-pub live has_delivered = @is_solved and @scene?.pose == :standing
+  not milo.is_walking and not @is_solved and not @has_mark and @line.roads.size < route.longest
 
 // The figures on the page follow his walk. Until he sets off, they're for the end of the line.
-pub live shown = @scene?.now else @plan.end()
+pub live shown = milo.scene?.now else @plan.end()
 
 pub fn open(next: Choice) {
   leave_workshop()
@@ -81,8 +59,7 @@ pub fn open(next: Choice) {
 }
 
 fn switch_to(next: Choice) {
-  send_home()
-  @remark = none
+  milo.reset()
   if @is_unsaved and next != @chosen { slates.forget(@chosen) }
 
   @chosen = next
@@ -113,7 +90,7 @@ pub fn keep(made: Design) -> Bool {
 pub fn refuse_link() {
   switch_to(progress.first_unfinished())
   leave_workshop()
-  @remark = :bad_link
+  milo.say(:bad_link)
 }
 
 // If that valley is open, the first unfinished one takes its place, even behind the workshop.
@@ -138,8 +115,7 @@ task follow_shelf {
 }
 
 pub fn go_to_workshop() {
-  send_home()
-  @remark = none
+  milo.reset()
   @is_in_workshop = true
 }
 
@@ -156,8 +132,7 @@ pub fn open_next() {
 
 fn reshuffle() {
   has_carrot = not @won.is_empty()
-  send_home()
-  @remark = none
+  milo.reset()
   dealt = surprise.deal(new_seed())
   slates.change(@chosen, it => it.replace(dealt, has_carrot))
 }
@@ -167,67 +142,36 @@ fn new_seed() -> Int { Random.below(1_000_000_000) }
 pub fn can_go_to(place: Int) -> Bool { @is_tracing and @land.road(@line.end(), place) is not none }
 
 pub fn go_to(place: Int) {
-  if @is_walking or place == @line.end() { return }
+  if milo.is_walking or place == @line.end() { return }
   if @is_solved {
-    @remark = :enough
+    milo.say(:enough)
     return
   }
 
-  send_home()
-  @remark = none
+  milo.reset()
   slates.change(@chosen, it => it.extend(place)) catch snag {
-    @remark = match snag {
+    milo.say(match snag {
       :no_road => :no_road(place)
       :too_long => :too_long
       :past_mark => :past_mark
-    }
+    })
   }
 }
 
 pub fn clear() {
-  send_home()
-  @remark = none
+  milo.reset()
   slates.change(@chosen, it => it.clear())
 }
 
 pub fn undo() {
-  send_home()
-  @remark = none
+  milo.reset()
   slates.change(@chosen, it => it.undo())
 }
 
 pub fn ask_for_hint() {
   carrot = @stage.carrots().first_where(it => not @won.has(it)) else :delivered
-  send_home()
-  @remark = :advice(carrot, hint.toward(carrot, @traced))
+  milo.send_home()
+  milo.say(:advice(carrot, hint.toward(carrot, @traced)))
 }
 
-pub fn set_off() {
-  if not @line.roads.is_empty() {
-    sound.wake()
-    @paces = 0
-    @remark = none
-  }
-}
-
-pub fn send_home() { @paces = none }
-
-task walk {
-  run while @is_walking
-
-  var last_frame = await Window.next_frame()
-  loop {
-    frame = await Window.next_frame()
-
-    // A hidden tab gets no frames, so a long gap counts as a short one.
-    advance((min(frame - last_frame, 100.0) * paces_per_ms).round().to_int_clamped(1, 100))
-    last_frame = frame
-  }
-}
-
-fn advance(stride: Int) {
-  before = @scene else return
-  @paces = @paces.map(it => it + stride)
-  if @scene is some(after) and cues.between(@plan, before, after) is some(cue) { sound.play(cue) }
-  if @has_delivered { slates.award(@chosen, @stage.carrots_for(@plan)) }
-}
+pub fn award_carrots() { slates.award(@chosen, @stage.carrots_for(@plan)) }

@@ -1,6 +1,6 @@
 // The sentences that describe goods, roads and routes.
 import unicode
-import ./game { Remark }
+import ./milo { Remark }
 import ./rules/design { longest_name }
 import ./rules/hint { Hint }
 import ./rules/level { Carrot, Level }

@@ -1,5 +1,6 @@
 // The map, with everything on it, from the ground up.
 import ../game
+import ../milo
 import ./layout
 import ./line { Line }
 import ./places { Names, Places, Tags }
@@ -27,9 +28,9 @@ pub view Board() {
       <SittingRing/>
       // He walks in front of the words and numbers, and stops behind them. They change places and
       // he doesn't, since drawing him afresh would skip his sitting down.
-      if game.is_walking { <Labels/> }
+      if milo.is_walking { <Labels/> }
       <Walker/>
-      if not game.is_walking { <Labels/> }
+      if not milo.is_walking { <Labels/> }
     </svg>
   </Tracing>
 }

@@ -2,6 +2,7 @@
 // keyboard works too, and a finger anywhere else still scrolls the page.
 import browser
 import ../game
+import ../milo
 import ../rules/point { Point }
 import ../rules/valley { home }
 import ../words
@@ -120,7 +121,7 @@ pub view Invitations() {
     if game.can_go_to(i) {
       <ellipse
         class="invitation"
-        class.hinted={game.remark is some(:advice(_, :go_to(hinted))) and hinted == i}
+        class.hinted={milo.remark is some(:advice(_, :go_to(hinted))) and hinted == i}
         cx={place.at.x}
         cy={place.at.y + 4.0}
         rx="55"

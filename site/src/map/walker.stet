@@ -1,6 +1,7 @@
 // The donkey on the map, and the mark that shows where he'll sit down.
 import ../art/donkey { Donkey }
 import ../game
+import ../milo
 import ../rules/cues
 import ../rules/playback { Spot }
 import ../rules/point { Point }
@@ -22,12 +23,12 @@ fn stance(spot: Spot?) -> Text {
 }
 
 pub view Walker() {
-  live spot = game.scene?.spot
+  live spot = milo.scene?.spot
   live doorstep = "{moved_to(layout.land.places[home].at)} translate(42 2)"
 
   <g class="milo" transform={@spot.map(position) else @doorstep}>
     <g transform={stance(@spot)}>
-      <Donkey pose={game.pose} load={game.scene?.now.load else game.plan.start.load}/>
+      <Donkey pose={milo.pose} load={milo.scene?.now.load else game.plan.start.load}/>
     </g>
     if @spot is some(here) and cues.is_wading(game.plan, here) { <Splash/> }
   </g>
@@ -66,7 +67,7 @@ pub view SittingRing() {
 
   <g class="sitting-ring" transform={position(spot)}>
     <circle r={ring_radius}/>
-    if game.pose != :sitting {
+    if milo.pose != :sitting {
       <g opacity="0.75" transform="scale(0.8) {stance(spot)}">
         <Donkey pose={:sitting} load={game.plan.legs[spot.leg].before.load}/>
       </g>

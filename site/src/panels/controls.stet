@@ -2,14 +2,15 @@
 import icons { Icon }
 import ../art/donkey { Donkey }
 import ../game
+import ../milo
 import ../rules/pack { Pack }
 import ../rules/playback { Pose }
 import ../shelf
 import ../words
 
 fn what_he_says() -> Text {
-  if game.remark is some(remark) { return words.remark(remark, game.stage, game.line.end()) }
-  if game.scene is some(scene) { return words.commentary(game.plan, game.land, scene) }
+  if milo.remark is some(remark) { return words.remark(remark, game.stage, game.line.end()) }
+  if milo.scene is some(scene) { return words.commentary(game.plan, game.land, scene) }
   if game.is_unsaved and game.line.roads.is_empty() { return words.unsaved(shelf.is_full) }
   words.outlook(game.plan, game.land)
 }
@@ -17,7 +18,7 @@ fn what_he_says() -> Text {
 fn start_or_stop(event: PointerEvent) {
   // The second half of a double click would undo the first.
   if event.click_count > 1 { return }
-  if game.is_walking { game.send_home() } else { game.set_off() }
+  if milo.is_walking { milo.send_home() } else { milo.set_off() }
 }
 
 pub view Controls() {
@@ -26,25 +27,25 @@ pub view Controls() {
   <section class="controls" aria-label="Milo">
     <Talk
       speech={what_he_says()}
-      is_worried={game.has_mark and not game.is_walking}
-      pose={game.pose}
+      is_worried={game.has_mark and not milo.is_walking}
+      pose={milo.pose}
       load={game.shown.load}
     />
     <button class="go primary" disabled={@is_blank} on.click={start_or_stop(event)}>
-      if game.is_walking {
+      if milo.is_walking {
         <Icon name={icons.square}/>"Stop"
       } else {
         <Icon name={icons.play}/>"Set off"
       }
     </button>
     <div class="buttons">
-      <button disabled={game.is_walking or not game.can_undo} on.click={game.undo()}>
+      <button disabled={milo.is_walking or not game.can_undo} on.click={game.undo()}>
         <Icon name={icons.undo_2}/>"Undo"
       </button>
-      <button disabled={game.is_walking or @is_blank} on.click={game.clear()}>
+      <button disabled={milo.is_walking or @is_blank} on.click={game.clear()}>
         <Icon name={icons.eraser}/>"Clear"
       </button>
-      <button disabled={game.is_walking} on.click={game.ask_for_hint()}>
+      <button disabled={milo.is_walking} on.click={game.ask_for_hint()}>
         <Icon name={icons.lightbulb}/>"Hint"
       </button>
     </div>

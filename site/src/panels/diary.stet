@@ -3,6 +3,7 @@ import ../art/bands
 import ../art/symbols { Sign }
 import ../game
 import ../map/geometry { path_through }
+import ../milo
 import ../rules/point { Point }
 import ../rules/trip { Leg }
 import ../words
@@ -24,7 +25,7 @@ fn top_weight(legs: [Leg]) -> Int {
 
 pub view Diary() {
   live scale = tallest_ribbon / F64(top_weight(game.plan.legs))
-  live current = if game.is_walking { game.scene?.spot.leg } else { none }
+  live current = if milo.is_walking { milo.scene?.spot.leg } else { none }
 
   <section class="diary">
     <header>

@@ -4,6 +4,7 @@ import ../art/carrots { CarrotPicture }
 import ../art/donkey { Donkey }
 import ../game
 import ../map/tracing
+import ../milo
 import ../rules/level { Carrot }
 import ../words
 
@@ -46,7 +47,7 @@ pub view Celebration() {
     class="celebration"
     aria-label="All delivered"
     on.pointerdown={if tracing.is_stray(event) { ignore_tap() } else { ignore_tap.stop() }}
-    on.close={if not ignore_tap.running { game.send_home() }}
+    on.close={if not ignore_tap.running { milo.send_home() }}
   >
     <svg viewBox="-45 -92 105 100" aria-hidden="true">
       <Donkey pose={:standing} load={game.shown.load}/>
