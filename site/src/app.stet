@@ -18,6 +18,7 @@ import ./rules/choice { surprise_valley }
 import ./sending { CopyLink }
 import ./shelf
 import ./sound { MuteButton }
+import ./valleys
 import ./workshop { Draft }
 
 // A removal is final, so nothing on the page may make one without asking.
@@ -41,8 +42,8 @@ view Page() {
       <div class="extras"><Help/><MuteButton/></div>
     </header>
     <main>
-      <tabs.Panel id="valleys" class="valley" class.making={game.is_in_workshop}>
-        if game.is_in_workshop and workshop.draft is some(draft) {
+      <tabs.Panel id="valleys" class="valley" class.making={workshop.is_open}>
+        if workshop.is_open and workshop.draft is some(draft) {
           <Making draft={draft}/>
         } else {
           <Playing/>
@@ -59,11 +60,11 @@ view Playing() {
     <h2>{game.stage.title}</h2>
     <p>
       "{game.stage.story} "
-      if game.chosen == surprise_valley {
-        <button class="link" on.click={game.open_next()}>"Shuffle again"</button>
+      if valleys.chosen == surprise_valley {
+        <button class="link" on.click={valleys.open_next()}>"Shuffle again"</button>
       }
-      if game.is_unsaved { <strong>"It isn't saved. "</strong> }
-      if game.design is some(made) { <CopyLink key={made} made={made}/> }
+      if valleys.is_unsaved { <strong>"It isn't saved. "</strong> }
+      if valleys.design is some(made) { <CopyLink key={made} made={made}/> }
     </p>
   </hgroup>
   <div class="board"><Board/></div>

@@ -1,6 +1,7 @@
 // Plays random sessions on the page, and compares all of its figures with the plain model's.
 import random { Rng }
 import test_tabs { BrowserTab, css, open_tab, role }
+import ./rules/choice { surprise_number }
 import ./rules/levels
 import ./rules/model { Model }
 import ./rules/valley { Road, Valley }

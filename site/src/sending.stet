@@ -1,10 +1,10 @@
 // Copying a valley's link, and opening one. The code goes after the #, which no server is sent.
 import browser
 import ./box
-import ./game
 import ./map/layout
 import ./rules/design { Design }
 import ./rules/link
+import ./valleys
 
 // This does without std's router, which would scroll a phone back down after a reload.
 task follow_links {
@@ -15,8 +15,8 @@ task follow_links {
 }
 
 fn open_link(code: Str) {
-  is_open = link.design_in(code) is some(made) and game.keep(made)
-  if not is_open { game.refuse_link() }
+  is_open = link.design_in(code) is some(made) and valleys.shelve_and_open(made)
+  if not is_open { valleys.refuse_link() }
 
   layout.show_map()
 

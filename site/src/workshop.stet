@@ -1,19 +1,23 @@
-// The state of the workshop: the one draft, and what Milo makes of it.
+// The state of the workshop: whether it's open, the one draft, and what Milo makes of it.
 import json { Json }
 import storage
 import worker
 import extra/undo { History }
 import ./game
+import ./milo
 import ./rules/design { Design }
 import ./rules/puzzle { Change, Puzzle }
 import ./rules/verdict { Verdict, judge }
 import ./shelf
+import ./valleys
 
 // The name is as it was typed, so it may not be one that can be kept. The id tells a draft from a
 // later one that looks the same.
 pub data Draft { name: Text, puzzle: Puzzle, id: Int = 0 }
 data Bench { draft: Draft? = none }
 Bench is Json
+
+pub var is_open = false
 
 live bench = storage.slot("draft", Bench {}, on.outside_change: start_over())
 
@@ -44,7 +48,7 @@ pub live needs_room =
   @turned_away is some(made) and @design == made and not shelf.has_room_for(made)
 
 task check_draft {
-  run while game.is_in_workshop
+  run while @is_open
   restart on @puzzle
 
   checked = @puzzle else return
@@ -61,8 +65,11 @@ pub fn enter() {
     it.draft = Draft { name: "My valley", puzzle: copied, id }
   })
 
-  game.go_to_workshop()
+  milo.reset()
+  @is_open = true
 }
+
+pub fn leave() { @is_open = false }
 
 pub fn pick(part: Part) { @picked = part }
 
@@ -93,7 +100,7 @@ pub fn keep() {
   (some(shown), some(made)) = (@draft, @design) else return
   if not shelf.has_room_for(made) {
     @turned_away = made
-  } else if game.keep(made) and not game.is_unsaved {
+  } else if valleys.shelve_and_open(made) and not valleys.is_unsaved {
     throw_away(shown)
   }
 }
@@ -108,5 +115,5 @@ fn start_over() {
   @history.clear()
   @picked = none
   @turned_away = none
-  if @draft is none { game.leave_workshop() }
+  if @draft is none { leave() }
 }

@@ -5,6 +5,8 @@ import browser
 import ../game
 import ../rules/point { Point }
 import ../rules/valley { Place, Valley }
+import ../valleys
+import ../workshop
 
 const wide_size = Point(1000, 620)
 
@@ -38,7 +40,7 @@ pub fn show_map() {
 }
 
 task show_each_valley {
-  restart on game.times_opened, game.stage.seed, game.is_in_workshop
+  restart on valleys.times_opened, game.stage.seed, workshop.is_open
 
   show_map()
 }

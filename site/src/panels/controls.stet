@@ -6,12 +6,13 @@ import ../milo
 import ../rules/pack { Pack }
 import ../rules/playback { Pose }
 import ../shelf
+import ../valleys
 import ../words
 
 fn what_he_says() -> Text {
   if milo.remark is some(remark) { return words.remark(remark, game.stage, game.line.end()) }
   if milo.scene is some(scene) { return words.commentary(game.plan, game.land, scene) }
-  if game.is_unsaved and game.line.roads.is_empty() { return words.unsaved(shelf.is_full) }
+  if valleys.is_unsaved and game.line.roads.is_empty() { return words.unsaved(shelf.is_full) }
   words.outlook(game.plan, game.land)
 }
 

@@ -6,6 +6,7 @@ import ../game
 import ../map/tracing
 import ../milo
 import ../rules/level { Carrot }
+import ../valleys
 import ../words
 
 // How the traced route measures up to a goal.
@@ -60,7 +61,11 @@ pub view Celebration() {
       <button on.click={if not ignore_tap.running { game.clear() }}>
         "Try another route"
       </button>
-      <button class="primary" autofocus on.click={if not ignore_tap.running { game.open_next() }}>
+      <button
+        class="primary"
+        autofocus
+        on.click={if not ignore_tap.running { valleys.open_next() }}
+      >
         "Next valley"
       </button>
     </footer>

@@ -2,7 +2,6 @@
 import icons { Icon }
 import ../art/carrots { CarrotPicture }
 import ../box
-import ../game
 import ../map/layout
 import ../questions
 import ../rules/design { Name }
@@ -10,6 +9,7 @@ import ../rules/kept { Id }
 import ../rules/level
 import ../shelf
 import ../slates
+import ../valleys
 import ./renaming { Renaming }
 
 pub view OurValleys(on.close) {
@@ -29,7 +29,7 @@ pub view OurValleys(on.close) {
           on.remove={ask_to_remove(id, shelf.design_of(id).name)}
           on.open={
             on.close()
-            game.open(:own(id))
+            valleys.open(:own(id))
             layout.show_map()
           }
         />
@@ -46,7 +46,7 @@ action ask_to_remove(id: Id, name: Name) {
     detail: "Its route and carrots go too, and can't be brought back.",
     accept: "Remove",
     still_applies: () => shelf.holds(id, name),
-    if_sure: () => if shelf.refresh_and_check(id, name) { game.remove(id) },
+    if_sure: () => if shelf.refresh_and_check(id, name) { valleys.remove(id) },
   )
 }
 

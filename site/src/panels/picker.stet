@@ -2,12 +2,12 @@
 import icons { Icon }
 import widgets/tabs
 import ../art/carrots { CarrotPicture }
-import ../game
 import ../map/layout
 import ../rules/choice { surprise_number }
 import ../rules/level { Carrot }
 import ../rules/levels
 import ../slates
+import ../valleys
 import ../workshop
 import ./our_valleys { OurValleys }
 
@@ -16,7 +16,7 @@ const no_tab = -1
 
 pub view Picker() {
   var is_shelf_open = false
-  live selected = if not game.is_in_workshop and game.chosen is :numbered(number) {
+  live selected = if not workshop.is_open and valleys.chosen is :numbered(number) {
     number
   } else {
     no_tab
@@ -28,7 +28,7 @@ pub view Picker() {
     aria-label="Valleys"
     items={numbers}
     selected={@selected}
-    on.select={game.open(:numbered(value))}
+    on.select={valleys.open(:numbered(value))}
     // A tap on the open valley leads back to its map too. Tabs passes on no click for that.
     on.mouseup={layout.show_map()}
   >
