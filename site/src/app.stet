@@ -1,7 +1,9 @@
 // Salt and Sponges: plan a donkey's delivery round, and watch him walk it.
+import browser
 import widgets/dialog
 import widgets/tabs
 import ./box
+import ./double_tap
 import ./game
 import ./map/board { Board }
 import ./map/drawing_board { DrawingBoard }
@@ -34,8 +36,16 @@ fn tally_title() -> Text {
   "The salt at the end of the line"
 }
 
+// A dialog keeps its taps from the page's handlers, so this listens ahead of them all.
+fn listen_for_taps() {
+  document.on_pointerup(event => {
+    double_tap.hear_release(event.client_x, event.client_y, tracing.is_dragging(event.pointer_id))
+    tracing.let_go(event.pointer_id)
+  }, capture: true)
+}
+
 view Page() {
-  <div class="page light" on.mount={tracing.listen_for_taps()}>
+  <div class="page light" on.mount={listen_for_taps()}>
     <header id="header">
       <h1>"Salt and Sponges"</h1>
       <Picker/>

@@ -1,6 +1,7 @@
 // Turns taps and drags on the map into a route. Each place has a real button laid over it, so the
 // keyboard works too, and a finger anywhere else still scrolls the page.
 import browser
+import ../double_tap
 import ../game
 import ../milo
 import ../rules/point { Point }
@@ -19,29 +20,14 @@ var dragging = Map<Int, Int>()
 // Where on the map one of them last moved to.
 var loose_end: Point? = none
 
-// Where in the window the latest tap ended, and when that was heard, unless it was on a place.
-data Tap { at: Point, ms: F64 }
-var tap_elsewhere: Tap? = none
+// A road from half of a double tap would make Undo forget what had just been erased.
+live guard = double_tap.guard()
 
-// A dialog keeps its taps from the page's handlers, so this listens ahead of them all.
-pub fn listen_for_taps() {
-  document.on_pointerup(event => {
-    ended = Tap { at: Point(event.client_x, event.client_y), ms: window.performance.now() }
-    @tap_elsewhere = if @dragging.has(event.pointer_id) { none } else { ended }
-    let_go(event.pointer_id)
-  }, capture: true)
-}
-
-// Half of a double tap can close a box or scroll the page, and leave a place under the finger. A
-// road from the other half would make Undo forget what had just been erased.
-pub fn is_stray(event: PointerEvent) -> Bool {
-  first = @tap_elsewhere else return false
-  event.time_stamp - first.ms < 500.0
-    and Point(event.client_x, event.client_y).distance_to(first.at) < 24.0
-}
+pub fn is_dragging(pointer: Int) -> Bool { @dragging.has(pointer) }
 
 fn press(place: Int, event: PointerEvent) {
-  if event.button != 0 or is_stray(event) { return }
+  @guard.hear(event)
+  if event.button != 0 or @guard.is_stray { return }
   @dragging[event.id] = place
   game.go_to(place)
 }
@@ -49,7 +35,7 @@ fn press(place: Int, event: PointerEvent) {
 fn follow(event: PointerEvent) {
   // The page doesn't hear every release, as when a menu has opened over it.
   if not is_down(event) { let_go(event.id) }
-  if not @dragging.has(event.id) { return }
+  if not is_dragging(event.id) { return }
   tip = Point(event.x, event.y) * (layout.size.x / event.width)
   @loose_end = tip
   place = layout.land.places.find_where(it => it.at.distance_to(tip) < reach) else return
@@ -64,7 +50,7 @@ fn is_down(event: PointerEvent) -> Bool {
   browser.event_of(event.handle)?.as<MouseEvent>()?.buttons != 0
 }
 
-fn let_go(pointer: Int) {
+pub fn let_go(pointer: Int) {
   if @dragging.swap_remove(pointer) is not none { @loose_end = none }
 }
 
@@ -97,6 +83,8 @@ pub view Tracing(children: view()) {
         style.top="{place.at.y / layout.size.y * 100.0}%"
         style.width="{2.0 * reach / layout.size.x * 100.0}%"
         on.pointerdown={press(i, event)}
+        // With both handlers, the button follows its pointer even off the map. The moves bubble up
+        // to `follow`, so there's nothing to do here.
         on.pointermove={}
         // A pointer has already acted when it went down, so this is for the keyboard.
         on.click={if event.click_count == 0 { game.go_to(i) }}

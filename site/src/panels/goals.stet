@@ -2,8 +2,8 @@
 import widgets/dialog
 import ../art/carrots { CarrotPicture }
 import ../art/donkey { Donkey }
+import ../double_tap
 import ../game
-import ../map/tracing
 import ../milo
 import ../rules/level { Carrot }
 import ../valleys
@@ -34,21 +34,28 @@ pub view Goals(won: [Carrot]) {
   </ul>
 }
 
+type Answer = close | another_route | next_valley
+
 pub view Celebration() {
   live has_more_to_win = game.won.size < game.stage.carrots().size
 
   // If half of a double tap closed the box that this was waiting for, the rest mustn't answer this.
-  action ignore_tap() {
-    restart if running
+  live guard = double_tap.guard()
 
-    await sleep(500ms)
+  fn answer(given: Answer) {
+    if @guard.is_stray { return }
+    match given {
+      :close => milo.send_home()
+      :another_route => game.clear()
+      :next_valley => valleys.open_next()
+    }
   }
 
   <dialog.Dialog
     class="celebration"
     aria-label="All delivered"
-    on.pointerdown={if tracing.is_stray(event) { ignore_tap() } else { ignore_tap.stop() }}
-    on.close={if not ignore_tap.running { milo.send_home() }}
+    on.pointerdown={@guard.hear(event)}
+    on.close={answer(:close)}
   >
     <svg viewBox="-45 -92 105 100" aria-hidden="true">
       <Donkey pose={:standing} load={game.shown.load}/>
@@ -58,16 +65,8 @@ pub view Celebration() {
     <Goals won={game.stage.carrots_for(game.plan)}/>
     if @has_more_to_win { <p>"A different route would win another carrot."</p> }
     <footer>
-      <button on.click={if not ignore_tap.running { game.clear() }}>
-        "Try another route"
-      </button>
-      <button
-        class="primary"
-        autofocus
-        on.click={if not ignore_tap.running { valleys.open_next() }}
-      >
-        "Next valley"
-      </button>
+      <button on.click={answer(:another_route)}>"Try another route"</button>
+      <button class="primary" autofocus on.click={answer(:next_valley)}>"Next valley"</button>
     </footer>
   </dialog.Dialog>
 }
