@@ -138,7 +138,7 @@ pub fn outlook(plan: Preview, land: Valley) -> Text {
 
 // What he says on the road, and when he stops.
 pub fn commentary(plan: Preview, land: Valley, seen: Scene) -> Text {
-  leg = plan.legs[seen.spot.leg]
+  leg = plan.legs[seen.position.leg]
   if seen.pose != :standing { return on_the_road(leg) }
   buyer = seen.now.waiting_buyers(land).first() else return "All delivered! Is that a carrot?"
   missing = land.places[buyer].wants.minus(seen.now.sold[buyer])

@@ -25,7 +25,7 @@ fn top_weight(legs: [Leg]) -> Int {
 
 pub view Diary() {
   live scale = tallest_ribbon / F64(top_weight(game.plan.legs))
-  live current = if milo.is_walking { milo.scene?.spot.leg } else { none }
+  live current = if milo.is_walking { milo.scene?.position.leg } else { none }
 
   <section class="diary">
     <header>

@@ -16,5 +16,5 @@ test "the load changes in the middle of a ford, and again on arrival" {
 test "he walks up to the foot of the hill, and stays there" {
   expect scene_after(plan_with(6), 2269).pose == :walking
   expect scene_after(plan_with(6), 2270).pose == :sitting
-  expect scene_after(plan_with(6), 9999).spot == Spot { leg: 2, pace: 270 }
+  expect scene_after(plan_with(6), 9999).position == Position { leg: 2, pace: 270 }
 }
