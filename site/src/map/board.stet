@@ -21,7 +21,7 @@ pub view Board() {
       <Scenery land={layout.land} size={layout.size}/>
       <Roads land={layout.land}/>
       <Ribbon land={layout.land} legs={game.plan.legs}/>
-      <Line land={layout.land} traced={game.line} plan={game.plan}/>
+      <Line land={layout.land} legs={game.plan.legs}/>
       <LooseEnd/>
       <Invitations/>
       <Places land={layout.land}/>

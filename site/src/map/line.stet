@@ -1,17 +1,16 @@
-// The traced line. It's solid as far as he'll walk, and dotted beyond that.
+// The traced line. It's solid as far as he'll walk, and the rest of a refused road is dotted.
 import ../art/bands
-import ../rules/preview { Preview }
-import ../rules/route { Route }
+import ../rules/trip { Leg }
 import ../rules/valley { Valley }
 import ./geometry { Track, moved_to, path_through }
 
-pub view Line(land: Valley, traced: Route, plan: Preview) {
-  for i, road in traced.roads key i {
-    track = Track(land, road)
-    reach = if i < plan.legs.size { bands.reach(plan.legs[i]) } else { 0.0 }
+pub view Line(land: Valley, legs: [Leg]) {
+  for i, leg in legs key i {
+    track = Track(land, leg.road)
+    reach = bands.reach(leg)
     <g class="traced">
-      if reach > 0.0 { <path d={path_through(track.points(0.0, reach))}/> }
-      if reach < 1.0 {
+      <path d={path_through(track.points(0.0, reach))}/>
+      if leg.is_refused {
         <path class="unwalked" d={path_through(track.points(reach, 1.0))}/>
       } else {
         <Arrow track={track}/>
