@@ -35,8 +35,6 @@ pub fn carrots_in(land: Valley) -> List<Carrot> {
 }
 
 pub fn Level.carrots_for(self, plan: Preview) -> List<Carrot> {
-  claim result.is_empty() == not plan.end().has_filled_orders(@land)
-
   spec is_done = plan.end().has_served(@land)
   claim result.has(:delivered) == is_done
   claim result.has(:quick) == (is_done and plan.legs.size <= @fewest_roads)

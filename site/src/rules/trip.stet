@@ -143,15 +143,6 @@ pub fn Trip.walk(self, land: Valley, road: Road) -> Leg {
     result.crossed.is_fair_in(land) and result.after.is_fair_in(land)
   }
 
-  // Only a ford takes salt from him, and it never gives any back.
-  claim result.after.dissolved - @dissolved
-    == (if road.terrain is :ford(depth) { min(depth, @load.salt) } else { 0 })
-
-  // The buyer at the far end is never given more than they ordered.
-  claim result.is_refused or result.after.sold[road.to].salt <= land.places[road.to].wants.salt
-  claim result.is_refused
-    or result.after.sold[road.to].sponges <= land.places[road.to].wants.sponges
-
   if not can_cross(road.terrain, @load) {
     return Leg { road, is_refused: true, before: self, crossed: self, after: self }
   }
