@@ -1,5 +1,5 @@
 import random
-import ./samples { dry_feet, forged_code, random_puzzle, sent_code }
+import ./samples { dry_feet, forged_code, random_puzzle, sent_code, slowest_code }
 
 test "a code holds its design, in letters that a link leaves alone" (seed: Int, typed: Text) {
   var dice = random.new(seed)
@@ -25,4 +25,5 @@ test "a code that breaks a limit holds nothing, though its checksum is right" {
 
 test "a code that has been sent still holds its design" {
   expect design_in(sent_code) == dry_feet()
+  expect design_in(slowest_code)?.name == "Slow"
 }

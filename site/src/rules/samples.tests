@@ -122,7 +122,8 @@ pub fn forged_code(limit: u8) -> Text {
   "{codec.base64_url(encoded)}.{crc.crc32(0, encoded)}"
 }
 
-// The slowest puzzle to check that a hunt for one could find.
+// A puzzle with as many sellers and buyers as there may be, and a long search. `slowest_code` has a
+// slower one.
 pub fn busiest() -> Puzzle {
   spots: List<Spot> = [
     Spot { site: :stable, goods: Goods {} },
@@ -142,3 +143,8 @@ pub fn busiest() -> Puzzle {
   ]
   Puzzle.of(7, spots, terrains) else panic("it breaks a limit")
 }
+
+// The slowest valley found so far. To time it, put # and this after the page's address. For its
+// slowest hint, trace Well, Stable four times over.
+pub const slowest_code =
+  "gt8wVbFEU2xvd4MTMGhoO-4HqgLf2V_gwAoEgsSEj7UAAMDatYLEhI-1BgDA-6yCxISPtQEBwNJigsSEj7UADMA5HILEhI-1AQfAvIqCxISPtQAAwO9pgsSEj7UADMCWOoLEhI-1AQHAM1uCxISPtQAAwCxBgsSEj7UBAW7AL9_AxVbAxVbBplAFwMVWwMVWwC_fwMVWwaZQBsFEjgHAxVbBRI4CwUSOAcDFVg.1943431799"
