@@ -26,7 +26,7 @@ var unsaved_carrots = Set<Carrot>()
 // How a Prize or a Sketch says which valley it's for.
 data Label { valley: Int, code: Text? }
 
-// Saves have always had a number, so a valley that goes by its code has one that's no valley's.
+// The saved form needs a number for every valley, so one that goes by its code gets -1.
 fn label_of(valley: Choice) -> Label? {
   match valley {
     :numbered(number) => Label { valley: number, code: none }

@@ -13,6 +13,8 @@ const name_prefix = "name/"
 // again.
 const lowest_serial_key = "lowest-serial"
 
+// This tab's copy of the shelf. A tab that was frozen may have missed a change, so it's refreshed
+// before a valley is added, renamed or removed.
 var entries = saved_entries()
 
 // This remembers the valleys that other tabs have removed, too.
@@ -41,8 +43,6 @@ fn saved_entries() -> List<Entry> {
   Storage.keys(:local).filter_map(it => entry_under(it)).sorted_by(it => it.rank)
 }
 
-// A tab that was frozen may have missed a change, so anything that acts on the shelf does this
-// first.
 fn refresh() {
   @entries = saved_entries()
   for entry in @entries { @latest_designs[entry.id] = entry.design }
