@@ -1,5 +1,6 @@
 import test_tabs { css, open_tab }
-import ./steps/reading { place_names }
+import ./steps/playing { click_each, trace_through, walk }
+import ./steps/reading { carrots_won, is_celebrating, marks_on, place_names, speech, tally, title }
 
 with test_tabs
 
@@ -28,4 +29,17 @@ test "a toddler can't break it" {
   tab = open_tab("/")
   tab.set_frame_rate(4)
   tab.run_random_steps(150)
+}
+
+test "the example in README.md goes as it says" {
+  tab = open_tab("/")
+  trace_through(tab, ["Salt pans", "Well", "Baker"])
+  expect title(tab) == "The lucky slip" and marks_on(tab) == ["8 > 6"]
+  click_each(tab, ["Undo", "Undo"])
+  trace_through(tab, ["Olive tree"])
+  expect speech(tab).starts_with("The ford turns my load from 8 to 5.")
+  trace_through(tab, ["Baker"])
+  expect speech(tab) == "That fills every order. Let's set off!" and tally(tab) == [8, 0, 5, 3]
+  walk(tab)
+  expect is_celebrating(tab) and carrots_won(tab, within: "dialog") == 3
 }
