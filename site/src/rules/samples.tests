@@ -146,5 +146,4 @@ pub fn busiest() -> Puzzle {
 
 // The slowest valley found so far. To time it, put # and this after the page's address. For its
 // slowest hint, trace Well, Stable four times over.
-pub const slowest_code =
-  "gt8wVbFEU2xvd4MTMGhoO-4HqgLf2V_gwAoEgsSEj7UAAMDatYLEhI-1BgDA-6yCxISPtQEBwNJigsSEj7UADMA5HILEhI-1AQfAvIqCxISPtQAAwO9pgsSEj7UADMCWOoLEhI-1AQHAM1uCxISPtQAAwCxBgsSEj7UBAW7AL9_AxVbAxVbBplAFwMVWwMVWwC_fwMVWwaZQBsFEjgHAxVbBRI4CwUSOAcDFVg.1943431799"
+pub const slowest_code = "gt8wVbFEU2xvd4MTMGhoO-4HqgLf2V_gwAoEgsSEj7UAAMDatYLEhI-1BgDA-6yCxISPtQEBwNJigsSEj7UADMA5HILEhI-1AQfAvIqCxISPtQAAwO9pgsSEj7UADMCWOoLEhI-1AQHAM1uCxISPtQAAwCxBgsSEj7UBAW7AL9_AxVbAxVbBplAFwMVWwMVWwC_fwMVWwaZQBsFEjgHAxVbBRI4CwUSOAcDFVg.1943431799"
